@@ -1,0 +1,38 @@
+// What users ask the job tracker to do, and what the nodes decide about it.
+
+// Nodes are numbered from 0 in the code, and from 1 wherever a user sees them.
+pub type NodeId = Size
+
+// The client chooses a command's id, and never gives two commands the same one.
+pub type CommandId = Int
+
+pub type Hours = Int where it >= 1
+
+pub type Step =
+  | add(job: Text)
+  | assign(job: Text, owner: Text)
+  | log(job: Text, hours: Hours)
+  | finish(job: Text)
+  | crash(only_on: List<NodeId>)  // A planted bug. An empty list means every node.
+
+// A command's steps take effect together or not at all.
+pub data Command { id: CommandId, steps: List<Step> }
+
+pub data Job { name: Text, owner: Text? = none, hours: Int = 0, is_finished: Bool = false }
+
+// Something that a step needs an earlier step to have done.
+pub type Need = job(Text) | owner(job: Text)
+
+pub type Reason =
+  | missing(Need)
+  | already_exists(job: Text)
+  | already_finished(job: Text)
+  | too_many_hours(job: Text)
+
+pub type Verdict =
+  // This holds every job that the command changed, so that a replica never has to run the command
+  // against its real records.
+  | apply(changes: List<Job>)
+  | reject(Reason)
+  // The witnesses are the nodes that gave up on the command.
+  | quarantine(witnesses: List<NodeId>)
