@@ -16,14 +16,25 @@ pub type Step =
   | crash(only_on: List<NodeId>)  // A planted bug. An empty list means every node.
 
 // A command's steps take effect together or not at all.
-pub data Command { id: CommandId, steps: List<Step> }
+pub data Command {
+  id: CommandId,
+  after: List<CommandId> = [],  // These must have been applied first.
+  steps: List<Step>,
+}
 
 pub data Job { name: Text, owner: Text? = none, hours: Int = 0, is_finished: Bool = false }
 
 // Something that a step needs an earlier step to have done.
 pub type Need = job(Text) | owner(job: Text)
 
+// A command that didn't happen because of a quarantine. It's either the quarantined command itself
+// or one that depended on it.
+pub data Casualty { id: CommandId, quarantined: CommandId }
+
 pub type Reason =
+  // With no need, the dependency was declared by `after`.
+  | depends_on(Casualty, need: Need?)
+  | not_applied(CommandId)  // It comes `after` one that wasn't applied for some other reason.
   | missing(Need)
   | already_exists(job: Text)
   | already_finished(job: Text)

@@ -14,6 +14,12 @@ pub fn Scratch.new() -> Scratch { Scratch {} }
 
 // Runs the command's next step. Returns the verdict to propose once the run is over.
 pub fn Scratch.advance(edit self, command: Command, tracker: Tracker, node: NodeId) -> Verdict? {
+  if @steps_done == 0 {
+    for id in command.after {
+      if tracker.refusal_after(id) is some(reason) { return :reject(reason) }
+    }
+  }
+
   step = command.steps.get(@steps_done) else return :apply(@changed.values())
   @run(step, tracker, node) catch Reason(reason) { return :reject(reason) }
   @steps_done += 1
@@ -34,7 +40,7 @@ fn Scratch.run(edit self, step: Step, tracker: Tracker, node: NodeId) {
     }
     :finish(name) => {
       job = @open_job(name, tracker)
-      if job.owner is none { fail Reason.missing(:owner(name)) }
+      if job.owner is none { fail tracker.why_missing(:owner(name)) }
       @changed[name] = Job { ..job, is_finished: true }
     }
     :crash(only_on) => if only_on.is_empty() or only_on.has(node) { fail Crash {} }
@@ -43,7 +49,7 @@ fn Scratch.run(edit self, step: Step, tracker: Tracker, node: NodeId) {
 
 // Returns the job as this command sees it, if it can still be changed.
 fn Scratch.open_job(self, name: Str, tracker: Tracker) -> Job {
-  job = @changed.get(name) else tracker.jobs.get(name) else fail Reason.missing(:job(name))
+  job = @changed.get(name) else tracker.jobs.get(name) else fail tracker.why_missing(:job(name))
   if job.is_finished { fail Reason.already_finished(name) }
   job
 }

@@ -1,3 +1,6 @@
+import ./command { Casualty }
+import ./tracker { Outcome }
+
 // Runs the command to its end on node 0.
 fn run_to_end(command: Command, tracker: Tracker) -> Verdict {
   var scratch = Scratch()
@@ -7,10 +10,10 @@ fn run_to_end(command: Command, tracker: Tracker) -> Verdict {
 }
 
 // Settles the steps as the next command, and quarantines it if it crashes. Ids count from 1.
-fn submit(edit tracker: Tracker, steps: List<Step>) -> Verdict {
-  command = Command { id: tracker.outcomes.size + 1, steps }
+fn submit(edit tracker: Tracker, steps: List<Step>, after: List<Int> = []) -> Verdict {
+  command = Command { id: tracker.outcomes.size + 1, after, steps }
   verdict = run_to_end(command, tracker) catch Crash(_) { Verdict.quarantine([0]) }
-  tracker.settle(command, verdict)
+  tracker.settle(Outcome { command, verdict })
   verdict
 }
 
@@ -53,4 +56,40 @@ test "a crash can be planted on some nodes only" {
   var tracker = Tracker()
   expect submit(edit tracker, [:crash([1, 2])]) == :apply([])
   expect submit(edit tracker, [:crash([2, 0])]) is :quarantine(_)
+}
+
+test "a command that needs a quarantined one's work is rejected, and so on down the chain" {
+  var tracker = Tracker()
+  _ = submit(edit tracker, [:crash([]), :add("roof")])
+  expect submit(edit tracker, [:add("gutter"), :log("roof", 1)])
+    == :reject(:depends_on(Casualty { id: 1, quarantined: 1 }, :job("roof")))
+  expect submit(edit tracker, [:assign("gutter", "bo")])
+    == :reject(:depends_on(Casualty { id: 2, quarantined: 1 }, :job("gutter")))
+  expect submit(edit tracker, [], after: [3])
+    == :reject(:depends_on(Casualty { id: 3, quarantined: 1 }, none))
+  expect tracker.jobs.is_empty()
+}
+
+test "a job that a quarantined command touched can still be worked on" {
+  var tracker = Tracker()
+  _ = submit(edit tracker, [:add("roof")])
+  _ = submit(edit tracker, [:assign("roof", "ann"), :crash([])])
+  expect submit(edit tracker, [:log("roof", 1)]) is :apply(_)
+  expect submit(edit tracker, [:finish("roof")])
+    == :reject(:depends_on(Casualty { id: 2, quarantined: 2 }, :owner("roof")))
+  expect submit(edit tracker, [:assign("roof", "bo"), :finish("roof")]) is :apply(_)
+}
+
+test "after needs the other command to have been applied" {
+  var tracker = Tracker()
+  _ = submit(edit tracker, [:add("roof")])
+  _ = submit(edit tracker, [:add("roof")])
+  _ = submit(edit tracker, [:crash([])])
+  expect submit(edit tracker, [], after: [1]) == :apply([])
+  expect submit(edit tracker, [], after: [1, 2]) == :reject(:not_applied(2))
+  expect submit(edit tracker, [], after: [99]) == :reject(:not_applied(99))
+
+  // It's rejected before it gets the chance to crash.
+  expect submit(edit tracker, [:crash([])], after: [3])
+    == :reject(:depends_on(Casualty { id: 3, quarantined: 3 }, none))
 }
