@@ -1,0 +1,178 @@
+// One node's part in a replicated log. Each slot is decided by its own run of Paxos, and any node
+// may propose. A node only takes part in its first undecided slot, so one that's behind catches up
+// before it votes again.
+import ./command { NodeId }
+
+pub data Ballot { round: Size, node: NodeId }
+
+// Every ballot is above none.
+fn Ballot.is_above(self, other: Ballot?) -> Bool {
+  rival = other else return true
+  @round > rival.round or (@round == rival.round and @node > rival.node)
+}
+
+pub data Proposal<V> { ballot: Ballot, value: V }
+
+pub type Body<V> =
+  | prepare(Ballot)
+  | promise(Ballot, last_vote: Proposal<V>?)
+  | outbid(by: Ballot)
+  | accept(Proposal<V>)
+  | vote(Ballot)
+  | decided(V)
+  | waiting  // The author doesn't know this slot's value yet.
+
+// Any node may pass on a `decided` message, so the author isn't always the sender.
+pub data Message<V> { author: NodeId, slot: Size, body: Body<V> }
+
+// `everyone` includes the node itself.
+pub type Audience = sender | everyone
+pub data Outgoing<V> { to: Audience, message: Message<V> }
+
+pub data Decision<V> { value: V, announcer: NodeId }
+
+// What a node must remember about the open slot, even through a power cut.
+data Pledges<V> {
+  highest_round: Size = 0,  // This keeps the node from using a ballot twice.
+  promised: Ballot? = none,
+  last_vote: Proposal<V>? = none,
+}
+
+type Phase = preparing | voting
+
+// This node's own try at deciding the open slot.
+data Campaign<V> {
+  ballot: Ballot,
+  value: V,
+  adopted_from: Ballot? = none,  // the earlier vote that the value came from
+  phase: Phase = :preparing,
+  backers: List<NodeId> = [],  // those who have answered in this phase
+}
+
+pub type Log<V> {
+  pub readonly me: NodeId,
+  pub readonly node_count: Size,
+
+  // On disk.
+  pub readonly decisions: List<Decision<V>> = [],
+  pledges: Pledges<V> = Pledges {},
+
+  // In memory.
+  campaign: Campaign<V>? = none,
+}
+
+pub fn is_majority(count: Size, node_count: Size) -> Bool { 2 * count > node_count }
+
+pub fn Log.new<V>(me: NodeId, node_count: Size) -> Log<V> { Log { me, node_count } }
+
+pub fn Log.restart(edit self) { @campaign = none }
+
+// Starts a new campaign for the open slot. Another value may win it.
+pub fn Log.propose<V: Copy>(edit self, take value: V) -> Outgoing<V> {
+  @pledges.highest_round += 1
+  ballot = Ballot { round: @pledges.highest_round, node: @me }
+  @campaign = Campaign { ballot, value }
+  @say(:everyone, :prepare(ballot))
+}
+
+// Asks the others for the open slot's value, in case this node missed it.
+pub fn Log.ask_for_news<V: Copy>(edit self) -> Outgoing<V> { @say(:everyone, :waiting) }
+
+pub fn Log.receive<V: Copy + Owned>(edit self, message: Message<V>) -> Outgoing<V>? {
+  if message.slot > @decisions.size { return @say(:sender, :waiting) }
+  if message.slot < @decisions.size {
+    is_question = message.body is :prepare(_) | :accept(_) | :waiting
+    return if is_question { @pass_on(message.slot) } else { none }
+  }
+
+  match message.body {
+    :prepare(ballot) => @on_prepare(ballot)
+    :promise(ballot, last_vote) => @on_promise(message.author, ballot, last_vote)
+    :accept(proposal) => @on_accept(proposal)
+    :vote(ballot) => @on_vote(message.author, ballot)
+    :outbid(ballot) => {
+      @pledges.highest_round = max(@pledges.highest_round, ballot.round)
+      none
+    }
+    :decided(value) => {
+      @close_slot(Decision { value, announcer: message.author })
+      @say(:sender, :waiting)  // The sender may know the next slot too.
+    }
+    :waiting => none
+  }
+}
+
+fn Log.on_prepare<V: Copy>(edit self, ballot: Ballot) -> Outgoing<V> {
+  if @pledges.promised is some(promised) and not ballot.is_above(promised) {
+    return @say(:sender, :outbid(promised))
+  }
+
+  @pledges.promised = ballot
+  @pledges.highest_round = max(@pledges.highest_round, ballot.round)
+  @say(:sender, :promise(ballot, @pledges.last_vote))
+}
+
+fn Log.on_promise<V: Copy + Owned>(
+  edit self,
+  backer: NodeId,
+  ballot: Ballot,
+  last_vote: Proposal<V>?,
+) -> Outgoing<V>? {
+  edit campaign = @campaign else return none
+  if not campaign.awaits(backer, ballot, :preparing) { return none }
+  campaign.backers.push(backer)
+
+  // The latest earlier vote may already have won, so its value replaces this node's own.
+  if last_vote is some(vote) and vote.ballot.is_above(campaign.adopted_from) {
+    campaign.adopted_from = vote.ballot
+    campaign.value = vote.value
+  }
+
+  if not is_majority(campaign.backers.size, @node_count) { return none }
+  campaign.phase = :voting
+  campaign.backers = []
+  proposal = Proposal { ballot, value: campaign.value }
+  @say(:everyone, :accept(proposal))
+}
+
+fn Log.on_accept<V: Copy + Owned>(edit self, proposal: Proposal<V>) -> Outgoing<V> {
+  if @pledges.promised is some(promised) and promised.is_above(proposal.ballot) {
+    return @say(:sender, :outbid(promised))
+  }
+
+  @pledges.promised = proposal.ballot
+  @pledges.last_vote = proposal
+  @say(:sender, :vote(proposal.ballot))
+}
+
+fn Log.on_vote<V: Copy>(edit self, backer: NodeId, ballot: Ballot) -> Outgoing<V>? {
+  edit campaign = @campaign else return none
+  if not campaign.awaits(backer, ballot, :voting) { return none }
+  campaign.backers.push(backer)
+  if not is_majority(campaign.backers.size, @node_count) { return none }
+
+  value = copy campaign.value
+  announcement = @say(:everyone, :decided(value))
+  @close_slot(Decision { value, announcer: @me })
+  announcement
+}
+
+fn Campaign.awaits(self, backer: NodeId, ballot: Ballot, phase: Phase) -> Bool {
+  @ballot == ballot and @phase == phase and not @backers.has(backer)
+}
+
+fn Log.close_slot(edit self, take decision: Decision<V>) {
+  @decisions.push(decision)
+  @pledges = Pledges {}
+  @campaign = none
+}
+
+fn Log.pass_on<V: Copy>(self, slot: Size) -> Outgoing<V> {
+  decision = @decisions[slot]
+  message = Message { author: decision.announcer, slot, body: :decided(decision.value) }
+  Outgoing { to: :sender, message }
+}
+
+fn Log.say<V: Copy>(edit self, to: Audience, take body: Body<V>) -> Outgoing<V> {
+  Outgoing { to, message: Message { author: @me, slot: @decisions.size, body } }
+}
