@@ -1,0 +1,87 @@
+// One node's attempts at the first command that has no verdict yet, and the verdict that it would
+// propose.
+//
+// A node that dies can't write down why. So it notes on disk that an attempt is running before it
+// starts, and counts a failure if it finds that note when it restarts. A power cut during an
+// attempt looks just like a crash.
+import ./command { Command, NodeId, Verdict }
+import ./paxos { is_majority }
+import ./scratch { Scratch }
+import ./tracker { Tracker }
+
+// How many attempts at a command must fail before a node gives up. One is never enough.
+pub type AttemptLimit = Int where it >= 2
+
+// A node's word that it has given up on the command at this position in the log.
+pub data Testimony { witness: NodeId, position: Size }
+
+pub type Trial {
+  pub readonly me: NodeId,
+  pub readonly node_count: Size,
+  pub readonly limit: AttemptLimit,
+
+  // On disk.
+  pub readonly position: Size = 0,
+  failures: Map<Size, Size> = Map(),  // by position
+  pub readonly is_running: Bool = false,
+  finding: Verdict? = none,  // the result of an attempt that ran to its end
+
+  // In memory.
+  scratch: Scratch = Scratch(),
+  witnesses: List<NodeId> = [],
+}
+
+pub fn Trial.new(me: NodeId, node_count: Size, limit: AttemptLimit) -> Trial {
+  Trial { me, node_count, limit }
+}
+
+pub fn Trial.failures_at(self, position: Size) -> Size { @failures.get(position) else 0 }
+
+pub fn Trial.has_given_up_at(self, position: Size) -> Bool { @failures_at(position) >= @limit }
+
+// Starts an attempt at the command or runs its next step. Returns true if that finished the
+// attempt. If it fails with a Crash, the node is dead until it restarts.
+pub fn Trial.work(edit self, command: Command, tracker: Tracker) -> Bool {
+  if @finding is not none or @has_given_up_at(@position) { return false }
+  if not @is_running {
+    @is_running = true
+    return false
+  }
+
+  @finding = @scratch.advance(command, tracker, @me) else return false
+  @is_running = false
+  true
+}
+
+pub fn Trial.restart(edit self) {
+  if @is_running { @failures[@position] = @failures_at(@position) + 1 }
+  @is_running = false
+  @scratch = Scratch()
+  @witnesses = []
+}
+
+// What this node has to tell the others, and itself.
+pub fn Trial.testimony(self) -> Testimony? {
+  if @has_given_up_at(@position) { Testimony { witness: @me, position: @position } } else { none }
+}
+
+pub fn Trial.hear(edit self, testimony: Testimony) {
+  if testimony.position == @position { @witnesses.push_unique(testimony.witness) }
+}
+
+// The verdict that this node has grounds to propose. Having seen the command work outweighs any
+// testimony against it.
+pub fn Trial.verdict(self) -> Verdict? {
+  if @finding is not none { return @finding }
+  if is_majority(@witnesses.size, @node_count) { :quarantine(@witnesses) } else { none }
+}
+
+// Moves on once a verdict has been agreed, and throws away whatever this node's attempts made. An
+// attempt that's still running hasn't failed.
+pub fn Trial.move_on(edit self) {
+  @position += 1
+  @is_running = false
+  @finding = none
+  @scratch = Scratch()
+  @witnesses = []
+}

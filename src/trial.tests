@@ -1,0 +1,71 @@
+import ./command { Job }
+import ./scratch { Crash }
+
+const harmless = Command { id: 1, steps: [:add("roof"), :log("roof", 2)] }
+const poison = Command { id: 2, steps: [:add("door"), :crash([])] }
+
+// Works for this many turns, restarting after each crash. Returns how often it crashed.
+fn Trial.work_for(edit self, turns: Int, command: Command) -> Int {
+  var crashes = 0
+  for _ in 0..turns {
+    _ = @work(command, Tracker()) catch Crash(_) {
+      crashes += 1
+      @restart()
+      false
+    }
+  }
+
+  crashes
+}
+
+test "a node stops trying a command that keeps crashing it" {
+  limit = each(2, 3, 7)
+  var trial = Trial(1, 3, limit)
+  expect trial.work_for(100, poison) == limit
+  expect trial.testimony() == Testimony { witness: 1, position: 0 }
+  expect trial.verdict() is none
+}
+
+test "a power cut counts only during an attempt, and the next attempt starts afresh" {
+  var trial = Trial(0, 3, 2)
+  trial.restart()
+  _ = trial.work_for(3, harmless)
+  trial.restart()
+  trial.restart()
+  _ = trial.work_for(4, harmless)
+  trial.restart()
+  expect trial.failures_at(0) == 1 and trial.testimony() is none
+  expect trial.verdict() == :apply([Job { name: "roof", hours: 2 }])
+}
+
+test "failures at different commands don't add up" {
+  var trial = Trial(0, 1, 2)
+  for position in 0..3 {
+    expect trial.work_for(3, poison) == 1
+    expect trial.failures_at(position) == 1 and trial.testimony() is none
+    trial.move_on()
+  }
+}
+
+test "quarantine takes a majority of different witnesses against this same command" {
+  var trial = Trial(0, 4, 2)
+  trial.hear(Testimony { witness: 0, position: 0 })
+  trial.move_on()
+  for (witness, position) in [(1, 1), (1, 1), (2, 1), (3, 0), (3, 2)] {
+    trial.hear(Testimony { witness, position })
+  }
+
+  expect trial.verdict() is none
+  trial.hear(Testimony { witness: 3, position: 1 })
+  expect trial.verdict() == :quarantine([1, 2, 3])
+}
+
+test "an attempt that a verdict overtakes isn't a failure, and leaks nothing into the next" {
+  var trial = Trial(0, 3, 2)
+  _ = trial.work_for(2, poison)
+  trial.move_on()
+  _ = trial.work_for(4, harmless)
+  trial.restart()
+  expect trial.failures_at(0) == 0 and trial.failures_at(1) == 0
+  expect trial.verdict() == :apply([Job { name: "roof", hours: 2 }])
+}
