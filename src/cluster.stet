@@ -1,0 +1,48 @@
+// The nodes, and the packets on their way between them. Its caller chooses what happens next, so
+// packets can be lost, repeated or reordered, and a node can restart at any point.
+import ./command { Command, NodeId }
+import ./node { Node, Payload, Send }
+import ./trial { AttemptLimit }
+
+pub data Packet { from: NodeId, to: NodeId, payload: Payload }
+
+pub type Cluster { pub readonly nodes: List<Node>, pub readonly packets: List<Packet> = [] }
+
+pub fn Cluster.new(node_count: Size, limit: AttemptLimit) -> Cluster {
+  Cluster { nodes: List.filled_by(node_count, me => Node(me, node_count, limit)) }
+}
+
+pub fn Cluster.request(edit self, node: NodeId, command: Command) {
+  if @nodes[node].on_request(command) is some(send) { @post(node, node, send) }
+}
+
+// Fails with a Crash if the command kills the node, which then has to restart.
+pub fn Cluster.work(edit self, node: NodeId) {
+  if @nodes[node].work() is some(send) { @post(node, node, send) }
+}
+
+pub fn Cluster.fire_timer(edit self, node: NodeId) {
+  for send in @nodes[node].on_timer() { @post(node, node, send) }
+}
+
+pub fn Cluster.restart(edit self, node: NodeId) { @nodes[node].restart() }
+
+// The packet stays in the network until it's discarded, so it can arrive again.
+pub fn Cluster.deliver(edit self, at: Size) {
+  packet = @packets[at]
+  (from, to) = (packet.from, packet.to)
+  if @nodes[to].on_payload(packet.payload) is some(reply) { @post(to, from, reply) }
+}
+
+// The last packet takes this one's place.
+pub fn Cluster.discard(edit self, at: Size) { _ = @packets.swap_remove(at) }
+
+// `sender` is the node that `from` is answering.
+fn Cluster.post(edit self, from: NodeId, sender: NodeId, send: Send) {
+  match send.to {
+    :sender => @packets.push(Packet { from, to: sender, payload: send.payload })
+    :everyone => for to in 0..@nodes.size {
+      @packets.push(Packet { from, to, payload: send.payload })
+    }
+  }
+}

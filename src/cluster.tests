@@ -1,0 +1,106 @@
+import ./command { Casualty, Job, Verdict }
+import ./scratch { Crash }
+
+const add_roof = Command { id: 1, steps: [:add("roof")] }
+const poison = Command { id: 2, steps: [:log("roof", 5), :add("door"), :crash([])] }
+
+// Delivers every packet between these nodes, and loses the others.
+fn Cluster.flush(edit self, among: [NodeId]) {
+  while @packets.last() is some(packet) {
+    at = @packets.size - 1
+    if among.has(packet.from) and among.has(packet.to) { @deliver(at) }
+    @discard(at)
+  }
+}
+
+fn Cluster.commit(edit self, command: Command, among: [NodeId]) {
+  @request(among[0], command)
+  @flush(among)
+}
+
+// Lets these nodes run for long enough to do all that they can. A node that crashes restarts.
+fn Cluster.run(edit self, among: [NodeId]) {
+  for _ in 0..40 {
+    for node in among {
+      @work(node) catch Crash(_) { @restart(node) }
+      @fire_timer(node)
+      @flush(among)
+    }
+  }
+}
+
+fn Cluster.verdicts_on(self, node: NodeId) -> List<Verdict> {
+  @nodes[node].tracker.outcomes.map(outcome => outcome.verdict)
+}
+
+test "a crashing command is quarantined, and those committed behind it still get verdicts" {
+  var cluster = Cluster(3, 2)
+  needs_door = Command { id: 3, steps: [:log("door", 1)] }
+  for command in [add_roof, poison, needs_door, Command { id: 4, steps: [:log("roof", 1)] }] {
+    cluster.commit(command, [0, 1, 2])
+  }
+
+  cluster.run([0, 1, 2])
+  for node in 0..3 {
+    verdicts = cluster.verdicts_on(node)
+    expect verdicts[1] is :quarantine(_)
+    expect verdicts[2] == :reject(:depends_on(Casualty { id: 2, quarantined: 2 }, :job("door")))
+    expect cluster.nodes[node].tracker.jobs.values() == [Job { name: "roof", hours: 1 }]
+  }
+}
+
+test "a minority can't quarantine, and a node that was away never has to crash" {
+  var cluster = Cluster(5, 2)
+  cluster.commit(Command { id: 1, steps: [:crash([])] }, [0, 1, 2])
+  cluster.run([0, 1])
+  expect cluster.verdicts_on(0) == [] and cluster.verdicts_on(1) == []
+  cluster.run([0, 1, 2])
+  cluster.fire_timer(4)
+  cluster.flush([0, 4])
+  expect cluster.verdicts_on(4) is [:quarantine(witnesses)] and witnesses.sorted() == [0, 1, 2]
+  expect cluster.nodes[4].trial.failures_at(0) == 0
+}
+
+test "a node that ran the command to its end drops the effects if the others quarantined it" {
+  var cluster = Cluster(3, 2)
+  cluster.commit(Command { id: 1, steps: [:add("roof"), :crash([1, 2])] }, [0, 1, 2])
+  cluster.run([0])
+  expect cluster.nodes[0].trial.verdict() == :apply([Job { name: "roof" }])
+  cluster.run([1, 2])
+  cluster.run([0, 1, 2])
+  expect cluster.verdicts_on(0) is [:quarantine(_)] and cluster.nodes[0].tracker.jobs.is_empty()
+}
+
+test "a node that gave up on a command applies it without running it if another got through" {
+  var cluster = Cluster(3, 2)
+  cluster.commit(Command { id: 1, steps: [:add("roof"), :crash([1, 2])] }, [0, 1, 2])
+  cluster.run([1])
+  cluster.run([2])
+  cluster.run([0, 1])
+  cluster.run([1, 2])
+  for node in cluster.nodes { expect node.tracker.jobs.values() == [Job { name: "roof" }] }
+  expect cluster.nodes[2].trial.failures_at(0) == 2
+}
+
+test "power cuts quarantine a harmless command only if they spoil every attempt on a majority" {
+  var cluster = Cluster(3, 3)
+  cuts = each(2, 3)
+  cluster.commit(add_roof, [0, 1, 2])
+  for node in [0, 1] {
+    for _ in 0..cuts {
+      cluster.work(node)
+      cluster.restart(node)
+    }
+  }
+
+  cluster.run([0, 1])
+  expect cluster.verdicts_on(0) is [verdict] and (verdict is :quarantine(_)) == (cuts == 3)
+}
+
+test "a command that's sent again, to a node that missed it, is committed once" {
+  var cluster = Cluster(3, 2)
+  cluster.commit(add_roof, [0, 1])
+  cluster.commit(add_roof, [2, 1])
+  cluster.commit(add_roof, [2, 1])
+  expect cluster.nodes.all(node => node.commands.decisions.size == 1)
+}

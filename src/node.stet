@@ -1,0 +1,118 @@
+// The rules that each node follows. There are two logs: one puts the commands in order, and the
+// other has a verdict for each, at the same position. Committing a command changes no record, so
+// it's always safe. Only its verdict does that.
+//
+// A node has no clock and no network. It takes one event at a time and returns what to send, and
+// what it writes to disk is safe before anything is sent.
+import ./command { Command, CommandId, NodeId, Verdict }
+import ./paxos { Audience, Log, Message, Outgoing }
+import ./tracker { Outcome, Tracker }
+import ./trial { AttemptLimit, Testimony, Trial }
+
+pub type Payload = commands(Message<Command>) | verdicts(Message<Verdict>) | testimony(Testimony)
+pub data Send { to: Audience, payload: Payload }
+
+pub type Node {
+  pub readonly commands: Log<Command>,
+  pub readonly verdicts: Log<Verdict>,
+  pub readonly trial: Trial,
+
+  // On disk.
+  pub readonly tracker: Tracker = Tracker(),
+  committed: Set<CommandId> = Set(),
+
+  // In memory.
+  heard_campaign: Bool = false,  // for a verdict, since the timer last fired
+}
+
+pub fn Node.new(me: NodeId, node_count: Size, limit: AttemptLimit) -> Node {
+  Node {
+    commands: Log<Command>(me, node_count),
+    verdicts: Log<Verdict>(me, node_count),
+    trial: Trial(me, node_count, limit),
+  }
+}
+
+pub fn Node.has_committed(self, id: CommandId) -> Bool { @committed.has(id) }
+
+// Comes back from a crash or a power cut, with only what's on disk.
+pub fn Node.restart(edit self) {
+  @commands.restart()
+  @verdicts.restart()
+  @trial.restart()
+  @heard_campaign = false
+}
+
+// A client asks for a command to be committed, and asks again, of any node, until it is. That can't
+// commit it twice, because a node knows every slot before the one that it proposes for.
+pub fn Node.on_request(edit self, command: Command) -> Send? {
+  if @has_committed(command.id) { return none }
+  about_commands(@commands.propose(command))
+}
+
+pub fn Node.on_payload(edit self, payload: Payload) -> Send? {
+  var reply: Send? = none
+  match payload {
+    :commands(message) => {
+      if @commands.receive(message) is some(outgoing) { reply = about_commands(outgoing) }
+      if @commands.decisions.last() is some(decision) { @committed.add(decision.value.id) }
+    }
+    :verdicts(message) => {
+      if message.body is :prepare(_) | :accept(_) { @heard_campaign = true }
+      if @verdicts.receive(message) is some(outgoing) { reply = about_verdicts(outgoing) }
+    }
+    :testimony(testimony) => @trial.hear(testimony)
+  }
+
+  @settle_next()
+  reply
+}
+
+// Spends a moment on the command that's on trial, and fails with a Crash if that kills the node.
+pub fn Node.work(edit self) -> Send? {
+  decision = try @commands.decisions.get(@trial.position)
+  is_my_turn = decision.announcer == @trial.me
+  has_finished = @trial.work(decision.value, @tracker)
+
+  // Everyone finishes at about the same time, so the others leave it to their timers.
+  if has_finished and is_my_turn { @propose_verdict() } else { none }
+}
+
+// Repeats whatever may have been lost. It should fire at uneven intervals, each long enough for a
+// campaign to finish.
+pub fn Node.on_timer(edit self) -> List<Send> {
+  var sends: List<Send> = [
+    about_commands(@commands.ask_for_news()),
+    about_verdicts(@verdicts.ask_for_news()),
+  ]
+
+  if @trial.testimony() is some(testimony) {
+    sends.push(Send { to: :everyone, payload: :testimony(testimony) })
+  }
+
+  if not @heard_campaign and @propose_verdict() is some(send) { sends.push(send) }
+  @heard_campaign = false
+  sends
+}
+
+fn Node.propose_verdict(edit self) -> Send? {
+  // If the log is further on, the verdict is in and only the command is still to arrive.
+  if @verdicts.decisions.size != @trial.position { return none }
+  about_verdicts(@verdicts.propose(try @trial.verdict()))
+}
+
+// A message decides at most one slot, so it can make at most one command ready.
+fn Node.settle_next(edit self) {
+  command = @commands.decisions.get(@trial.position) else return
+  verdict = @verdicts.decisions.get(@trial.position) else return
+  @tracker.settle(Outcome { command: command.value, verdict: verdict.value })
+  @trial.move_on()
+}
+
+fn about_commands(take outgoing: Outgoing<Command>) -> Send {
+  Send { to: outgoing.to, payload: :commands(outgoing.message) }
+}
+
+fn about_verdicts(take outgoing: Outgoing<Verdict>) -> Send {
+  Send { to: outgoing.to, payload: :verdicts(outgoing.message) }
+}
