@@ -1,0 +1,53 @@
+test "reads every kind of line" {
+  text = """
+    # A comment, and then a blank line.
+
+    first: add bug#7;assign  bug#7 zoë  # Only a word that starts with the sign starts a comment.
+    cut 1 3 for 50
+    log bug#7 2; after first; crash on 2 3; finish bug#7; crash
+    isolate 2 for 1000000
+    wait 1
+    """
+
+  script = parse(text, 3)
+  expect script.actions == [
+    :submit(Command { id: 3, steps: [:add("bug#7"), :assign("bug#7", "zoë")] }),
+    :cut(Outage { nodes: [0, 2], ticks: 50 }),
+    :submit(Command {
+      id: 5,
+      after: [3],
+      steps: [:log("bug#7", 2), :crash([1, 2]), :finish("bug#7"), :crash([])],
+    }),
+    :isolate(Outage { nodes: [1], ticks: 1_000_000 }),
+    :wait(1),
+  ]
+
+  expect script.sources.get(3) == "first: add bug#7;assign bug#7 zoë"
+}
+
+fn complaint(text: Str) -> Text {
+  _ = parse(text, 3) catch e { return "{e.line}: {e.message}" }
+  "accepted"
+}
+
+test complaint {
+  ""                     => "accepted"
+  "add a\r\n\tadd b\r\n" => "accepted"
+  "\nfly a"              => "2: expected a step: add, assign, log, finish, crash or after"
+  "assign a"             => "1: expected assign JOB PERSON"
+  "add a;"               => "1: a step is empty"
+  "x:"                   => "1: a step is empty"
+  ": add a"              => "1: expected a label before the colon"
+  "x: add a\nx: add b"   => "2: line 1 is already labeled x"
+  "x: after x; add a"    => "1: no earlier command is labeled x"
+  "after"                => "1: expected after LABEL..."
+  "crash on"             => "1: expected crash, or crash on NODE..."
+  "crash on 0"           => "1: expected a node from 1 to 3, not 0"
+  "cut 4 for 1"          => "1: expected a node from 1 to 3, not 4"
+  "cut for 1"            => "1: expected cut NODE... for TICKS"
+  "isolate 1 2 3"        => "1: expected isolate NODE... for TICKS"
+  "wait"                 => "1: expected wait TICKS"
+  "wait 1000001"         => "1: expected a number of ticks from 1 to 1000000, not 1000001"
+  "log a 0"              => "1: expected a whole number of hours from 1 up, not 0"
+  "add \u{1b}[2J"        => "1: this line has a control character"
+}
