@@ -1,0 +1,132 @@
+// Puts a run into words.
+import unicode
+import ./command { Casualty, CommandId, Job, Need, NodeId, Reason }
+import ./script { Script }
+import ./simulation { Event, Run }
+import ./tracker { Outcome, Tracker }
+
+// Why a node's attempts at a command failed.
+data Deaths { crashes: Int = 0, power_cuts: Int = 0 }
+
+// The quarantine list, the rejections and the final records. If the run was called off, they come
+// from the replica that got furthest.
+pub fn summary(run: Run, script: Script) -> Text {
+  furthest = run.cluster.nodes.max_by(node => node.tracker.outcomes.size) else panic("no nodes")
+  tracker = furthest.tracker
+  deaths = count_deaths(run.events)
+  var quarantined = List<Text>(), rejected = List<Text>(), unsettled = copy script.sources
+  var applied = 0
+  for outcome in tracker.outcomes {
+    id = outcome.command.id
+    heading = "line {id}: {script.sources[id]}"
+    match outcome.verdict {
+      :apply(_) => applied += 1
+      :reject(reason) => rejected.push("{heading}\n    {explain(reason)}")
+      :quarantine(witnesses) => {
+        evidence = witnesses.sorted().map(node => {
+          "\n    node {node + 1} gave up after {deaths[(id, node)].in_words()}"
+        })
+
+        quarantined.push(heading + evidence.join(""))
+      }
+    }
+  }
+
+  settled = Set.of(tracker.outcomes.map(outcome => outcome.command.id))
+  unsettled.retain((id, _) => not settled.has(id))
+
+  var text = script.sources.size.with_noun("command", "commands")
+  text += ": {applied.with_commas()} applied, {quarantined.size.with_commas()} quarantined"
+  text += ", {rejected.size.with_commas()} rejected.\n"
+  text += fault_counts(run)
+  text += section("Quarantined", quarantined)
+  text += section("Rejected", rejected)
+  if not unsettled.is_empty() {
+    text += section("No verdict", unsettled.map((id, source) => "line {id}: {source}"))
+  }
+
+  text + section("Records ({holders(run, tracker)})", job_table(tracker.jobs.values()))
+}
+
+fn section(title: Str, items: [Text]) -> Text {
+  if items.is_empty() { return "\n{title}\n  none\n" }
+  "\n{title}\n" + items.map(item => "  {item}\n").join("")
+}
+
+fn fault_counts(run: Run) -> Text {
+  crashes = run.events.count(event => event.what is :crashed(_)).with_noun("crash", "crashes")
+  cuts = run.events.count(event => event.what is :lost_power(_))
+  ticks = run.ticks.with_noun("tick", "ticks")
+  "{crashes} and {cuts.with_noun("power cut", "power cuts")} in {ticks}.\n"
+}
+
+fn count_deaths(events: [Event]) -> Map<(CommandId, NodeId), Deaths> {
+  var deaths = Map<(CommandId, NodeId), Deaths>()
+  for event in events {
+    if event.what is :crashed(id) {
+      deaths.get_or_insert((id, event.node), Deaths {}).crashes += 1
+    }
+
+    if event.what is :lost_power(some(id)) {
+      deaths.get_or_insert((id, event.node), Deaths {}).power_cuts += 1
+    }
+  }
+
+  deaths
+}
+
+fn Deaths.in_words(self) -> Text {
+  var causes = List<Text>()
+  if @crashes > 0 { causes.push(@crashes.with_noun("crash", "crashes")) }
+  if @power_cuts > 0 {
+    causes.push(@power_cuts.with_noun("power cut", "power cuts"))
+  }
+
+  causes.join(" and ")
+}
+
+fn explain(reason: Reason) -> Text {
+  match reason {
+    :depends_on(casualty, some(need)) => "needs {name_need(need)} from {name_casualty(casualty)}"
+    :depends_on(casualty, none) => "comes after {name_casualty(casualty)}"
+    :not_applied(id) => "comes after line {id}, which wasn't applied"
+    :missing(:job(job)) => "there's no job {job}"
+    :missing(:owner(job)) => "{job} has no owner"
+    :already_exists(job) => "there's already a job {job}"
+    :already_finished(job) => "{job} is already finished"
+    :too_many_hours(job) => "{job} would have more hours than can be counted"
+  }
+}
+
+fn name_need(need: Need) -> Text {
+  match need {
+    :job(job) => "the job {job}"
+    :owner(job) => "an owner for {job}"
+  }
+}
+
+fn name_casualty(casualty: Casualty) -> Text {
+  if casualty.id == casualty.quarantined { return "line {casualty.id}, which was quarantined" }
+  "line {casualty.id}, which depended on quarantined line {casualty.quarantined}"
+}
+
+// Says which replicas really hold these records, by comparing them.
+fn holders(run: Run, tracker: Tracker) -> Text {
+  nodes = run.cluster.nodes
+  count = nodes.count(node => {
+    node.tracker.outcomes == tracker.outcomes and node.tracker.jobs == tracker.jobs
+  })
+
+  "held by {count} of {nodes.size.with_noun("replica", "replicas")}"
+}
+
+fn job_table(jobs: [Job]) -> List<Text> {
+  if jobs.is_empty() { return [] }
+  var rows: List<List<Text>> = [["JOB", "OWNER", "HOURS", "STATUS"]]
+  for job in jobs {
+    status = if job.is_finished { "finished" } else { "open" }
+    rows.push([job.name, job.owner else "-", "{job.hours}", status])
+  }
+
+  unicode.format_table(rows, [:left, :left, :right]).lines().map(line => "{line}")
+}
