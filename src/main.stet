@@ -15,6 +15,7 @@ data Options {
   power_cuts: PerThousand = 5,  // random power cuts in every 1000 ticks, on average
   loss: Percent = 2,            // the percentage of packets that are lost
   seed: Int = 1,                // the same seed repeats a run exactly
+  trace: Bool,                  // print a timeline first
 }
 
 Options is cli.Cli { script as "SCRIPT" }
@@ -43,7 +44,14 @@ fn main() -> u8 {
   }
 
   run = simulation.run(parsed.actions, settings)
-  io.with_stdout(add => add(report.summary(run, parsed))) catch e {
+  io.with_stdout(add => {
+    if options.trace {
+      for event in run.events { add(report.describe(event, run)) }
+      add("\n")
+    }
+
+    add(report.summary(run, parsed))
+  }) catch e {
     return complain(3, "the output is incomplete: {e}")
   }
 

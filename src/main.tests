@@ -80,6 +80,35 @@ test "the quarantine list tells crashes from power cuts" with scenarios {
   })
 }
 
+test "--trace prints a timeline first" with scenarios {
+  input = "add a\nadd a\nwait 50\ncrash\nwait 1\ncut 1 for 5\nisolate 1 for 2"
+  expected = """
+    node 1 tells the client that line 1 is committed
+    node 1 finishes trying line 1 on its scratch copy
+    node 1 tells the client that line 2 is committed
+    node 1 applies line 1
+    node 1 finishes trying line 2 on its scratch copy
+    node 1 rejects line 2
+    node 1 tells the client that line 4 is committed
+    node 1 loses power while trying line 4
+    node 1 is isolated
+    node 1 is no longer isolated
+    node 1 restarts
+    node 1 CRASHES while trying line 4
+    node 1 restarts
+    node 1 gives up on line 4
+    node 1 QUARANTINES line 4
+    """
+
+  with_tool(() => {
+    result = run_command("--trace --nodes 1 --attempts 2 --power-cuts 0", input: input)
+    (timeline, summary) = result.stdout.cut_text("\n\n")
+    expect timeline.starts_with("    12  node 1 tells")
+    expect timeline.lines().map(line => line[8..]) == expected.lines()
+    expect summary?.starts_with("3 commands") == true
+  })
+}
+
 test "a run that's called off lists what's left, and exits with 1" with scenarios {
   with_tool(() => {
     result = run_command("--loss 100", input: "add a")

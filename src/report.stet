@@ -48,6 +48,33 @@ pub fn summary(run: Run, script: Script) -> Text {
   text + section("Records ({holders(run, tracker)})", job_table(tracker.jobs.values()))
 }
 
+// One line of the timeline.
+pub fn describe(event: Event, run: Run) -> Text {
+  what = match event.what {
+    :committed(id) => "tells the client that line {id} is committed"
+    :finished_attempt(id) => "finishes trying line {id} on its scratch copy"
+    :crashed(id) => "CRASHES while trying line {id}"
+    :lost_power(some(id)) => "loses power while trying line {id}"
+    :lost_power(none) => "loses power"
+    :restarted => "restarts"
+    :gave_up(id) => "gives up on line {id}"
+    :isolated => "is isolated"
+    :rejoined => "is no longer isolated"
+    :settled(position) => name_outcome(run.cluster.nodes[event.node].tracker.outcomes[position])
+  }
+
+  tick = "{event.tick}"
+  "{tick.pad_start(6)}  node {event.node + 1} {what}\n"
+}
+
+fn name_outcome(outcome: Outcome) -> Text {
+  match outcome.verdict {
+    :apply(_) => "applies line {outcome.command.id}"
+    :reject(_) => "rejects line {outcome.command.id}"
+    :quarantine(_) => "QUARANTINES line {outcome.command.id}"
+  }
+}
+
 fn section(title: Str, items: [Text]) -> Text {
   if items.is_empty() { return "\n{title}\n  none\n" }
   "\n{title}\n" + items.map(item => "  {item}\n").join("")
