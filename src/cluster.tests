@@ -97,6 +97,20 @@ test "power cuts quarantine a harmless command only if they spoil every attempt 
   expect cluster.verdicts_on(0) is [verdict] and (verdict is :quarantine(_)) == (cuts == 3)
 }
 
+test "the others finish a committed command if the only node that knew of it disappears" {
+  var cluster = Cluster(3, 2)
+  cluster.request(0, add_roof)
+  while not cluster.nodes[0].has_committed(1) {
+    cluster.deliver(0)
+    cluster.discard(0)
+  }
+
+  cluster.flush([])
+  expect not cluster.nodes[1].has_committed(1) and not cluster.nodes[2].has_committed(1)
+  cluster.run([1, 2])
+  expect cluster.verdicts_on(1) is [:apply(_)]
+}
+
 test "a command that's sent again, to a node that missed it, is committed once" {
   var cluster = Cluster(3, 2)
   cluster.commit(add_roof, [0, 1])

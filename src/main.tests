@@ -2,15 +2,21 @@
 import server/scenarios { CommandResult, run_command, start_command }
 
 const office: [u8] = embed "../examples/office.txt"
+const split: [u8] = embed "../examples/split.txt"
 
 fn with_tool(scene: fn()) {
-  scenarios.run(main, autostart: false, files: [("office.txt", office)], scene)
+  scenarios.run(
+    main,
+    autostart: false,
+    files: [("office.txt", office), ("split.txt", split)],
+    scene,
+  )
 }
 
 test "the example prints its quarantine list, its rejections and its records" with scenarios {
   expected = """
     8 commands: 4 applied, 1 quarantined, 3 rejected.
-    9 crashes and 2 power cuts in 381 ticks.
+    9 crashes and 2 power cuts in 352 ticks.
 
     Quarantined
       line 7: import: add payroll; log website 40; crash; assign payroll bob
@@ -34,6 +40,17 @@ test "the example prints its quarantine list, its rejections and its records" wi
 
   with_tool(() => {
     expect run_command("office.txt") == CommandResult { stdout: "{expected}\n" }
+  })
+}
+
+test "in the other example, a node runs a command to its end and keeps none of it" with scenarios {
+  with_tool(() => {
+    output = run_command("split.txt --trace").stdout
+    expect output.contains("node 1 finishes trying line 5 on its scratch copy")
+    expect output.contains("node 1 QUARANTINES line 5")
+    expect output.ends_with(
+      "3 of 3 replicas)\n  JOB      OWNER  HOURS  STATUS\n  website  -          0  open\n"
+    )
   })
 }
 

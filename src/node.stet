@@ -20,9 +20,6 @@ pub type Node {
   // On disk.
   pub readonly tracker: Tracker = Tracker(),
   committed: Set<CommandId> = Set(),
-
-  // In memory.
-  heard_campaign: Bool = false,  // for a verdict, since the timer last fired
 }
 
 pub fn Node.new(me: NodeId, node_count: Size, limit: AttemptLimit) -> Node {
@@ -40,7 +37,6 @@ pub fn Node.restart(edit self) {
   @commands.restart()
   @verdicts.restart()
   @trial.restart()
-  @heard_campaign = false
 }
 
 // A client asks for a command to be committed, and asks again, of any node, until it is. That can't
@@ -58,7 +54,6 @@ pub fn Node.on_payload(edit self, payload: Payload) -> Send? {
       if @commands.decisions.last() is some(decision) { @committed.add(decision.value.id) }
     }
     :verdicts(message) => {
-      if message.body is :prepare(_) | :accept(_) { @heard_campaign = true }
       if @verdicts.receive(message) is some(outgoing) { reply = about_verdicts(outgoing) }
     }
     :testimony(testimony) => @trial.hear(testimony)
@@ -75,7 +70,8 @@ pub fn Node.work(edit self) -> Send? {
   has_finished = @trial.work(decision.value, @tracker)
 
   // Everyone finishes at about the same time, so the others leave it to their timers.
-  if has_finished and is_my_turn { @propose_verdict() } else { none }
+  if not (has_finished and is_my_turn) { return none }
+  about_verdicts(@verdicts.propose(try @verdict_to_propose()))
 }
 
 // Repeats whatever may have been lost. It should fire at uneven intervals, each long enough for a
@@ -90,15 +86,15 @@ pub fn Node.on_timer(edit self) -> List<Send> {
     sends.push(Send { to: :everyone, payload: :testimony(testimony) })
   }
 
-  if not @heard_campaign and @propose_verdict() is some(send) { sends.push(send) }
-  @heard_campaign = false
+  if @commands.retry(none) is some(outgoing) { sends.push(about_commands(outgoing)) }
+  verdict = @verdict_to_propose()
+  if @verdicts.retry(verdict) is some(outgoing) { sends.push(about_verdicts(outgoing)) }
   sends
 }
 
-fn Node.propose_verdict(edit self) -> Send? {
+fn Node.verdict_to_propose(self) -> Verdict? {
   // If the log is further on, the verdict is in and only the command is still to arrive.
-  if @verdicts.decisions.size != @trial.position { return none }
-  about_verdicts(@verdicts.propose(try @trial.verdict()))
+  if @verdicts.decisions.size == @trial.position { @trial.verdict() } else { none }
 }
 
 // A message decides at most one slot, so it can make at most one command ready.

@@ -59,13 +59,17 @@ pub type Log<V> {
 
   // In memory.
   campaign: Campaign<V>? = none,
+  heard_campaign: Bool = false,  // anyone's, since the last `retry`
 }
 
 pub fn is_majority(count: Size, node_count: Size) -> Bool { 2 * count > node_count }
 
 pub fn Log.new<V>(me: NodeId, node_count: Size) -> Log<V> { Log { me, node_count } }
 
-pub fn Log.restart(edit self) { @campaign = none }
+pub fn Log.restart(edit self) {
+  @campaign = none
+  @heard_campaign = false
+}
 
 // Starts a new campaign for the open slot. Another value may win it.
 pub fn Log.propose<V: Copy>(edit self, take value: V) -> Outgoing<V> {
@@ -73,6 +77,14 @@ pub fn Log.propose<V: Copy>(edit self, take value: V) -> Outgoing<V> {
   ballot = Ballot { round: @pledges.highest_round, node: @me }
   @campaign = Campaign { ballot, value }
   @say(:everyone, :prepare(ballot))
+}
+
+// Starts a campaign, unless there has been one since the last call, which may yet finish. A node
+// with no value of its own proposes the one that it voted for, because that may have won without
+// any surviving node knowing.
+pub fn Log.retry<V: Copy + Owned>(edit self, take wish: V?) -> Outgoing<V>? {
+  if replace(edit @heard_campaign, false) { return none }
+  @propose(try (wish else @pledges.last_vote?.value))
 }
 
 // Asks the others for the open slot's value, in case this node missed it.
@@ -85,6 +97,7 @@ pub fn Log.receive<V: Copy + Owned>(edit self, message: Message<V>) -> Outgoing<
     return if is_question { @pass_on(message.slot) } else { none }
   }
 
+  if message.body is :prepare(_) | :accept(_) { @heard_campaign = true }
   match message.body {
     :prepare(ballot) => @on_prepare(ballot)
     :promise(ballot, last_vote) => @on_promise(message.author, ballot, last_vote)
