@@ -1,3 +1,5 @@
+import random
+import ./model
 import ./command { Casualty, Job, Verdict }
 import ./scratch { Crash }
 
@@ -117,4 +119,49 @@ test "a command that's sent again, to a node that missed it, is committed once" 
   cluster.commit(add_roof, [2, 1])
   cluster.commit(add_roof, [2, 1])
   expect cluster.nodes.all(node => node.commands.decisions.size == 1)
+}
+
+// There's no clock here. Anything may happen next, so a packet can arrive very late.
+test "many clients at once, on a hostile network, keep every rule" (seed: Int) {
+  var rng = random.new(seed)
+  size = rng.between(1, 5)
+  var cluster = Cluster(size, 2)
+  commands = model.random_commands(edit rng, 6, size)
+  for _ in 0..1500 {
+    node = rng.below(size)
+    match rng.below(50) {
+      0 => cluster.request(node, commands[rng.below(commands.size)])
+      1 => cluster.fire_timer(node)
+      2 => if rng.chance(0.3) { cluster.restart(node) }
+      3..=9 => cluster.work(node) catch Crash(_) { cluster.restart(node) }
+      else => if not cluster.packets.is_empty() {
+        at = rng.below(cluster.packets.size)
+        if rng.chance(0.9) { cluster.deliver(at) }
+        if rng.chance(0.9) { cluster.discard(at) }
+      }
+    }
+  }
+
+  // Then the network recovers, and the clients keep asking.
+  everyone = List.filled_by(size, node => NodeId(node))
+  cluster.run(everyone)
+  for command in commands {
+    // One request may be outbid, and the next may finish another's campaign.
+    for _ in 0..3 { cluster.commit(command, everyone) }
+  }
+
+  cluster.run(everyone)
+
+  outcomes = cluster.nodes[0].tracker.outcomes
+  expect outcomes.map(outcome => outcome.command).sorted_by(command => command.id) == commands
+  for node in cluster.nodes {
+    expect node.tracker.outcomes == outcomes
+    model.expect_matches_model(node.tracker)
+  }
+
+  for position, outcome in outcomes {
+    if outcome.verdict is :quarantine(_) {
+      expect cluster.nodes.count(node => node.trial.failures_at(position) == 2) > size / 2
+    }
+  }
 }

@@ -1,3 +1,4 @@
+import ./model
 import ./command { Job }
 import ./script
 
@@ -55,4 +56,59 @@ test "the seed decides the whole run" {
   events = run_script("add a\ncrash", rough).events
   expect events == run_script("add a\ncrash", rough).events
   expect events != run_script("add a\ncrash", Settings { ..rough, seed: 2 }).events
+}
+
+fn random_outage(edit rng: random.Rng, node_count: Size) -> Outage {
+  nodes = List.filled_by(rng.between(1, 3), _ => NodeId(rng.below(node_count)))
+  Outage { nodes, ticks: rng.between(1, 300) }
+}
+
+// Counts from the simulation's own record, and not from anything that the nodes say.
+fn Run.deaths(self, node: NodeId, id: CommandId) -> Int {
+  @events.count(event => {
+    event.node == node and (event.what == :crashed(id) or event.what == :lost_power(id))
+  })
+}
+
+test "random scripts under random faults keep every rule" (seed: Int) {
+  var rng = random.new(seed)
+  settings = Settings {
+    node_count: rng.between(1, 5),
+    attempts: rng.between(2, 3),
+    loss: rng.below(25),
+    power_cuts: rng.below(60),
+    seed,
+  }
+
+  commands = model.random_commands(edit rng, 15, settings.node_count)
+  var actions = List<Action>()
+  for command in commands {
+    actions.push(:submit(command))
+    if rng.chance(0.3) { actions.push(:wait(rng.between(1, 20))) }
+    if rng.chance(0.15) {
+      actions.push(:cut(random_outage(edit rng, settings.node_count)))
+    }
+
+    if rng.chance(0.15) {
+      actions.push(:isolate(random_outage(edit rng, settings.node_count)))
+    }
+  }
+
+  ran = run(actions, settings)
+  expect ran.is_complete
+  outcomes = ran.cluster.nodes[0].tracker.outcomes
+  expect outcomes.map(outcome => outcome.command) == commands
+  for node in ran.cluster.nodes {
+    expect node.tracker.outcomes == outcomes
+    model.expect_matches_model(node.tracker)
+  }
+
+  for outcome in outcomes {
+    deaths = List.filled_by(settings.node_count, node => ran.deaths(node, outcome.command.id))
+    expect deaths.all(count => count <= settings.attempts)
+    if outcome.verdict is :quarantine(witnesses) {
+      expect Set.of(witnesses).size > settings.node_count / 2
+      expect witnesses.all(node => deaths[node] == settings.attempts)
+    }
+  }
 }

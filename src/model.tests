@@ -1,0 +1,102 @@
+// A plain, unreplicated job tracker to compare the real one with, and random commands to give both.
+// It shares only types with the real code.
+import random
+import ./command { Casualty, Command, Job, Need, NodeId, Reason }
+import ./tracker { Outcome, Tracker }
+
+// Few names, so that commands often depend on each other.
+pub fn random_commands(edit rng: random.Rng, count: Size, node_count: Size) -> List<Command> {
+  everyone = List.filled_by(node_count, node => NodeId(node))
+  var commands = List<Command>()
+  for id in 0..count {
+    var command = Command { id, steps: [] }
+    if id > 0 and rng.chance(0.15) { command.after.push(rng.below(id)) }
+    for _ in 0..rng.between(1, 3) {
+      job = "job{rng.below(4)}"
+      command.steps.push(match rng.below(12) {
+        0..=3 => :add(job)
+        4 | 5 => :assign(job, "person{id}")
+        6..=8 => :log(job, id + 1)
+        9 => :finish(job)
+        10 => :crash([])
+        else => :crash(everyone.filter(_ => rng.chance(0.6)))
+      })
+    }
+
+    commands.push(command)
+  }
+
+  commands
+}
+
+// Checks each verdict and the final records. The model takes the quarantines as given, since those
+// depend on the faults, and works out all the rest.
+pub fn expect_matches_model(tracker: Tracker) {
+  var jobs = List<Job>()
+  for at, outcome in tracker.outcomes {
+    if outcome.verdict is :quarantine(_) { continue }
+    var draft = copy jobs
+    reason = carry_out(edit draft, outcome.command, tracker.outcomes[..at])
+    if reason is some(expected) {
+      expect outcome.verdict == :reject(expected)
+    } else {
+      expect outcome.verdict is :apply(_)
+      expect not outcome.command.steps.has(:crash([]))
+      jobs = draft
+    }
+  }
+
+  expect tracker.jobs.values().sorted_by(job => job.name) == jobs.sorted_by(job => job.name)
+}
+
+fn carry_out(edit jobs: List<Job>, command: Command, earlier: [Outcome]) -> Reason? {
+  for id in command.after {
+    other = earlier.first_where(outcome => outcome.command.id == id) else return :not_applied(id)
+    if as_casualty(other) is some(casualty) { return :depends_on(casualty, none) }
+    if other.verdict is not :apply(_) { return :not_applied(id) }
+  }
+
+  for step in command.steps {
+    match step {
+      :add(name) => {
+        if jobs.any(job => job.name == name) { return :already_exists(name) }
+        jobs.push(Job { name })
+      }
+      :assign(name, _) | :log(name, _) | :finish(name) => {
+        at = jobs.find_where(job => job.name == name) else return blame(:job(name), earlier)
+        if jobs[at].is_finished { return :already_finished(name) }
+        if step is :assign(_, owner) { jobs[at].owner = owner }
+        if step is :log(_, hours) { jobs[at].hours += hours }
+        if step is :finish(_) {
+          if jobs[at].owner is none { return blame(:owner(name), earlier) }
+          jobs[at].is_finished = true
+        }
+      }
+      :crash(_) => {}
+    }
+  }
+
+  none
+}
+
+fn blame(need: Need, earlier: [Outcome]) -> Reason {
+  for outcome in reverse earlier {
+    would_have_met = outcome.command.steps.any(step => match need {
+      :job(name) => step == :add(name)
+      :owner(name) => step is :assign(job, _) and job == name
+    })
+
+    if would_have_met and as_casualty(outcome) is some(casualty) {
+      return :depends_on(casualty, need)
+    }
+  }
+
+  :missing(need)
+}
+
+fn as_casualty(outcome: Outcome) -> Casualty? {
+  id = outcome.command.id
+  if outcome.verdict is :quarantine(_) { return Casualty { id, quarantined: id } }
+  :reject(:depends_on(cause, _)) = outcome.verdict else return none
+  Casualty { ..cause, id }
+}
