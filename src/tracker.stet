@@ -12,12 +12,37 @@ pub type Tracker {
   // causes one, so a later command can still supply what was lost.
   lost: Map<Need, Casualty> = Map(),
 }
+  // The records hold all that the applied verdicts wrote, and nothing else.
+  claim every name: Text { @jobs.get(name) == last_applied(@outcomes, name) }
+
+// The job as the last verdict to apply a change to it left it.
+pub spec fn last_applied(outcomes: [Outcome], name: Text) -> Job? {
+  last = outcomes.last() else return none
+  before = last_applied(outcomes[..outcomes.size - 1], name)
+  if last.verdict is :apply(changes) { after_changes(before, changes, name) } else { before }
+}
+
+spec fn after_changes(before: Job?, changes: [Job], name: Text) -> Job? {
+  last = changes.last() else return before
+  if last.name == name { last } else { after_changes(before, changes[..changes.size - 1], name) }
+}
 
 pub fn Tracker.new() -> Tracker { Tracker {} }
 
 pub fn Tracker.settle(edit self, take outcome: Outcome) {
+  claim @outcomes == old @outcomes + [old outcome]
+
+  // A quarantined or rejected command leaves no partial changes behind.
+  claim if (old outcome).verdict is not :apply(_) { identical(@jobs, old @jobs) }
+
   if outcome.verdict is :apply(changes) {
-    for job in changes { @jobs[job.name] = job }
+    for at, job in changes {
+      invariant every name: Text {
+        @jobs.get(name) == after_changes(last_applied(@outcomes, name), changes[..at], name)
+      }
+
+      @jobs[job.name] = job
+    }
   }
 
   if outcome.casualty() is some(casualty) {
