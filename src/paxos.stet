@@ -38,15 +38,14 @@ data Pledges<V> {
   last_vote: Proposal<V>? = none,
 }
 
-type Phase = preparing | voting
-
-// This node's own try at deciding the open slot.
+// This node's own try at deciding the open slot. It collects promises until it has a majority,
+// which fixes its value, and then it collects votes.
 data Campaign<V> {
   ballot: Ballot,
   value: V,
   adopted_from: Ballot? = none,  // the earlier vote that the value came from
-  phase: Phase = :preparing,
-  backers: List<NodeId> = [],  // those who have answered in this phase
+  promisers: List<NodeId> = [],
+  voters: List<NodeId> = [],
 }
 
 pub type Log<V> {
@@ -120,20 +119,19 @@ fn Log.on_prepare<V: Copy>(edit self, ballot: Ballot) -> Outgoing<V> {
     return @say(:sender, :outbid(promised))
   }
 
-  @pledges.promised = ballot
-  @pledges.highest_round = max(@pledges.highest_round, ballot.round)
+  @pledges.promise(ballot)
   @say(:sender, :promise(ballot, @pledges.last_vote))
 }
 
 fn Log.on_promise<V: Copy + Owned>(
   edit self,
-  backer: NodeId,
+  promiser: NodeId,
   ballot: Ballot,
   last_vote: Proposal<V>?,
 ) -> Outgoing<V>? {
   edit campaign = @campaign else return none
-  if not campaign.awaits(backer, ballot, :preparing) { return none }
-  campaign.backers.push(backer)
+  if campaign.ballot != ballot or campaign.is_prepared(@node_count) { return none }
+  campaign.promisers.push_unique(promiser)
 
   // The latest earlier vote may already have won, so its value replaces this node's own.
   if last_vote is some(vote) and vote.ballot.is_above(campaign.adopted_from) {
@@ -141,9 +139,7 @@ fn Log.on_promise<V: Copy + Owned>(
     campaign.value = vote.value
   }
 
-  if not is_majority(campaign.backers.size, @node_count) { return none }
-  campaign.phase = :voting
-  campaign.backers = []
+  if not campaign.is_prepared(@node_count) { return none }
   proposal = Proposal { ballot, value: campaign.value }
   @say(:everyone, :accept(proposal))
 }
@@ -153,16 +149,16 @@ fn Log.on_accept<V: Copy + Owned>(edit self, proposal: Proposal<V>) -> Outgoing<
     return @say(:sender, :outbid(promised))
   }
 
-  @pledges.promised = proposal.ballot
+  @pledges.promise(proposal.ballot)
   @pledges.last_vote = proposal
   @say(:sender, :vote(proposal.ballot))
 }
 
-fn Log.on_vote<V: Copy>(edit self, backer: NodeId, ballot: Ballot) -> Outgoing<V>? {
+fn Log.on_vote<V: Copy>(edit self, voter: NodeId, ballot: Ballot) -> Outgoing<V>? {
   edit campaign = @campaign else return none
-  if not campaign.awaits(backer, ballot, :voting) { return none }
-  campaign.backers.push(backer)
-  if not is_majority(campaign.backers.size, @node_count) { return none }
+  if campaign.ballot != ballot or not campaign.is_prepared(@node_count) { return none }
+  campaign.voters.push_unique(voter)
+  if not is_majority(campaign.voters.size, @node_count) { return none }
 
   value = copy campaign.value
   announcement = @say(:everyone, :decided(value))
@@ -170,8 +166,11 @@ fn Log.on_vote<V: Copy>(edit self, backer: NodeId, ballot: Ballot) -> Outgoing<V
   announcement
 }
 
-fn Campaign.awaits(self, backer: NodeId, ballot: Ballot, phase: Phase) -> Bool {
-  @ballot == ballot and @phase == phase and not @backers.has(backer)
+fn Campaign.is_prepared(self, node_count: Size) -> Bool { is_majority(@promisers.size, node_count) }
+
+fn Pledges.promise(edit self, ballot: Ballot) {
+  @promised = ballot
+  @highest_round = max(@highest_round, ballot.round)
 }
 
 fn Log.close_slot(edit self, take decision: Decision<V>) {

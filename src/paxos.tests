@@ -86,6 +86,22 @@ test "a proposer that's far outbid succeeds at its second try" {
   expect group.values() == [[7], [7], []]
 }
 
+test "a voter that never saw the prepare retries with a high enough ballot" {
+  var group = group_of(3)
+  for _ in 0..5 { _ = group.logs[0].propose(7) }
+  group.propose(0, 7)
+  group.deliver_all(letter => match letter.message.body {
+    :prepare(_) => letter.to != 2
+    :vote(_) => false
+    else => true
+  })
+
+  expect group.logs[2].retry(none) is none  // The campaign that it heard may yet finish.
+  group.post(2, 2, group.logs[2].retry(none) else panic("it should retry"))
+  group.deliver_all(letter => letter.to != 0)
+  expect group.values() == [[], [7], [7]]
+}
+
 test "rival proposers agree, despite restarts and lost, late or repeated messages" (seed: u32) {
   var rng = random.new(seed)
   var group = group_of(rng.between(1, 5))
