@@ -1,6 +1,8 @@
 // One node's part in a replicated log. Each slot is decided by its own run of Paxos, and any node
 // may propose. A node only takes part in its first undecided slot, so one that's behind catches up
 // before it votes again.
+part proofs/paxos_rules
+
 import ./command { NodeId }
 
 pub data Ballot { round: Size, node: NodeId }
@@ -59,7 +61,25 @@ pub type Log<V> {
   // In memory.
   campaign: Campaign<V>? = none,
   heard_campaign: Bool = false,  // anyone's, since the last `retry`
+
+  // The node's whole past, for proofs. None of this exists when the program runs.
+  said: ProofOnly<List<Statement<V>>> = proof_only([]),
+  pub readonly heard: ProofOnly<List<Message<V>>> = proof_only([]),
 }
+  claim every s in @said { is_justified(s, @me, @node_count, @heard) }
+  claim every s in @said {
+    is_remembered(s, @decisions.size, @pledges, @campaign, @node_count)
+  }
+  claim every s in @said {
+    every t in @said { are_consistent(s, t, @node_count) }
+  }
+  claim are_sound(@pledges, @decisions.size, @heard)
+  claim if @campaign is some(campaign) {
+    campaign.ballot.node == @me
+      and campaign.ballot.round <= @pledges.highest_round
+      and is_backed(campaign, @decisions.size, @heard)
+  }
+  claim every slot, decision in @decisions { @knows(announcement_of(decision, slot)) }
 
 pub fn is_majority(count: Size, node_count: Size) -> Bool { 2 * count > node_count }
 
@@ -90,6 +110,7 @@ pub fn Log.retry<V: Copy + Owned>(edit self, take wish: V?) -> Outgoing<V>? {
 pub fn Log.ask_for_news<V: Copy>(edit self) -> Outgoing<V> { @say(:everyone, :waiting) }
 
 pub fn Log.receive<V: Copy + Owned>(edit self, message: Message<V>) -> Outgoing<V>? {
+  @heard = proof_only(@heard + [message])
   if message.slot > @decisions.size { return @say(:sender, :waiting) }
   if message.slot < @decisions.size {
     is_question = message.body is :prepare(_) | :accept(_) | :waiting
@@ -129,6 +150,8 @@ fn Log.on_promise<V: Copy + Owned>(
   ballot: Ballot,
   last_vote: Proposal<V>?,
 ) -> Outgoing<V>? {
+  proved require has_heard(@heard, promiser, @decisions.size, :promise(ballot, last_vote))
+
   edit campaign = @campaign else return none
   if campaign.ballot != ballot or campaign.is_prepared(@node_count) { return none }
   campaign.promisers.push_unique(promiser)
@@ -145,6 +168,8 @@ fn Log.on_promise<V: Copy + Owned>(
 }
 
 fn Log.on_accept<V: Copy + Owned>(edit self, proposal: Proposal<V>) -> Outgoing<V> {
+  proved require has_heard_of(@heard, @decisions.size, proposal)
+
   if @pledges.promised is some(promised) and promised.is_above(proposal.ballot) {
     return @say(:sender, :outbid(promised))
   }
@@ -155,6 +180,8 @@ fn Log.on_accept<V: Copy + Owned>(edit self, proposal: Proposal<V>) -> Outgoing<
 }
 
 fn Log.on_vote<V: Copy>(edit self, voter: NodeId, ballot: Ballot) -> Outgoing<V>? {
+  proved require has_heard(@heard, voter, @decisions.size, :vote(ballot))
+
   edit campaign = @campaign else return none
   if campaign.ballot != ballot or not campaign.is_prepared(@node_count) { return none }
   campaign.voters.push_unique(voter)
@@ -174,6 +201,8 @@ fn Pledges.promise(edit self, ballot: Ballot) {
 }
 
 fn Log.close_slot(edit self, take decision: Decision<V>) {
+  proved require @knows(announcement_of(decision, @decisions.size))
+
   @decisions.push(decision)
   @pledges = Pledges {}
   @campaign = none
@@ -186,5 +215,9 @@ fn Log.pass_on<V: Copy>(self, slot: Size) -> Outgoing<V> {
 }
 
 fn Log.say<V: Copy>(edit self, to: Audience, take body: Body<V>) -> Outgoing<V> {
-  Outgoing { to, message: Message { author: @me, slot: @decisions.size, body } }
+  proved require @may_say(body)
+
+  message = Message { author: @me, slot: @decisions.size, body }
+  @said = proof_only(@said + [Statement { message, campaign: @campaign }])
+  Outgoing { to, message }
 }
