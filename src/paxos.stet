@@ -1,7 +1,7 @@
 // One node's part in a replicated log. Each slot is decided by its own run of Paxos, and any node
 // may propose. A node only takes part in its first undecided slot, so one that's behind catches up
 // before it votes again.
-part proofs/paxos_rules
+part proofs/paxos_rules, proofs/paxos_agreement
 
 import ./command { NodeId }
 
