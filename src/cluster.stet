@@ -7,6 +7,28 @@ import ./trial { AttemptLimit }
 pub data Packet { from: NodeId, to: NodeId, payload: Payload }
 
 pub type Cluster { pub readonly nodes: List<Node>, pub readonly packets: List<Packet> = [] }
+  claim every id, node in @nodes {
+    node.commands.me == id
+      and node.commands.node_count == @nodes.size
+      and node.verdicts.me == id
+      and node.verdicts.node_count == @nodes.size
+  }
+
+  // Nothing is ever forged.
+  claim every packet in @packets { is_genuine(@nodes, packet.payload) }
+  claim every node in @nodes {
+    every payload: Payload {
+      if node.has_heard(payload) { is_genuine(@nodes, payload) }
+    }
+  }
+
+pub spec fn is_genuine(nodes: [Node], payload: Payload) -> Bool {
+  match payload {
+    :commands(m) => m.author < nodes.size and nodes[m.author].commands.has_said(m)
+    :verdicts(m) => m.author < nodes.size and nodes[m.author].verdicts.has_said(m)
+    :testimony(_) => true
+  }
+}
 
 pub fn Cluster.new(node_count: Size, limit: AttemptLimit) -> Cluster {
   Cluster { nodes: List.filled_by(node_count, me => Node(me, node_count, limit)) }
@@ -39,6 +61,8 @@ pub fn Cluster.discard(edit self, at: Size) { _ = @packets.swap_remove(at) }
 
 // `sender` is the node that `from` is answering.
 fn Cluster.post(edit self, from: NodeId, sender: NodeId, send: Send) {
+  proved require is_genuine(@nodes, send.payload)
+
   match send.to {
     :sender => @packets.push(Packet { from, to: sender, payload: send.payload })
     :everyone => for to in 0..@nodes.size {

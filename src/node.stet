@@ -21,6 +21,42 @@ pub type Node {
   pub readonly tracker: Tracker = Tracker(),
   committed: Set<CommandId> = Set(),
 }
+  // Each command is settled as the two logs say.
+  claim @tracker.outcomes.size == @trial.position
+  claim @trial.position <= min(@commands.decisions.size, @verdicts.decisions.size)
+  claim every at, outcome in @tracker.outcomes {
+    identical(outcome.command, @commands.decisions[at].value)
+      and identical(outcome.verdict, @verdicts.decisions[at].value)
+  }
+  claim every method { @continues(old self) }
+  claim every method except [on_payload] { @has_heard_nothing_since(old self) }
+
+// The same node at a later time.
+pub spec fn Node.continues(self, earlier: Node) -> Bool {
+  @commands.continues(earlier.commands) and @verdicts.continues(earlier.verdicts)
+}
+
+pub spec fn Node.has_heard(self, payload: Payload) -> Bool {
+  match payload {
+    :commands(message) => @commands.heard.has(message)
+    :verdicts(message) => @verdicts.heard.has(message)
+    :testimony(_) => false
+  }
+}
+
+// It's this node's own word, or one that it's passing on.
+pub spec fn Node.may_send(self, payload: Payload) -> Bool {
+  match payload {
+    :commands(message) => @commands.knows(message)
+    :verdicts(message) => @verdicts.knows(message)
+    :testimony(_) => true
+  }
+}
+
+pub spec fn Node.has_heard_nothing_since(self, earlier: Node) -> Bool {
+  identical(@commands.heard, earlier.commands.heard)
+    and identical(@verdicts.heard, earlier.verdicts.heard)
+}
 
 pub fn Node.new(me: NodeId, node_count: Size, limit: AttemptLimit) -> Node {
   Node {
@@ -42,11 +78,18 @@ pub fn Node.restart(edit self) {
 // A client asks for a command to be committed, and asks again, of any node, until it is. That can't
 // commit it twice, because a node knows every slot before the one that it proposes for.
 pub fn Node.on_request(edit self, command: Command) -> Send? {
+  claim if result is some(send) { @may_send(send.payload) }
+
   if @has_committed(command.id) { return none }
   about_commands(@commands.propose(command))
 }
 
 pub fn Node.on_payload(edit self, payload: Payload) -> Send? {
+  claim if result is some(send) { @may_send(send.payload) }
+  claim every other: Payload {
+    if @has_heard(other) { other == payload or (old self).has_heard(other) }
+  }
+
   var reply: Send? = none
   match payload {
     :commands(message) => {
@@ -65,6 +108,8 @@ pub fn Node.on_payload(edit self, payload: Payload) -> Send? {
 
 // Spends a moment on the command that's on trial, and fails with a Crash if that kills the node.
 pub fn Node.work(edit self) -> Send? {
+  claim if succeeds and result is some(send) { @may_send(send.payload) }
+
   decision = try @commands.decisions.get(@trial.position)
   is_my_turn = decision.announcer == @trial.me
   has_finished = @trial.work(decision.value, @tracker)
@@ -77,6 +122,8 @@ pub fn Node.work(edit self) -> Send? {
 // Repeats whatever may have been lost. It should fire at uneven intervals, each long enough for a
 // campaign to finish.
 pub fn Node.on_timer(edit self) -> List<Send> {
+  claim every send in result { @may_send(send.payload) }
+
   var sends: List<Send> = [
     about_commands(@commands.ask_for_news()),
     about_verdicts(@verdicts.ask_for_news()),

@@ -80,6 +80,16 @@ pub type Log<V> {
       and is_backed(campaign, @decisions.size, @heard)
   }
   claim every slot, decision in @decisions { @knows(announcement_of(decision, slot)) }
+  claim every method { @continues(old self) }
+  claim every method except [receive] { identical(@heard, old @heard) }
+
+// The same node at a later time, which has taken back nothing that it said or decided.
+pub spec fn Log.continues<V>(self, earlier: Log<V>) -> Bool {
+  @me == earlier.me
+    and @node_count == earlier.node_count
+    and earlier.said.is_prefix_of(@said)
+    and earlier.decisions.is_prefix_of(@decisions)
+}
 
 pub fn is_majority(count: Size, node_count: Size) -> Bool { 2 * count > node_count }
 
@@ -92,6 +102,8 @@ pub fn Log.restart(edit self) {
 
 // Starts a new campaign for the open slot. Another value may win it.
 pub fn Log.propose<V: Copy>(edit self, take value: V) -> Outgoing<V> {
+  claim @knows(result.message)
+
   @pledges.highest_round += 1
   ballot = Ballot { round: @pledges.highest_round, node: @me }
   @campaign = Campaign { ballot, value }
@@ -102,14 +114,23 @@ pub fn Log.propose<V: Copy>(edit self, take value: V) -> Outgoing<V> {
 // with no value of its own proposes the one that it voted for, because that may have won without
 // any surviving node knowing.
 pub fn Log.retry<V: Copy + Owned>(edit self, take wish: V?) -> Outgoing<V>? {
+  claim if result is some(outgoing) { @knows(outgoing.message) }
+
   if replace(edit @heard_campaign, false) { return none }
   @propose(try (wish else @pledges.last_vote?.value))
 }
 
 // Asks the others for the open slot's value, in case this node missed it.
-pub fn Log.ask_for_news<V: Copy>(edit self) -> Outgoing<V> { @say(:everyone, :waiting) }
+pub fn Log.ask_for_news<V: Copy>(edit self) -> Outgoing<V> {
+  claim @knows(result.message)
+
+  @say(:everyone, :waiting)
+}
 
 pub fn Log.receive<V: Copy + Owned>(edit self, message: Message<V>) -> Outgoing<V>? {
+  claim if result is some(outgoing) { @knows(outgoing.message) }
+  claim identical(@heard, old @heard + [message])
+
   @heard = proof_only(@heard + [message])
   if message.slot > @decisions.size { return @say(:sender, :waiting) }
   if message.slot < @decisions.size {

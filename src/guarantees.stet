@@ -1,0 +1,51 @@
+// The spec's rules, proved for every cluster: any number of nodes, after any sequence of requests,
+// attempts, crashes, restarts, and lost, repeated or reordered packets.
+import ./cluster { Cluster, is_genuine }
+import ./command { NodeId }
+import ./paxos
+
+// A command is never applied on one replica and quarantined on another. Wherever two replicas have
+// both settled a position, they have the same command and the same verdict there.
+pub proof fn outcomes_agree(cluster: Cluster, a: NodeId, b: NodeId, position: Size) {
+  require a < cluster.nodes.size, position < cluster.nodes[a].tracker.outcomes.size
+  require b < cluster.nodes.size, position < cluster.nodes[b].tracker.outcomes.size
+  claim identical(
+    cluster.nodes[a].tracker.outcomes[position],
+    cluster.nodes[b].tracker.outcomes[position],
+  )
+
+  logs_form_groups(cluster)
+  paxos.decisions_agree(cluster.nodes.map(node => node.commands), a, b, position)
+  paxos.decisions_agree(cluster.nodes.map(node => node.verdicts), a, b, position)
+}
+
+// Two replicas that have settled as many commands hold the same records.
+pub proof fn records_agree(cluster: Cluster, a: NodeId, b: NodeId, job: Text) {
+  require a < cluster.nodes.size, b < cluster.nodes.size
+  require cluster.nodes[a].tracker.outcomes.size == cluster.nodes[b].tracker.outcomes.size
+  claim cluster.nodes[a].tracker.jobs.get(job) == cluster.nodes[b].tracker.jobs.get(job)
+
+  (left, right) = (cluster.nodes[a].tracker.outcomes, cluster.nodes[b].tracker.outcomes)
+  prove every at in 0..left.size { identical(left[at], right[at]) } by {
+    outcomes_agree(cluster, a, b, at)
+  }
+
+  prove identical(left, right)
+}
+
+proof fn logs_form_groups(cluster: Cluster) {
+  claim paxos.is_group(cluster.nodes.map(node => node.commands))
+  claim paxos.is_group(cluster.nodes.map(node => node.verdicts))
+
+  prove every node in cluster.nodes {
+    every m in node.commands.heard { is_genuine(cluster.nodes, :commands(m)) }
+  } by {
+    prove node.has_heard(:commands(m))
+  }
+
+  prove every node in cluster.nodes {
+    every m in node.verdicts.heard { is_genuine(cluster.nodes, :verdicts(m)) }
+  } by {
+    prove node.has_heard(:verdicts(m))
+  }
+}
