@@ -33,6 +33,9 @@ pub data Outgoing<V> { to: Audience, message: Message<V> }
 
 pub data Decision<V> { value: V, announcer: NodeId }
 
+// A value that a node put forward on its own account.
+pub data Wish<V> { slot: Size, value: V }
+
 // What a node must remember about the open slot, even through a power cut.
 data Pledges<V> {
   highest_round: Size = 0,  // This keeps the node from using a ballot twice.
@@ -65,8 +68,9 @@ pub type Log<V> {
   // The node's whole past, for proofs. None of this exists when the program runs.
   said: ProofOnly<List<Statement<V>>> = proof_only([]),
   pub readonly heard: ProofOnly<List<Message<V>>> = proof_only([]),
+  pub readonly wishes: ProofOnly<List<Wish<V>>> = proof_only([]),
 }
-  claim every s in @said { is_justified(s, @me, @node_count, @heard) }
+  claim every s in @said { is_justified(s, @me, @node_count, @heard, @wishes) }
   claim every s in @said {
     is_remembered(s, @decisions.size, @pledges, @campaign, @node_count)
   }
@@ -78,10 +82,12 @@ pub type Log<V> {
     campaign.ballot.node == @me
       and campaign.ballot.round <= @pledges.highest_round
       and is_backed(campaign, @decisions.size, @heard)
+      and has_origin(campaign, @decisions.size, @heard, @wishes)
   }
   claim every slot, decision in @decisions { @knows(announcement_of(decision, slot)) }
   claim every method { @continues(old self) }
   claim every method except [receive] { identical(@heard, old @heard) }
+  claim every method except [propose, retry] { identical(@wishes, old @wishes) }
 
 // The same node at a later time, which has taken back nothing that it said or decided.
 pub spec fn Log.continues<V>(self, earlier: Log<V>) -> Bool {
@@ -103,11 +109,10 @@ pub fn Log.restart(edit self) {
 // Starts a new campaign for the open slot. Another value may win it.
 pub fn Log.propose<V: Copy>(edit self, take value: V) -> Outgoing<V> {
   claim @knows(result.message)
+  claim identical(@wishes, old @wishes + [Wish { slot: old @decisions.size, value: old value }])
 
-  @pledges.highest_round += 1
-  ballot = Ballot { round: @pledges.highest_round, node: @me }
-  @campaign = Campaign { ballot, value }
-  @say(:everyone, :prepare(ballot))
+  @wishes = proof_only(@wishes + [Wish { slot: @decisions.size, value }])
+  @start_campaign(value)
 }
 
 // Starts a campaign, unless there has been one since the last call, which may yet finish. A node
@@ -115,9 +120,13 @@ pub fn Log.propose<V: Copy>(edit self, take value: V) -> Outgoing<V> {
 // any surviving node knowing.
 pub fn Log.retry<V: Copy + Owned>(edit self, take wish: V?) -> Outgoing<V>? {
   claim if result is some(outgoing) { @knows(outgoing.message) }
+  claim identical(@wishes, old @wishes)
+    or (old wish is some(value)
+      and identical(@wishes, old @wishes + [Wish { slot: old @decisions.size, value }]))
 
   if replace(edit @heard_campaign, false) { return none }
-  @propose(try (wish else @pledges.last_vote?.value))
+  if wish is some(value) { return @propose(value) }
+  @start_campaign(try @pledges.last_vote?.value)
 }
 
 // Asks the others for the open slot's value, in case this node missed it.
@@ -154,6 +163,16 @@ pub fn Log.receive<V: Copy + Owned>(edit self, message: Message<V>) -> Outgoing<
     }
     :waiting => none
   }
+}
+
+fn Log.start_campaign<V: Copy>(edit self, take value: V) -> Outgoing<V> {
+  proved require has_wished(@wishes, @decisions.size, value)
+    or (@pledges.last_vote is some(vote) and identical(vote.value, value))
+
+  @pledges.highest_round += 1
+  ballot = Ballot { round: @pledges.highest_round, node: @me }
+  @campaign = Campaign { ballot, value }
+  @say(:everyone, :prepare(ballot))
 }
 
 fn Log.on_prepare<V: Copy>(edit self, ballot: Ballot) -> Outgoing<V> {

@@ -41,6 +41,49 @@ pub proof fn decisions_agree<V>(logs: [Log<V>], a: NodeId, b: NodeId, slot: Size
   }
 }
 
+// A decided value is one that some node proposed for that slot.
+pub proof fn decision_was_wished<V>(logs: [Log<V>], node: NodeId, slot: Size) {
+  require is_group(logs), node < logs.size, slot < logs[node].decisions.size
+  claim is_anyones_wish(logs, slot, logs[node].decisions[slot].value)
+
+  decision = logs[node].decisions[slot]
+  prove is_genuine(logs, announcement_of(decision, slot))
+  prove every s in logs[decision.announcer].said {
+    if identical(s.message, announcement_of(decision, slot)) {
+      is_anyones_wish(logs, slot, decision.value)
+    }
+  } by {
+    if s.campaign is some(campaign) { value_was_wished(logs, slot, campaign) }
+  }
+}
+
+pub spec fn is_anyones_wish<V>(logs: [Log<V>], slot: Size, value: V) -> Bool {
+  any log in logs { has_wished(log.wishes, slot, value) }
+}
+
+proof fn value_was_wished<V>(logs: [Log<V>], slot: Size, campaign: Campaign<V>) {
+  require is_group(logs), was_prepared(logs, slot, campaign)
+  decreases (campaign.ballot.round, campaign.ballot.node)
+  claim is_anyones_wish(logs, slot, campaign.value)
+
+  prove every log in logs {
+    every s in log.said {
+      if s.message.slot == slot
+          and s.campaign is some(c)
+          and is_below(c.ballot, campaign.ballot)
+          and has_quorum(c.promisers, logs.size) {
+        is_anyones_wish(logs, slot, c.value)
+      }
+    }
+  } by {
+    if s.campaign is some(c) { value_was_wished(logs, slot, c) }
+  }
+
+  owner = logs[campaign.ballot.node]
+  prove has_origin(campaign, slot, owner.heard, owner.wishes)
+  if campaign.adopted_from is some(source) { was_asked_for(logs, slot, campaign, source) }
+}
+
 // Some node really ran this campaign for the slot, and a majority had promised to it.
 spec fn was_prepared<V>(logs: [Log<V>], slot: Size, campaign: Campaign<V>) -> Bool {
   campaign.ballot.node < logs.size

@@ -63,12 +63,41 @@ spec fn is_backed<V>(campaign: Campaign<V>, slot: Int, heard: [Message<V>]) -> B
     }
 }
 
+pub spec fn has_wished<V>(wishes: [Wish<V>], slot: Int, value: V) -> Bool {
+  any wish in wishes { wish.slot == slot and identical(wish.value, value) }
+}
+
+// A value that wasn't adopted from a promise is the node's own, or comes from a lower ballot.
+spec fn has_origin<V>(
+  campaign: Campaign<V>,
+  slot: Int,
+  heard: [Message<V>],
+  wishes: [Wish<V>],
+) -> Bool {
+  campaign.adopted_from is not none or has_wished(wishes, slot, campaign.value) or any m in heard {
+    m.slot == slot
+      and m.body is :accept(p)
+      and is_below(p.ballot, campaign.ballot)
+      and identical(p.value, campaign.value)
+  }
+}
+
 spec fn has_quorum(nodes: [NodeId], node_count: Int) -> Bool { 2 * nodes.size > node_count }
 
 // What the node must have heard before it could say this.
-spec fn is_justified<V>(s: Statement<V>, me: NodeId, node_count: Int, heard: [Message<V>]) -> Bool {
+spec fn is_justified<V>(
+  s: Statement<V>,
+  me: NodeId,
+  node_count: Int,
+  heard: [Message<V>],
+  wishes: [Wish<V>],
+) -> Bool {
   s.message.author == me
-    and (if s.campaign is some(c) { c.ballot.node == me and is_backed(c, s.message.slot, heard) })
+    and (if s.campaign is some(c) {
+      c.ballot.node == me
+        and is_backed(c, s.message.slot, heard)
+        and has_origin(c, s.message.slot, heard, wishes)
+    })
     and match s.message.body {
       :promise(ballot, some(vote)) =>
         is_below(vote.ballot, ballot) and has_heard_of(heard, s.message.slot, vote)
