@@ -12,6 +12,8 @@ pub type Cluster { pub readonly nodes: List<Node>, pub readonly packets: List<Pa
       and node.commands.node_count == @nodes.size
       and node.verdicts.me == id
       and node.verdicts.node_count == @nodes.size
+      and node.trial.me == id
+      and node.trial.node_count == @nodes.size
   }
 
   // Nothing is ever forged.
@@ -26,7 +28,7 @@ pub spec fn is_genuine(nodes: [Node], payload: Payload) -> Bool {
   match payload {
     :commands(m) => m.author < nodes.size and nodes[m.author].commands.has_said(m)
     :verdicts(m) => m.author < nodes.size and nodes[m.author].verdicts.has_said(m)
-    :testimony(_) => true
+    :testimony(t) => t.witness < nodes.size and nodes[t.witness].trial.has_given_up_at(t.position)
   }
 }
 

@@ -33,6 +33,31 @@ pub proof fn records_agree(cluster: Cluster, a: NodeId, b: NodeId, job: Text) {
   prove identical(left, right)
 }
 
+// Quarantine requires repeated failed attempts at that same command on a majority.
+pub proof fn quarantine_needs_a_majority(cluster: Cluster, replica: NodeId, position: Size) {
+  require replica < cluster.nodes.size, position < cluster.nodes[replica].tracker.outcomes.size
+  claim if cluster.nodes[replica].tracker.outcomes[position].verdict is :quarantine(witnesses) {
+    witnesses.all_distinct(node => node)
+      and 2 * witnesses.size > cluster.nodes.size
+      and every node in witnesses {
+        node < cluster.nodes.size
+          and cluster.nodes[node].trial.failures_at(position)
+            >= cluster.nodes[node].trial.limit
+            >= 2
+      }
+  }
+
+  verdict = cluster.nodes[replica].tracker.outcomes[position].verdict
+  logs_form_groups(cluster)
+  paxos.decision_was_wished(cluster.nodes.map(node => node.verdicts), replica, position)
+  prove any node in cluster.nodes { node.trial.has_grounds(position, verdict) }
+  prove every node in cluster.nodes {
+    every testimony in node.trial.heard { is_genuine(cluster.nodes, :testimony(testimony)) }
+  } by {
+    prove node.has_heard(:testimony(testimony))
+  }
+}
+
 proof fn logs_form_groups(cluster: Cluster) {
   claim paxos.is_group(cluster.nodes.map(node => node.commands))
   claim paxos.is_group(cluster.nodes.map(node => node.verdicts))

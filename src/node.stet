@@ -28,19 +28,22 @@ pub type Node {
     identical(outcome.command, @commands.decisions[at].value)
       and identical(outcome.verdict, @verdicts.decisions[at].value)
   }
+  claim every wish in @verdicts.wishes { @trial.has_grounds(wish.slot, wish.value) }
   claim every method { @continues(old self) }
   claim every method except [on_payload] { @has_heard_nothing_since(old self) }
 
 // The same node at a later time.
 pub spec fn Node.continues(self, earlier: Node) -> Bool {
-  @commands.continues(earlier.commands) and @verdicts.continues(earlier.verdicts)
+  @commands.continues(earlier.commands)
+    and @verdicts.continues(earlier.verdicts)
+    and @trial.continues(earlier.trial)
 }
 
 pub spec fn Node.has_heard(self, payload: Payload) -> Bool {
   match payload {
     :commands(message) => @commands.heard.has(message)
     :verdicts(message) => @verdicts.heard.has(message)
-    :testimony(_) => false
+    :testimony(testimony) => @trial.heard.has(testimony)
   }
 }
 
@@ -49,13 +52,15 @@ pub spec fn Node.may_send(self, payload: Payload) -> Bool {
   match payload {
     :commands(message) => @commands.knows(message)
     :verdicts(message) => @verdicts.knows(message)
-    :testimony(_) => true
+    :testimony(testimony) =>
+      testimony.witness == @trial.me and @trial.has_given_up_at(testimony.position)
   }
 }
 
 pub spec fn Node.has_heard_nothing_since(self, earlier: Node) -> Bool {
   identical(@commands.heard, earlier.commands.heard)
     and identical(@verdicts.heard, earlier.verdicts.heard)
+    and identical(@trial.heard, earlier.trial.heard)
 }
 
 pub fn Node.new(me: NodeId, node_count: Size, limit: AttemptLimit) -> Node {
@@ -109,6 +114,12 @@ pub fn Node.on_payload(edit self, payload: Payload) -> Send? {
 // Spends a moment on the command that's on trial, and fails with a Crash if that kills the node.
 pub fn Node.work(edit self) -> Send? {
   claim if succeeds and result is some(send) { @may_send(send.payload) }
+
+  // An attempt is always at the command that's committed at the trial's position.
+  claim before Trial.work(trial, command, _) {
+    (old @commands.decisions).get(trial.position) is some(decision)
+      and identical(command, decision.value)
+  }
 
   decision = try @commands.decisions.get(@trial.position)
   is_my_turn = decision.announcer == @trial.me

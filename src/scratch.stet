@@ -14,6 +14,8 @@ pub fn Scratch.new() -> Scratch { Scratch {} }
 
 // Runs the command's next step. Returns the verdict to propose once the run is over.
 pub fn Scratch.advance(edit self, command: Command, tracker: Tracker, node: NodeId) -> Verdict? {
+  claim if succeeds { result is not some(:quarantine(_)) }
+
   if @steps_done == 0 {
     for id in command.after {
       if tracker.refusal_after(id) is some(reason) { return :reject(reason) }

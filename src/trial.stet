@@ -29,9 +29,43 @@ pub type Trial {
   // In memory.
   scratch: Scratch = Scratch(),
   witnesses: List<NodeId> = [],
+
+  // All the testimony that ever reached this node, for proofs.
+  pub readonly heard: ProofOnly<List<Testimony>> = proof_only([]),
+}
+  claim @finding is not some(:quarantine(_))
+  claim @witnesses.all_distinct(node => node)
+  claim every witness in @witnesses { @heard.has(Testimony { witness, position: @position }) }
+  claim every method { @continues(old self) }
+  claim every method except [hear] { identical(@heard, old @heard) }
+
+  // Only a restart counts a failure, and only `work` starts an attempt.
+  claim every method except [restart] { identical(@failures, old @failures) }
+  claim every method except [work] {
+    if @is_running { old @is_running and @position == old @position }
+  }
+
+// The same node at a later time, which has forgotten no failure.
+pub spec fn Trial.continues(self, earlier: Trial) -> Bool {
+  @me == earlier.me
+    and @node_count == earlier.node_count
+    and @limit == earlier.limit
+    and earlier.heard.is_prefix_of(@heard)
+    and every position: Size { @failures_at(position) >= earlier.failures_at(position) }
+}
+
+// If the verdict is a quarantine, this node has heard a majority testify against that position.
+pub spec fn Trial.has_grounds(self, position: Size, verdict: Verdict) -> Bool {
+  if verdict is :quarantine(witnesses) {
+    witnesses.all_distinct(node => node)
+      and 2 * witnesses.size > @node_count
+      and every witness in witnesses { @heard.has(Testimony { witness, position }) }
+  }
 }
 
 pub fn Trial.new(me: NodeId, node_count: Size, limit: AttemptLimit) -> Trial {
+  claim not result.is_running, every position: Size { result.failures_at(position) == 0 }
+
   Trial { me, node_count, limit }
 }
 
@@ -42,6 +76,14 @@ pub fn Trial.has_given_up_at(self, position: Size) -> Bool { @failures_at(positi
 // Starts an attempt at the command or runs its next step. Returns true if that finished the
 // attempt. If it fails with a Crash, the node is dead until it restarts.
 pub fn Trial.work(edit self, command: Command, tracker: Tracker) -> Bool {
+  claim @position == old @position
+
+  // A node that has given up never risks the command again.
+  claim if (old self).has_given_up_at(@position) { succeeds and identical(self, old self) }
+
+  // Whenever the node dies here, the note is already on its disk.
+  claim if fails { old @is_running and @is_running }
+
   if @finding is not none or @has_given_up_at(@position) { return false }
   if not @is_running {
     @is_running = true
@@ -54,6 +96,13 @@ pub fn Trial.work(edit self, command: Command, tracker: Tracker) -> Bool {
 }
 
 pub fn Trial.restart(edit self) {
+  // An attempt that was cut short counts once, against its own command.
+  claim not @is_running
+  claim every position: Size {
+    @failures_at(position)
+      == (old self).failures_at(position) + Int(old @is_running and position == old @position)
+  }
+
   if @is_running { @failures[@position] = @failures_at(@position) + 1 }
   @is_running = false
   @scratch = Scratch()
@@ -66,12 +115,17 @@ pub fn Trial.testimony(self) -> Testimony? {
 }
 
 pub fn Trial.hear(edit self, testimony: Testimony) {
+  claim identical(@heard, old @heard + [testimony])
+
+  @heard = proof_only(@heard + [testimony])
   if testimony.position == @position { @witnesses.push_unique(testimony.witness) }
 }
 
 // The verdict that this node has grounds to propose. Having seen the command work outweighs any
 // testimony against it.
 pub fn Trial.verdict(self) -> Verdict? {
+  claim if result is some(verdict) { @has_grounds(@position, verdict) }
+
   if @finding is not none { return @finding }
   if is_majority(@witnesses.size, @node_count) { :quarantine(@witnesses) } else { none }
 }
