@@ -10,6 +10,8 @@ pub data Crash {}
 // reads the others from the tracker.
 pub type Scratch { changed: Map<Text, Job> = Map(), steps_done: Size = 0 }
 
+pub spec fn Scratch.is_blank(self) -> Bool { @changed.size == 0 and @steps_done == 0 }
+
 pub fn Scratch.new() -> Scratch { Scratch {} }
 
 // Runs the command's next step. Returns the verdict to propose once the run is over.

@@ -39,6 +39,14 @@ pub type Trial {
   claim every method { @continues(old self) }
   claim every method except [hear] { identical(@heard, old @heard) }
 
+  // An attempt always starts on a blank scratch copy.
+  claim @is_running or @finding is not none or @scratch.is_blank()
+
+  // Nothing that was made for one command is carried over to the next.
+  claim every method {
+    @position == old @position or (@finding is none and @scratch.is_blank())
+  }
+
   // Only a restart counts a failure, and only `work` starts an attempt.
   claim every method except [restart] { identical(@failures, old @failures) }
   claim every method except [work] {
