@@ -29,8 +29,6 @@ pub proof fn records_agree(cluster: Cluster, a: NodeId, b: NodeId, job: Text) {
   prove every at in 0..left.size { identical(left[at], right[at]) } by {
     outcomes_agree(cluster, a, b, at)
   }
-
-  prove identical(left, right)
 }
 
 // Quarantine requires repeated failed attempts at that same command on a majority.
@@ -53,8 +51,6 @@ pub proof fn quarantine_needs_a_majority(cluster: Cluster, replica: NodeId, posi
   prove any node in cluster.nodes { node.trial.has_grounds(position, verdict) }
   prove every node in cluster.nodes {
     every testimony in node.trial.heard { is_genuine(cluster.nodes, :testimony(testimony)) }
-  } by {
-    prove node.has_heard(:testimony(testimony))
   }
 }
 
@@ -64,13 +60,9 @@ proof fn logs_form_groups(cluster: Cluster) {
 
   prove every node in cluster.nodes {
     every m in node.commands.heard { is_genuine(cluster.nodes, :commands(m)) }
-  } by {
-    prove node.has_heard(:commands(m))
   }
 
   prove every node in cluster.nodes {
     every m in node.verdicts.heard { is_genuine(cluster.nodes, :verdicts(m)) }
-  } by {
-    prove node.has_heard(:verdicts(m))
   }
 }

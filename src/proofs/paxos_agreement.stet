@@ -21,8 +21,6 @@ pub proof fn decisions_agree<V>(logs: [Log<V>], a: NodeId, b: NodeId, slot: Size
 
   first = logs[a].decisions[slot]
   second = logs[b].decisions[slot]
-  prove is_genuine(logs, announcement_of(first, slot))
-  prove is_genuine(logs, announcement_of(second, slot))
   prove every s in logs[first.announcer].said {
     every t in logs[second.announcer].said {
       if identical(s.message, announcement_of(first, slot))
@@ -47,7 +45,6 @@ pub proof fn decision_was_wished<V>(logs: [Log<V>], node: NodeId, slot: Size) {
   claim is_anyones_wish(logs, slot, logs[node].decisions[slot].value)
 
   decision = logs[node].decisions[slot]
-  prove is_genuine(logs, announcement_of(decision, slot))
   prove every s in logs[decision.announcer].said {
     if identical(s.message, announcement_of(decision, slot)) {
       is_anyones_wish(logs, slot, decision.value)
@@ -79,8 +76,6 @@ proof fn value_was_wished<V>(logs: [Log<V>], slot: Size, campaign: Campaign<V>) 
     if s.campaign is some(c) { value_was_wished(logs, slot, c) }
   }
 
-  owner = logs[campaign.ballot.node]
-  prove has_origin(campaign, slot, owner.heard, owner.wishes)
   if campaign.adopted_from is some(source) { was_asked_for(logs, slot, campaign, source) }
 }
 
