@@ -19,3 +19,20 @@
 4. A command that depends on a quarantined one is rejected, and the reason names that one.
 5. No committed command is lost or carried out twice, and all replicas end with the same records.
 6. A crashing command doesn't stop the tracker: while a majority can talk, later commands get done.
+
+## Other rules that a user would notice
+- `after` is checked before any step runs, wherever it's written. Steps then run in order, and the
+  first that's refused or crashes decides the attempt.
+- A job or an owner that was lost to a quarantine can be supplied again by a later command. If
+  several lost commands would have supplied it, the reason names the latest.
+- A node that has run a command to its end remembers the result through power cuts, and never
+  testifies against that command.
+- A command of many hundreds of steps is likely to be quarantined by the default random power cuts
+  alone. The quarantine list says how many of each node's failures were power cuts.
+- The quarantine list names the nodes whose testimony the verdict carried. Others may have crashed too.
+- Job names, people and labels are single words, compared exactly.
+- A later `isolate` replaces an earlier one for the nodes that it names. A `cut` never shortens an
+  outage. The client can reach any node that has power.
+- A run is called off after 50,000 ticks with no progress, counted from the end of the script's last
+  wait or fault. It then lists the commands with no verdict, and the furthest replica's records.
+- The simulation takes up to 99 nodes, and up to 1,000,000 ticks for one wait or fault.
