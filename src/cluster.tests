@@ -22,7 +22,7 @@ fn Cluster.commit(edit self, command: Command, among: [NodeId]) {
 
 // Lets these nodes run for long enough to do all that they can. A node that crashes restarts.
 fn Cluster.run(edit self, among: [NodeId]) {
-  for _ in 0..40 {
+  for _ in 0..100 {
     for node in among {
       @work(node) catch Crash(_) { @restart(node) }
       @fire_timer(node)

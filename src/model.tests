@@ -1,32 +1,39 @@
 // A plain, unreplicated job tracker to compare the real one with, and random commands to give both.
 // It shares only types with the real code.
 import random
-import ./command { Casualty, Command, Job, Need, NodeId, Reason }
+import ./command { Casualty, Command, Job, Need, NodeId, Reason, Step }
 import ./tracker { Outcome, Tracker }
 
 // Few names, so that commands often depend on each other.
 pub fn random_commands(edit rng: random.Rng, count: Size, node_count: Size) -> List<Command> {
-  everyone = List.filled_by(node_count, node => NodeId(node))
   var commands = List<Command>()
   for id in 0..count {
     var command = Command { id, steps: [] }
     if id > 0 and rng.chance(0.15) { command.after.push(rng.below(id)) }
-    for _ in 0..rng.between(1, 3) {
-      job = "job{rng.below(4)}"
-      command.steps.push(match rng.below(12) {
-        0..=3 => :add(job)
-        4 | 5 => :assign(job, "person{id}")
-        6..=8 => :log(job, id + 1)
-        9 => :finish(job)
-        10 => :crash([])
-        else => :crash(everyone.filter(_ => rng.chance(0.6)))
-      })
+
+    // Random steps are soon refused, so a long command starts with some that can't be.
+    if rng.chance(0.3) {
+      command.steps.push(:add("own{id}"))
+      for _ in 0..rng.below(10) { command.steps.push(:log("own{id}", 1)) }
     }
 
+    for _ in 0..rng.between(1, 3) { command.steps.push(random_step(edit rng, id, node_count)) }
     commands.push(command)
   }
 
   commands
+}
+
+fn random_step(edit rng: random.Rng, id: Size, node_count: Size) -> Step {
+  job = "job{rng.below(4)}"
+  match rng.below(12) {
+    0..=3 => :add(job)
+    4 | 5 => :assign(job, "person{id}")
+    6..=8 => :log(job, id + 1)
+    9 => :finish(job)
+    10 => :crash([])
+    else => :crash(List.filled_by(node_count, node => NodeId(node)).filter(_ => rng.chance(0.6)))
+  }
 }
 
 // Checks each verdict and the final records. The model takes the quarantines as given, since those
@@ -40,7 +47,9 @@ pub fn expect_matches_model(tracker: Tracker) {
     if reason is some(expected) {
       expect outcome.verdict == :reject(expected)
     } else {
-      expect outcome.verdict is :apply(_)
+      expect outcome.verdict is :apply(changes)
+        and changes.all(job => draft.has(job))
+        and draft.all(job => jobs.has(job) or changes.has(job))
       expect not outcome.command.steps.has(:crash([]))
       jobs = draft
     }

@@ -1,3 +1,5 @@
+import random
+import ./model
 import ./command { Casualty }
 import ./tracker { Outcome }
 
@@ -92,4 +94,24 @@ test "after needs the other command to have been applied" {
   // It's rejected before it gets the chance to crash.
   expect submit(edit tracker, [:crash([])], after: [3])
     == :reject(:depends_on(Casualty { id: 3, quarantined: 3 }, none))
+}
+
+test "a command takes effect whole or not at all, however long it is" {
+  length = each(0, 1, 2, 3, 4, 17, 300)
+  var tracker = Tracker(), steps: List<Step> = [:add("roof")]
+  steps.grow_by(length, :log("roof", 1))
+  expect submit(edit tracker, steps + [Step.finish("roof")]) == :reject(:missing(:owner("roof")))
+  expect submit(edit tracker, steps + [Step.crash([])]) is :quarantine(_)
+  expect tracker.jobs.is_empty()
+  expect submit(edit tracker, steps) == :apply([Job { name: "roof", hours: length }])
+}
+
+test "one node's verdicts on random commands match the plain model" (seed: Int) {
+  var rng = random.new(seed), tracker = Tracker()
+  for command in model.random_commands(edit rng, 40, 1) {
+    verdict = run_to_end(command, tracker) catch Crash(_) { Verdict.quarantine([0]) }
+    tracker.settle(Outcome { command, verdict })
+  }
+
+  model.expect_matches_model(tracker)
 }
