@@ -23,6 +23,8 @@
 ## Other rules that a user would notice
 - `after` is checked before any step runs, wherever it's written. Steps then run in order, and the
   first that's refused or crashes decides the attempt.
+- If `after` lists several commands that weren't applied, the reason names the first that was lost
+  to a quarantine, or else the first of them.
 - A job or an owner that was lost to a quarantine can be supplied again by a later command. If
   several lost commands would have supplied it, the reason names the latest.
 - A node that has run a command to its end remembers the result through power cuts, and never

@@ -9,7 +9,9 @@ pub fn random_commands(edit rng: random.Rng, count: Size, node_count: Size) -> L
   var commands = List<Command>()
   for id in 0..count {
     var command = Command { id, steps: [] }
-    if id > 0 and rng.chance(0.15) { command.after.push(rng.below(id)) }
+    if id > 0 and rng.chance(0.2) {
+      command.after = List.filled_by(rng.between(1, 3), _ => rng.below(id))
+    }
 
     // Random steps are soon refused, so a long command starts with some that can't be.
     if rng.chance(0.3) {
@@ -60,8 +62,12 @@ pub fn expect_matches_model(tracker: Tracker) {
 
 fn carry_out(edit jobs: List<Job>, command: Command, earlier: [Outcome]) -> Reason? {
   for id in command.after {
-    other = earlier.first_where(outcome => outcome.command.id == id) else return :not_applied(id)
+    other = earlier.first_where(outcome => outcome.command.id == id) else continue
     if as_casualty(other) is some(casualty) { return :depends_on(casualty, none) }
+  }
+
+  for id in command.after {
+    other = earlier.first_where(outcome => outcome.command.id == id) else return :not_applied(id)
     if other.verdict is not :apply(_) { return :not_applied(id) }
   }
 

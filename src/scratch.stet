@@ -18,10 +18,8 @@ pub fn Scratch.new() -> Scratch { Scratch {} }
 pub fn Scratch.advance(edit self, command: Command, tracker: Tracker, node: NodeId) -> Verdict? {
   claim if succeeds { result is not some(:quarantine(_)) }
 
-  if @steps_done == 0 {
-    for id in command.after {
-      if tracker.refusal_after(id) is some(reason) { return :reject(reason) }
-    }
+  if @steps_done == 0 and tracker.refusal_after(command.after) is some(reason) {
+    return :reject(reason)
   }
 
   step = command.steps.get(@steps_done) else return :apply(@changed.values())

@@ -96,6 +96,16 @@ test "after needs the other command to have been applied" {
     == :reject(:depends_on(Casualty { id: 3, quarantined: 3 }, none))
 }
 
+test "after names the quarantined command, whatever else is listed before it" {
+  var tracker = Tracker()
+  _ = submit(edit tracker, [:add("roof")])
+  _ = submit(edit tracker, [:add("roof")])
+  _ = submit(edit tracker, [:crash([])])
+  applied_rejected_or_unknown = each(1, 2, 99)
+  expect submit(edit tracker, [], after: [applied_rejected_or_unknown, 3])
+    == :reject(:depends_on(Casualty { id: 3, quarantined: 3 }, none))
+}
+
 test "a command takes effect whole or not at all, however long it is" {
   length = each(0, 1, 2, 3, 4, 17, 300)
   var tracker = Tracker(), steps: List<Step> = [:add("roof")]

@@ -53,13 +53,21 @@ pub fn Tracker.settle(edit self, take outcome: Outcome) {
   @outcomes.push(outcome)
 }
 
-// Returns why a command can't come after this one, or none if it can.
-pub fn Tracker.refusal_after(self, id: CommandId) -> Reason? {
-  position = @positions.get(id) else return :not_applied(id)
-  outcome = @outcomes[position]
-  if outcome.casualty() is some(casualty) { return :depends_on(casualty, none) }
-  if outcome.verdict is :apply(_) { none } else { :not_applied(id) }
+// Returns why a command can't come after these, or none if it can. A quarantine is named ahead of
+// any other reason.
+pub fn Tracker.refusal_after(self, ids: [CommandId]) -> Reason? {
+  for id in ids {
+    if @outcome_of(id)?.casualty() is some(casualty) { return :depends_on(casualty, none) }
+  }
+
+  for id in ids {
+    if @outcome_of(id)?.verdict is not some(:apply(_)) { return :not_applied(id) }
+  }
+
+  none
 }
+
+fn Tracker.outcome_of(self, id: CommandId) -> read Outcome? { @outcomes[try @positions.get(id)] }
 
 // Returns the reason to give a command that found this missing.
 pub fn Tracker.why_missing(self, need: Need) -> Reason {
