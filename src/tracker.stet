@@ -1,5 +1,6 @@
 // One replica's records. They change only when a command is settled by its verdict.
 import ./command { Casualty, Command, CommandId, Job, Need, Reason, Step, Verdict }
+import ./meaning
 
 pub data Outcome { command: Command, verdict: Verdict }
 
@@ -14,6 +15,16 @@ pub type Tracker {
 }
   // The records hold all that the applied verdicts wrote, and nothing else.
   claim every name: Text { @jobs.get(name) == last_applied(@outcomes, name) }
+
+  // The two indexes say just what a search of the outcomes would.
+  claim every id: CommandId {
+    if @positions.get(id) is some(at) {
+      at < @outcomes.size and identical(meaning.outcome_in(@outcomes, id), @outcomes[at])
+    } else {
+      meaning.outcome_in(@outcomes, id) is none
+    }
+  }
+  claim every need: Need { @lost.get(need) == meaning.lost_supplier(@outcomes, need) }
 
 // The job as the last verdict to apply a change to it left it.
 pub spec fn last_applied(outcomes: [Outcome], name: Text) -> Job? {
@@ -45,9 +56,7 @@ pub fn Tracker.settle(edit self, take outcome: Outcome) {
     }
   }
 
-  if outcome.casualty() is some(casualty) {
-    for need in outcome.command.steps.filter_map(need_met_by) { @lost[need] = casualty }
-  }
+  if outcome.casualty() is some(casualty) { note_loss(edit @lost, outcome.command.steps, casualty) }
 
   @positions[outcome.command.id] = @outcomes.size
   @outcomes.push(outcome)
@@ -56,6 +65,8 @@ pub fn Tracker.settle(edit self, take outcome: Outcome) {
 // Returns why a command can't come after these, or none if it can. A quarantine is named ahead of
 // any other reason.
 pub fn Tracker.refusal_after(self, ids: [CommandId]) -> Reason? {
+  claim result == meaning.objection_to_order(@outcomes, ids)
+
   for id in ids {
     if @outcome_of(id)?.casualty() is some(casualty) { return :depends_on(casualty, none) }
   }
@@ -71,6 +82,8 @@ fn Tracker.outcome_of(self, id: CommandId) -> read Outcome? { @outcomes[try @pos
 
 // Returns the reason to give a command that found this missing.
 pub fn Tracker.why_missing(self, need: Need) -> Reason {
+  claim result == meaning.reason_for_lack(@outcomes, need)
+
   if @lost.get(need) is some(casualty) { :depends_on(casualty, need) } else { :missing(need) }
 }
 
@@ -79,6 +92,22 @@ fn Outcome.casualty(self) -> Casualty? {
     :quarantine(_) => Casualty { id: @command.id, quarantined: @command.id }
     :reject(:depends_on(cause, _)) => Casualty { id: @command.id, quarantined: cause.quarantined }
     :reject(_) | :apply(_) => none
+  }
+}
+
+fn note_loss(edit lost: Map<Need, Casualty>, steps: [Step], casualty: Casualty) {
+  claim every need: Need {
+    lost.get(need)
+      == if meaning.would_supply(steps, need) { casualty } else { (old lost).get(need) }
+  }
+
+  for at, step in steps {
+    invariant every need: Need {
+      lost.get(need)
+        == if meaning.would_supply(steps[..at], need) { casualty } else { (old lost).get(need) }
+    }
+
+    if need_met_by(step) is some(need) { lost[need] = casualty }
   }
 }
 
