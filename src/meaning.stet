@@ -1,7 +1,96 @@
 // What a command means, given the outcomes before it. Only claims use this. It shares nothing but
 // types with the code that it judges, and has none of that code's indexes or scratch copies.
-import ./command { Casualty, CommandId, Need, Reason, Step }
-import ./tracker { Outcome }
+import ./command { Casualty, Command, CommandId, Job, Need, NodeId, Reason, Step, Verdict }
+import ./tracker { Outcome, after_changes, last_applied }
+
+// This is the verdict that the node would reach by running the whole command, in one go, on the
+// records that the history left. No run ends in a quarantine.
+pub spec fn is_result_of_run(
+  verdict: Verdict,
+  command: Command,
+  history: [Outcome],
+  node: NodeId,
+) -> Bool {
+  steps = command.steps
+  if objection_to_order(history, command.after) is some(reason) {
+    return verdict == :reject(reason)
+  }
+
+  match verdict {
+    :apply(changes) => gets_through(history, steps, steps.size, node) and every name: Text {
+      after_changes(last_applied(history, name), changes, name)
+        == job_after(last_applied(history, name), steps, steps.size, name)
+    }
+    :reject(reason) => any at in 0..steps.size {
+      gets_through(history, steps, at, node) and objection_to_step(history, steps, at) == reason
+    }
+    :quarantine(_) => false
+  }
+}
+
+// None of the first `count` steps is refused, or crashes this node.
+pub spec fn gets_through(history: [Outcome], steps: [Step], count: Int, node: NodeId) -> Bool {
+  count <= steps.size and every at in 0..count {
+    objection_to_step(history, steps, at) is none and not kills(steps[at], node)
+  }
+}
+
+pub spec fn kills(step: Step, node: NodeId) -> Bool {
+  step is :crash(only_on) and (only_on.size == 0 or only_on.has(node))
+}
+
+// What the first `count` steps make of one job.
+pub spec fn job_after(before: Job?, steps: [Step], count: Int, name: Text) -> Job? {
+  if count <= 0 or count > steps.size { return before }
+  job = job_after(before, steps, count - 1, name)
+  if job_named_by(steps[count - 1]) == name { changed_by(steps[count - 1], job) } else { job }
+}
+
+pub spec fn job_named_by(step: Step) -> Text? {
+  match step {
+    :add(name) | :assign(name, _) | :log(name, _) | :finish(name) => name
+    :crash(_) => none
+  }
+}
+
+// What a step that isn't refused makes of the job that it names.
+pub spec fn changed_by(step: Step, job: Job?) -> Job? {
+  if step is :add(name) {
+    return Job { name, owner: none, hours: 0, is_finished: false }
+  }
+
+  was = try job
+  match step {
+    :assign(_, owner) => Job { ..was, owner }
+    :log(_, hours) if was.hours + hours <= Int.max_value() => Job {
+      ..was,
+      hours: was.hours + hours,
+    }
+    :finish(_) => Job { ..was, is_finished: true }
+    else => was
+  }
+}
+
+// Why this step is refused, once those before it have run.
+pub spec fn objection_to_step(history: [Outcome], steps: [Step], at: Int) -> Reason? {
+  if at < 0 or at >= steps.size { return none }
+  name = try job_named_by(steps[at])
+  objection(history, steps[at], name, job_after(last_applied(history, name), steps, at, name))
+}
+
+pub spec fn objection(history: [Outcome], step: Step, name: Text, found: Job?) -> Reason? {
+  if step is :add(_) {
+    return if found is none { none } else { :already_exists(name) }
+  }
+
+  job = found else return reason_for_lack(history, :job(name))
+  if job.is_finished { return :already_finished(name) }
+  match step {
+    :log(_, hours) if job.hours + hours > Int.max_value() => :too_many_hours(name)
+    :finish(_) if job.owner is none => reason_for_lack(history, :owner(name))
+    else => none
+  }
+}
 
 pub spec fn outcome_in(history: [Outcome], id: CommandId) -> Outcome? {
   last = history.last() else return none

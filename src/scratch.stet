@@ -1,7 +1,8 @@
 // Runs a command on a scratch copy of the records, one step at a time, so that a node can die
 // between any two steps.
 import ./command { Command, Job, NodeId, Reason, Step, Verdict }
-import ./tracker { Tracker }
+import ./meaning
+import ./tracker { Outcome, Tracker, after_changes, last_applied }
 
 // The node's process has died. No node catches this: only the world around it does.
 pub data Crash {}
@@ -9,14 +10,41 @@ pub data Crash {}
 // A copy-on-write view of the records. It holds the jobs that the command has changed so far, and
 // reads the others from the tracker.
 pub type Scratch { changed: Map<Text, Job> = Map(), steps_done: Size = 0 }
+  claim every name, job in @changed { job.name == name }
 
 pub spec fn Scratch.is_blank(self) -> Bool { @changed.size == 0 and @steps_done == 0 }
+
+// It holds exactly what the command's steps so far make of the records that the history left.
+pub spec fn Scratch.is_partway(self, command: Command, history: [Outcome], node: NodeId) -> Bool {
+  (@steps_done == 0 or meaning.objection_to_order(history, command.after) is none)
+    and meaning.gets_through(history, command.steps, @steps_done, node)
+    and every name: Text {
+      @view(history, name)
+        == meaning.job_after(last_applied(history, name), command.steps, @steps_done, name)
+    }
+}
+
+spec fn Scratch.view(self, history: [Outcome], name: Text) -> Job? {
+  @changed.get(name) else last_applied(history, name)
+}
 
 pub fn Scratch.new() -> Scratch { Scratch {} }
 
 // Runs the command's next step. Returns the verdict to propose once the run is over.
 pub fn Scratch.advance(edit self, command: Command, tracker: Tracker, node: NodeId) -> Verdict? {
   claim if succeeds { result is not some(:quarantine(_)) }
+
+  spec was_partway = (old self).is_partway(command, tracker.outcomes, node)
+  claim if was_partway { @is_partway(command, tracker.outcomes, node) }
+  claim if was_partway and succeeds and result is some(verdict) {
+    meaning.is_result_of_run(verdict, command, tracker.outcomes, node)
+  }
+
+  // Every call gets somewhere, and only a crash that was planted for this node kills it.
+  claim if succeeds and result is none { @steps_done == old @steps_done + 1 }
+  claim if fails {
+    command.steps.get(@steps_done) is some(step) and meaning.kills(step, node)
+  }
 
   if @steps_done == 0 and tracker.refusal_after(command.after) is some(reason) {
     return :reject(reason)
@@ -29,6 +57,24 @@ pub fn Scratch.advance(edit self, command: Command, tracker: Tracker, node: Node
 }
 
 fn Scratch.run(edit self, step: Step, tracker: Tracker, node: NodeId) {
+  spec history = tracker.outcomes
+  claim @steps_done == old @steps_done
+  claim if fails { identical(@changed, old @changed) }
+  claim if meaning.job_named_by(step) is some(name) {
+    if meaning.objection(history, step, name, (old self).view(history, name)) is some(expected) {
+      fails Reason(reason) and reason == expected
+    } else {
+      succeeds
+        and @view(history, name) == meaning.changed_by(step, (old self).view(history, name))
+        and every other: Text {
+          other == name or @changed.get(other) == (old @changed).get(other)
+        }
+    }
+  } else {
+    identical(@changed, old @changed)
+      and if meaning.kills(step, node) { fails Crash(_) } else { succeeds }
+  }
+
   match step {
     :add(name) => {
       if @changed.has(name) or tracker.jobs.has(name) { fail Reason.already_exists(name) }

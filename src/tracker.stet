@@ -28,12 +28,20 @@ pub type Tracker {
 
 // The job as the last verdict to apply a change to it left it.
 pub spec fn last_applied(outcomes: [Outcome], name: Text) -> Job? {
+  claim if result is some(job) { job.name == name }
+
   last = outcomes.last() else return none
   before = last_applied(outcomes[..outcomes.size - 1], name)
   if last.verdict is :apply(changes) { after_changes(before, changes, name) } else { before }
 }
 
-spec fn after_changes(before: Job?, changes: [Job], name: Text) -> Job? {
+pub spec fn after_changes(before: Job?, changes: [Job], name: Text) -> Job? {
+  claim if changes.any(job => job.name == name) {
+    result is some(job) and job.name == name and changes.has(job)
+  } else {
+    result == before
+  }
+
   last = changes.last() else return before
   if last.name == name { last } else { after_changes(before, changes[..changes.size - 1], name) }
 }
