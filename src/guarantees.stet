@@ -2,7 +2,9 @@
 // attempts, crashes, restarts, and lost, repeated or reordered packets.
 import ./cluster { Cluster, is_genuine }
 import ./command { NodeId }
+import ./meaning
 import ./paxos
+import ./tracker { Outcome }
 
 // A command is never applied on one replica and quarantined on another. Wherever two replicas have
 // both settled a position, they have the same command and the same verdict there.
@@ -25,10 +27,7 @@ pub proof fn records_agree(cluster: Cluster, a: NodeId, b: NodeId, job: Text) {
   require cluster.nodes[a].tracker.outcomes.size == cluster.nodes[b].tracker.outcomes.size
   claim cluster.nodes[a].tracker.jobs.get(job) == cluster.nodes[b].tracker.jobs.get(job)
 
-  (left, right) = (cluster.nodes[a].tracker.outcomes, cluster.nodes[b].tracker.outcomes)
-  prove every at in 0..left.size { identical(left[at], right[at]) } by {
-    outcomes_agree(cluster, a, b, at)
-  }
+  histories_agree(cluster, a, b, cluster.nodes[a].tracker.outcomes.size)
 }
 
 // Quarantine requires repeated failed attempts at that same command on a majority.
@@ -51,6 +50,49 @@ pub proof fn quarantine_needs_a_majority(cluster: Cluster, replica: NodeId, posi
   prove any node in cluster.nodes { node.trial.has_grounds(position, verdict) }
   prove every node in cluster.nodes {
     every testimony in node.trial.heard { is_genuine(cluster.nodes, :testimony(testimony)) }
+  }
+}
+
+// A verdict to apply carries the effects of the whole command, run on the records before it, and a
+// verdict to reject gives the reason that such a run meets first. Some node made that run.
+pub proof fn verdicts_come_from_whole_runs(cluster: Cluster, replica: NodeId, position: Size) {
+  spec outcomes = cluster.nodes[replica].tracker.outcomes
+
+  require replica < cluster.nodes.size, position < outcomes.size
+
+  claim is_earned(outcomes[position], outcomes[..position], cluster.nodes.size)
+
+  outcome = outcomes[position]
+  logs_form_groups(cluster)
+  paxos.decision_was_wished(cluster.nodes.map(node => node.verdicts), replica, position)
+  prove every id, runner in cluster.nodes {
+    if paxos.has_wished(runner.verdicts.wishes, position, outcome.verdict)
+        and outcome.verdict is not :quarantine(_) {
+      meaning.is_result_of_run(outcome.verdict, outcome.command, outcomes[..position], id)
+    }
+  } by {
+    paxos.decisions_agree(cluster.nodes.map(node => node.commands), replica, id, position)
+    histories_agree(cluster, replica, id, position)
+  }
+}
+
+pub spec fn is_earned(outcome: Outcome, history: [Outcome], node_count: Int) -> Bool {
+  outcome.verdict is :quarantine(_) or any node in 0..node_count {
+    meaning.is_result_of_run(outcome.verdict, outcome.command, history, node)
+  }
+}
+
+proof fn histories_agree(cluster: Cluster, a: NodeId, b: NodeId, count: Size) {
+  require a < cluster.nodes.size, count <= cluster.nodes[a].tracker.outcomes.size
+  require b < cluster.nodes.size, count <= cluster.nodes[b].tracker.outcomes.size
+  claim identical(
+    cluster.nodes[a].tracker.outcomes[..count],
+    cluster.nodes[b].tracker.outcomes[..count],
+  )
+
+  (left, right) = (cluster.nodes[a].tracker.outcomes, cluster.nodes[b].tracker.outcomes)
+  prove every at in 0..count { identical(left[at], right[at]) } by {
+    outcomes_agree(cluster, a, b, at)
   }
 }
 

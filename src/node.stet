@@ -5,6 +5,7 @@
 // A node has no clock and no network. It takes one event at a time and returns what to send, and
 // what it writes to disk is safe before anything is sent.
 import ./command { Command, CommandId, NodeId, Verdict }
+import ./meaning
 import ./paxos { Audience, Log, Message, Outgoing }
 import ./tracker { Outcome, Tracker }
 import ./trial { AttemptLimit, Testimony, Trial }
@@ -29,6 +30,26 @@ pub type Node {
       and identical(outcome.verdict, @verdicts.decisions[at].value)
   }
   claim every wish in @verdicts.wishes { @trial.has_grounds(wish.slot, wish.value) }
+
+  // It only ever tries the command that's committed at the trial's position, on the records before
+  // it, and proposes to apply or reject a command only as a whole run of it said to.
+  claim if @commands.decisions.get(@trial.position) is some(decision) {
+    @trial.is_about(decision.value, @tracker.outcomes)
+  } else {
+    @trial.is_idle()
+  }
+  claim every wish in @verdicts.wishes {
+    wish.value is :quarantine(_)
+      or (wish.slot <= @tracker.outcomes.size
+        and wish.slot < @commands.decisions.size
+        and meaning.is_result_of_run(
+          wish.value,
+          @commands.decisions[wish.slot].value,
+          @tracker.outcomes[..wish.slot],
+          @trial.me,
+        ))
+  }
+
   claim every method { @continues(old self) }
   claim every method except [on_payload] { @has_heard_nothing_since(old self) }
 

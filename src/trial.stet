@@ -5,9 +5,10 @@
 // starts, and counts a failure if it finds that note when it restarts. A power cut during an
 // attempt looks just like a crash.
 import ./command { Command, NodeId, Verdict }
+import ./meaning
 import ./paxos { is_majority }
 import ./scratch { Scratch }
-import ./tracker { Tracker }
+import ./tracker { Outcome, Tracker }
 
 // How many attempts at a command must fail before a node gives up. One is never enough.
 pub type AttemptLimit = Int where it >= 2
@@ -71,6 +72,14 @@ pub spec fn Trial.has_grounds(self, position: Size, verdict: Verdict) -> Bool {
   }
 }
 
+// Whatever the attempts have made so far, they made from this command, after this history.
+pub spec fn Trial.is_about(self, command: Command, history: [Outcome]) -> Bool {
+  @scratch.is_partway(command, history, @me)
+    and if @finding is some(verdict) { meaning.is_result_of_run(verdict, command, history, @me) }
+}
+
+pub spec fn Trial.is_idle(self) -> Bool { not @is_running and @finding is none }
+
 pub fn Trial.new(me: NodeId, node_count: Size, limit: AttemptLimit) -> Trial {
   claim not result.is_running, every position: Size { result.failures_at(position) == 0 }
 
@@ -85,6 +94,7 @@ pub fn Trial.has_given_up_at(self, position: Size) -> Bool { @failures_at(positi
 // attempt. If it fails with a Crash, the node is dead until it restarts.
 pub fn Trial.work(edit self, command: Command, tracker: Tracker) -> Bool {
   claim @position == old @position
+  claim if (old self).is_about(command, tracker.outcomes) { @is_about(command, tracker.outcomes) }
 
   // A node that has given up never risks the command again.
   claim if (old self).has_given_up_at(@position) { succeeds and identical(self, old self) }
