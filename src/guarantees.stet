@@ -1,10 +1,12 @@
 // The spec's rules, proved for every cluster: any number of nodes, after any sequence of requests,
 // attempts, crashes, restarts, and lost, repeated or reordered packets.
+part proofs/cluster_lemmas
+
 import ./cluster { Cluster, is_genuine }
 import ./command { NodeId }
 import ./meaning
 import ./paxos
-import ./tracker { Outcome }
+import ./tracker { Outcome, last_applied }
 
 // A command is never applied on one replica and quarantined on another. Wherever two replicas have
 // both settled a position, they have the same command and the same verdict there.
@@ -76,35 +78,34 @@ pub proof fn verdicts_come_from_whole_runs(cluster: Cluster, replica: NodeId, po
   }
 }
 
-pub spec fn is_earned(outcome: Outcome, history: [Outcome], node_count: Int) -> Bool {
+pub spec fn is_earned(outcome: Outcome, history: [Outcome], node_count: Size) -> Bool {
   outcome.verdict is :quarantine(_) or any node in 0..node_count {
     meaning.is_result_of_run(outcome.verdict, outcome.command, history, node)
   }
 }
 
-proof fn histories_agree(cluster: Cluster, a: NodeId, b: NodeId, count: Size) {
-  require a < cluster.nodes.size, count <= cluster.nodes[a].tracker.outcomes.size
-  require b < cluster.nodes.size, count <= cluster.nodes[b].tracker.outcomes.size
-  claim identical(
-    cluster.nodes[a].tracker.outcomes[..count],
-    cluster.nodes[b].tracker.outcomes[..count],
-  )
+// No command leaves partial changes behind. The records are what all the steps of the applied
+// commands make, in order, with nothing from any other command.
+pub proof fn records_hold_whole_commands(cluster: Cluster, replica: NodeId, job: Text) {
+  require replica < cluster.nodes.size
 
-  (left, right) = (cluster.nodes[a].tracker.outcomes, cluster.nodes[b].tracker.outcomes)
-  prove every at in 0..count { identical(left[at], right[at]) } by {
-    outcomes_agree(cluster, a, b, at)
-  }
+  spec tracker = cluster.nodes[replica].tracker
+  claim tracker.jobs.get(job) == meaning.replayed(tracker.outcomes, job)
+
+  history_is_earned(cluster, replica)
+  replay_matches(tracker.outcomes, tracker.outcomes.size, cluster.nodes.size, job)
 }
 
-proof fn logs_form_groups(cluster: Cluster) {
-  claim paxos.is_group(cluster.nodes.map(node => node.commands))
-  claim paxos.is_group(cluster.nodes.map(node => node.verdicts))
+// A command that crashes every node is never applied.
+pub proof fn poison_is_never_applied(cluster: Cluster, replica: NodeId, position: Size) {
+  require replica < cluster.nodes.size, position < cluster.nodes[replica].tracker.outcomes.size
 
-  prove every node in cluster.nodes {
-    every m in node.commands.heard { is_genuine(cluster.nodes, :commands(m)) }
+  spec outcome = cluster.nodes[replica].tracker.outcomes[position]
+  claim if outcome.verdict is :apply(_) {
+    any node in 0..cluster.nodes.size {
+      every step in outcome.command.steps { not meaning.kills(step, node) }
+    }
   }
 
-  prove every node in cluster.nodes {
-    every m in node.verdicts.heard { is_genuine(cluster.nodes, :verdicts(m)) }
-  }
+  verdicts_come_from_whole_runs(cluster, replica, position)
 }

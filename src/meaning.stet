@@ -28,6 +28,15 @@ pub spec fn is_result_of_run(
   }
 }
 
+// The job as it would be if only the applied commands had ever been sent, and each ran whole. This
+// never reads the changes that a verdict carries.
+pub spec fn replayed(history: [Outcome], name: Text) -> Job? {
+  last = history.last() else return none
+  before = replayed(history[..history.size - 1], name)
+  steps = last.command.steps
+  if last.verdict is :apply(_) { job_after(before, steps, steps.size, name) } else { before }
+}
+
 // None of the first `count` steps is refused, or crashes this node.
 pub spec fn gets_through(history: [Outcome], steps: [Step], count: Int, node: NodeId) -> Bool {
   count <= steps.size and every at in 0..count {
