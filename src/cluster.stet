@@ -24,6 +24,11 @@ pub type Cluster { pub readonly nodes: List<Node>, pub readonly packets: List<Pa
     }
   }
 
+  // No node ever takes back what it has committed or decided.
+  claim every method {
+    @nodes.size == old @nodes.size and every id, node in @nodes { node.continues((old @nodes)[id]) }
+  }
+
 pub spec fn is_genuine(nodes: [Node], payload: Payload) -> Bool {
   match payload {
     :commands(m) => m.author < nodes.size and nodes[m.author].commands.has_said(m)

@@ -3,13 +3,28 @@
 part proofs/cluster_lemmas
 
 import ./cluster { Cluster, is_genuine }
-import ./command { NodeId }
+import ./command { CommandId, NodeId }
 import ./meaning
 import ./paxos
 import ./tracker { Outcome, last_applied }
 
-// A command is never applied on one replica and quarantined on another. Wherever two replicas have
-// both settled a position, they have the same command and the same verdict there.
+// A command is never applied on one replica and quarantined on another, nor settled twice. Wherever
+// it has been settled, on any replica, it has the same position and the same verdict.
+pub proof fn a_command_has_one_verdict(cluster: Cluster, a: NodeId, i: Size, b: NodeId, j: Size) {
+  require a < cluster.nodes.size, i < cluster.nodes[a].tracker.outcomes.size
+  require b < cluster.nodes.size, j < cluster.nodes[b].tracker.outcomes.size
+
+  spec first = cluster.nodes[a].tracker.outcomes[i]
+  spec second = cluster.nodes[b].tracker.outcomes[j]
+  claim if first.command.id == second.command.id { i == j and identical(first, second) }
+
+  outcomes_agree(cluster, a, b, min(i, j))
+  if i < j { is_committed_once(cluster, b, i, j) }
+  if j < i { is_committed_once(cluster, a, j, i) }
+}
+
+// Wherever two replicas have both settled a position, they have the same command and the same
+// verdict there.
 pub proof fn outcomes_agree(cluster: Cluster, a: NodeId, b: NodeId, position: Size) {
   require a < cluster.nodes.size, position < cluster.nodes[a].tracker.outcomes.size
   require b < cluster.nodes.size, position < cluster.nodes[b].tracker.outcomes.size
@@ -21,6 +36,30 @@ pub proof fn outcomes_agree(cluster: Cluster, a: NodeId, b: NodeId, position: Si
   logs_form_groups(cluster)
   paxos.decisions_agree(cluster.nodes.map(node => node.commands), a, b, position)
   paxos.decisions_agree(cluster.nodes.map(node => node.verdicts), a, b, position)
+}
+
+// No replica skips a committed command. If a node can tell a client that it's committed, then any
+// replica that has settled as many commands as that node has committed has settled this one.
+pub proof fn no_committed_command_is_skipped(
+  cluster: Cluster,
+  contact: NodeId,
+  replica: NodeId,
+  id: CommandId,
+) {
+  require contact < cluster.nodes.size, cluster.nodes[contact].has_committed(id)
+  require replica < cluster.nodes.size
+
+  spec outcomes = cluster.nodes[replica].tracker.outcomes
+
+  require outcomes.size >= cluster.nodes[contact].commands.decisions.size
+
+  claim any outcome in outcomes { outcome.command.id == id }
+
+  logs_form_groups(cluster)
+  if cluster.nodes[contact].commands.decisions.find_where(d => d.value.id == id) is some(at) {
+    paxos.decisions_agree(cluster.nodes.map(node => node.commands), contact, replica, at)
+    prove outcomes[at].command.id == id
+  }
 }
 
 // Two replicas that have settled as many commands hold the same records.

@@ -50,6 +50,15 @@ pub type Node {
         ))
   }
 
+  // It never proposes a command that an earlier slot holds.
+  claim every id: CommandId {
+    @committed.has(id) == any decision in @commands.decisions { decision.value.id == id }
+  }
+  claim every wish in @commands.wishes {
+    wish.slot <= @commands.decisions.size
+      and every at in 0..wish.slot { @commands.decisions[at].value.id != wish.value.id }
+  }
+
   claim every method { @continues(old self) }
   claim every method except [on_payload] { @has_heard_nothing_since(old self) }
 

@@ -41,6 +41,28 @@ proof fn histories_agree(cluster: Cluster, a: NodeId, b: NodeId, count: Size) {
   }
 }
 
+// Whoever proposed the command for the later slot already knew the earlier one.
+proof fn is_committed_once(cluster: Cluster, replica: NodeId, earlier: Size, later: Size) {
+  require replica < cluster.nodes.size
+
+  spec decisions = cluster.nodes[replica].commands.decisions
+
+  require earlier < later < decisions.size
+
+  claim decisions[earlier].value.id != decisions[later].value.id
+
+  logs = cluster.nodes.map(node => node.commands)
+  logs_form_groups(cluster)
+  paxos.decision_was_wished(logs, replica, later)
+  prove every id, proposer in cluster.nodes {
+    if paxos.has_wished(proposer.commands.wishes, later, decisions[later].value) {
+      decisions[earlier].value.id != decisions[later].value.id
+    }
+  } by {
+    paxos.decisions_agree(logs, replica, id, earlier)
+  }
+}
+
 proof fn logs_form_groups(cluster: Cluster) {
   claim paxos.is_group(cluster.nodes.map(node => node.commands))
   claim paxos.is_group(cluster.nodes.map(node => node.verdicts))
