@@ -3,7 +3,7 @@
 part proofs/cluster_lemmas
 
 import ./cluster { Cluster, is_genuine }
-import ./command { CommandId, NodeId }
+import ./command { CommandId, Need, NodeId }
 import ./meaning
 import ./paxos
 import ./tracker { Outcome, last_applied }
@@ -147,4 +147,96 @@ pub proof fn poison_is_never_applied(cluster: Cluster, replica: NodeId, position
   }
 
   verdicts_come_from_whole_runs(cluster, replica, position)
+}
+
+// A command that comes `after` a lost one is never applied. It's rejected, and the reason names a
+// lost command from that list, unless it's quarantined itself.
+pub proof fn followers_are_rejected(cluster: Cluster, replica: NodeId, earlier: Size, later: Size) {
+  require replica < cluster.nodes.size
+
+  spec outcomes = cluster.nodes[replica].tracker.outcomes
+
+  require earlier < later < outcomes.size, meaning.as_loss(outcomes[earlier]) is not none
+
+  spec follower = outcomes[later]
+
+  require follower.command.after.has(outcomes[earlier].command.id)
+
+  claim follower.verdict is :quarantine(_)
+    or (follower.verdict is :reject(:depends_on(cause, none))
+      and follower.command.after.has(cause.id))
+
+  verdicts_come_from_whole_runs(cluster, replica, later)
+  prove every at in 0..later {
+    at == earlier or outcomes[at].command.id != outcomes[earlier].command.id
+  } by {
+    a_command_has_one_verdict(cluster, replica, at, replica, earlier)
+  }
+
+  prove meaning.loss_of(outcomes[..later], outcomes[earlier].command.id) is not none
+}
+
+// A command with a step that lacks what a lost one would have supplied is never applied. It's
+// rejected for that, unless it's quarantined itself or has been refused before it gets that far.
+pub proof fn users_of_lost_work_are_rejected(
+  cluster: Cluster,
+  replica: NodeId,
+  earlier: Size,
+  later: Size,
+  step: Size,
+  need: Need,
+) {
+  require replica < cluster.nodes.size
+
+  spec outcomes = cluster.nodes[replica].tracker.outcomes
+
+  require earlier < later < outcomes.size, meaning.as_loss(outcomes[earlier]) is not none
+  require meaning.would_supply(outcomes[earlier].command.steps, need)
+
+  spec user = outcomes[later]
+  spec history = outcomes[..later]
+
+  require step < user.command.steps.size, meaning.lacks(history, user.command.steps, step, need)
+
+  claim match user.verdict {
+    :apply(_) => false
+    :quarantine(_) => true
+    :reject(reason) => (reason is :depends_on(_, some(named)) and named == need)
+      or meaning.objection_to_order(history, user.command.after) == reason
+      or any at in 0..step {
+        meaning.objection_to_step(history, user.command.steps, at) == reason
+      }
+  }
+
+  verdicts_come_from_whole_runs(cluster, replica, later)
+  prove meaning.lost_supplier(history, need) is not none
+}
+
+// A reason never blames the wrong command. It names an earlier one that was lost, and that this one
+// came after or needed, and an earlier one that really was quarantined.
+pub proof fn blame_is_true(cluster: Cluster, replica: NodeId, position: Size) {
+  require replica < cluster.nodes.size
+
+  spec outcomes = cluster.nodes[replica].tracker.outcomes
+
+  require position < outcomes.size
+  decreases position
+
+  claim if outcomes[position].verdict is :reject(:depends_on(cause, need)) {
+    (any lost in outcomes[..position] {
+      meaning.as_loss(lost) == cause and match need {
+        some(work) => meaning.would_supply(lost.command.steps, work)
+        none => outcomes[position].command.after.has(lost.command.id)
+      }
+    })
+      and any root in outcomes[..position] {
+        root.command.id == cause.quarantined and root.verdict is :quarantine(_)
+      }
+  }
+
+  verdicts_come_from_whole_runs(cluster, replica, position)
+  if outcomes[position].verdict is :reject(:depends_on(cause, _))
+      and outcomes[..position].find_where(lost => meaning.as_loss(lost) == cause) is some(at) {
+    blame_is_true(cluster, replica, at)
+  }
 }

@@ -102,6 +102,12 @@ pub spec fn objection(history: [Outcome], step: Step, name: Text, found: Job?) -
 }
 
 pub spec fn outcome_in(history: [Outcome], id: CommandId) -> Outcome? {
+  claim if result is some(found) {
+    found.command.id == id and any outcome in history { identical(outcome, found) }
+  } else {
+    every outcome in history { outcome.command.id != id }
+  }
+
   last = history.last() else return none
   if last.command.id == id { last } else { outcome_in(history[..history.size - 1], id) }
 }
@@ -132,6 +138,20 @@ pub spec fn objection_to_order(history: [Outcome], after: [CommandId]) -> Reason
   :not_applied(try after.first_where(id => not was_applied(history, id)))
 }
 
+// This step needs a job or an owner that neither the records nor the steps before it have.
+pub spec fn lacks(history: [Outcome], steps: [Step], at: Size, need: Need) -> Bool {
+  step = steps.get(at) else return false
+  match need {
+    :job(name) => job_named_by(step) == name
+      and step is not :add(_)
+      and job_after(last_applied(history, name), steps, at, name) is none
+    :owner(name) => step == :finish(name)
+      and job_after(last_applied(history, name), steps, at, name) is some(job)
+      and job.owner is none
+      and not job.is_finished
+  }
+}
+
 pub spec fn would_supply(steps: [Step], need: Need) -> Bool {
   any step in steps {
     match need {
@@ -143,6 +163,16 @@ pub spec fn would_supply(steps: [Step], need: Need) -> Bool {
 
 // The latest lost command that would have met the need.
 pub spec fn lost_supplier(history: [Outcome], need: Need) -> Casualty? {
+  claim if result is some(loss) {
+    any outcome in history {
+      as_loss(outcome) == loss and would_supply(outcome.command.steps, need)
+    }
+  } else {
+    every outcome in history {
+      as_loss(outcome) is none or not would_supply(outcome.command.steps, need)
+    }
+  }
+
   last = history.last() else return none
   if as_loss(last) is some(loss) and would_supply(last.command.steps, need) { return loss }
   lost_supplier(history[..history.size - 1], need)
