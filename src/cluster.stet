@@ -29,6 +29,11 @@ pub type Cluster { pub readonly nodes: List<Node>, pub readonly packets: List<Pa
     @nodes.size == old @nodes.size and every id, node in @nodes { node.continues((old @nodes)[id]) }
   }
 
+  // A failure is counted only by a node that restarts.
+  claim every method except [restart] {
+    every id, node in @nodes { node.trial.has_same_failures((old @nodes)[id].trial) }
+  }
+
 pub spec fn is_genuine(nodes: [Node], payload: Payload) -> Bool {
   match payload {
     :commands(m) => m.author < nodes.size and nodes[m.author].commands.has_said(m)
@@ -38,6 +43,11 @@ pub spec fn is_genuine(nodes: [Node], payload: Payload) -> Bool {
 }
 
 pub fn Cluster.new(node_count: Size, limit: AttemptLimit) -> Cluster {
+  claim result.nodes.size == node_count
+  claim every node in result.nodes {
+    node.trial.limit == limit and node.commands.decisions.size == 0
+  }
+
   Cluster { nodes: List.filled_by(node_count, me => Node(me, node_count, limit)) }
 }
 
@@ -54,7 +64,12 @@ pub fn Cluster.fire_timer(edit self, node: NodeId) {
   for send in @nodes[node].on_timer() { @post(node, node, send) }
 }
 
-pub fn Cluster.restart(edit self, node: NodeId) { @nodes[node].restart() }
+pub fn Cluster.restart(edit self, node: NodeId) {
+  claim @nodes[node].trial.has_restarted_from((old @nodes)[node].trial)
+  claim every id, other in @nodes { id == node or identical(other, (old @nodes)[id]) }
+
+  @nodes[node].restart()
+}
 
 // The packet stays in the network until it's discarded, so it can arrive again.
 pub fn Cluster.deliver(edit self, at: Size) {

@@ -94,6 +94,22 @@ pub proof fn quarantine_needs_a_majority(cluster: Cluster, replica: NodeId, posi
   }
 }
 
+// A failure at a position is a failure at the very command that's settled there.
+pub proof fn failures_are_at_the_same_command(
+  cluster: Cluster,
+  replica: NodeId,
+  node: NodeId,
+  position: Size,
+) {
+  require replica < cluster.nodes.size, position < cluster.nodes[replica].tracker.outcomes.size
+  require node < cluster.nodes.size, cluster.nodes[node].trial.failures_at(position) > 0
+  claim cluster.nodes[node].commands.decisions.get(position) is some(tried)
+    and identical(tried.value, cluster.nodes[replica].tracker.outcomes[position].command)
+
+  logs_form_groups(cluster)
+  paxos.decisions_agree(cluster.nodes.map(each => each.commands), replica, node, position)
+}
+
 // A verdict to apply carries the effects of the whole command, run on the records before it, and a
 // verdict to reject gives the reason that such a run meets first. Some node made that run.
 pub proof fn verdicts_come_from_whole_runs(cluster: Cluster, replica: NodeId, position: Size) {

@@ -59,6 +59,18 @@ pub type Node {
       and every at in 0..wish.slot { @commands.decisions[at].value.id != wish.value.id }
   }
 
+  // Only a restart counts a failure, and only against a command that this node has committed. Only
+  // `work` starts an attempt.
+  claim every position: Size {
+    position < @commands.decisions.size or @trial.failures_at(position) == 0
+  }
+  claim every method except [restart] { @trial.has_same_failures(old @trial) }
+  claim every method except [work] {
+    if @trial.is_running {
+      old @trial.is_running and @trial.position == old @trial.position
+    }
+  }
+
   claim every method { @continues(old self) }
   claim every method except [on_payload] { @has_heard_nothing_since(old self) }
 
@@ -105,6 +117,8 @@ pub fn Node.has_committed(self, id: CommandId) -> Bool { @committed.has(id) }
 
 // Comes back from a crash or a power cut, with only what's on disk.
 pub fn Node.restart(edit self) {
+  claim @trial.has_restarted_from(old @trial)
+
   @commands.restart()
   @verdicts.restart()
   @trial.restart()

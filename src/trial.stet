@@ -48,6 +48,13 @@ pub type Trial {
     @position == old @position or (@finding is none and @scratch.is_blank())
   }
 
+  // An attempt that reached its end is over. A node that has given up makes no more of them, so a
+  // command costs it at most `limit` deaths, and it never testifies against one that it got
+  // through.
+  claim not (@is_running and @finding is not none)
+  claim @is_idle() or not @has_given_up_at(@position)
+  claim every position: Size { @failures_at(position) <= @limit }
+
   // Only a restart counts a failure, and only `work` starts an attempt.
   claim every method except [restart] { identical(@failures, old @failures) }
   claim every method except [work] {
@@ -79,6 +86,18 @@ pub spec fn Trial.is_about(self, command: Command, history: [Outcome]) -> Bool {
 }
 
 pub spec fn Trial.is_idle(self) -> Bool { not @is_running and @finding is none }
+
+pub spec fn Trial.has_same_failures(self, earlier: Trial) -> Bool {
+  every position: Size { @failures_at(position) == earlier.failures_at(position) }
+}
+
+// An attempt that was cut short counts once, against its own command.
+pub spec fn Trial.has_restarted_from(self, earlier: Trial) -> Bool {
+  not @is_running and every position: Size {
+    @failures_at(position)
+      == earlier.failures_at(position) + Int(earlier.is_running and position == earlier.position)
+  }
+}
 
 pub fn Trial.new(me: NodeId, node_count: Size, limit: AttemptLimit) -> Trial {
   claim not result.is_running, every position: Size { result.failures_at(position) == 0 }
@@ -114,12 +133,7 @@ pub fn Trial.work(edit self, command: Command, tracker: Tracker) -> Bool {
 }
 
 pub fn Trial.restart(edit self) {
-  // An attempt that was cut short counts once, against its own command.
-  claim not @is_running
-  claim every position: Size {
-    @failures_at(position)
-      == (old self).failures_at(position) + Int(old @is_running and position == old @position)
-  }
+  claim @has_restarted_from(old self)
 
   if @is_running { @failures[@position] = @failures_at(@position) + 1 }
   @is_running = false
