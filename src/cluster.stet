@@ -29,9 +29,12 @@ pub type Cluster { pub readonly nodes: List<Node>, pub readonly packets: List<Pa
     @nodes.size == old @nodes.size and every id, node in @nodes { node.continues((old @nodes)[id]) }
   }
 
-  // A failure is counted only by a node that restarts.
+  // A failure is counted only by a node that restarts, and only `work` starts an attempt.
   claim every method except [restart] {
     every id, node in @nodes { node.trial.has_same_failures((old @nodes)[id].trial) }
+  }
+  claim every method except [work] {
+    every id, node in @nodes { node.trial.has_started_nothing_since((old @nodes)[id].trial) }
   }
 
 pub spec fn is_genuine(nodes: [Node], payload: Payload) -> Bool {
@@ -57,6 +60,8 @@ pub fn Cluster.request(edit self, node: NodeId, command: Command) {
 
 // Fails with a Crash if the command kills the node, which then has to restart.
 pub fn Cluster.work(edit self, node: NodeId) {
+  claim every id, other in @nodes { id == node or identical(other, (old @nodes)[id]) }
+
   if @nodes[node].work() is some(send) { @post(node, node, send) }
 }
 

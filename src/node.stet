@@ -65,11 +65,7 @@ pub type Node {
     position < @commands.decisions.size or @trial.failures_at(position) == 0
   }
   claim every method except [restart] { @trial.has_same_failures(old @trial) }
-  claim every method except [work] {
-    if @trial.is_running {
-      old @trial.is_running and @trial.position == old @trial.position
-    }
-  }
+  claim every method except [work] { @trial.has_started_nothing_since(old @trial) }
 
   claim every method { @continues(old self) }
   claim every method except [on_payload] { @has_heard_nothing_since(old self) }

@@ -42,7 +42,18 @@ pub type Happening =
 pub data Event { tick: Int, node: NodeId, what: Happening }
 
 // A run is complete if every command in the script was settled on every node.
-pub data Run { cluster: Cluster, events: List<Event>, ticks: Int, is_complete: Bool }
+pub type Run {
+  pub readonly cluster: Cluster,
+  pub readonly events: List<Event>,
+  pub readonly ticks: Int,
+  pub readonly is_complete: Bool,
+}
+  // No node has counted more failures at a command than it had deaths while trying it.
+  claim every id, node in @cluster.nodes {
+    every position, decision in node.commands.decisions {
+      node.trial.failures_at(position) <= death_count(@events, id, decision.value.id)
+    }
+  }
 
 // Nodes can talk if they're on the same island, or if neither is on one.
 data Island { id: Size, until: Int }
@@ -66,8 +77,38 @@ type World {
   busy_until: Int = 0,  // the last progress, or the end of the last wait or fault in the script
   events: List<Event> = [],
 }
+  claim @machines.size == @cluster.nodes.size == @settings.node_count
+  claim every node in @cluster.nodes { node.trial.limit == @settings.attempts }
+
+  // Each failure that a node has counted, or will count when it boots, is a death in the timeline.
+  claim every id, node in @cluster.nodes {
+    every position, decision in node.commands.decisions {
+      node.trial.failures_at(position) + Int(
+        @machines[id].down_until is not none
+          and node.trial.is_running
+          and node.trial.position == position
+      ) <= death_count(@events, id, decision.value.id)
+    }
+  }
+
+  claim every method { identical(@settings, old @settings) }
+
+// How often the node crashed or lost power while it was trying this command.
+pub spec fn death_count(events: [Event], node: NodeId, id: CommandId) -> Int {
+  events.count(
+    event => event.node == node and (event.what == :crashed(id) or event.what == :lost_power(id))
+  )
+}
 
 pub fn run(actions: [Action], settings: Settings) -> Run {
+  claim result.cluster.nodes.size == settings.node_count
+  claim every node in result.cluster.nodes { node.trial.limit == settings.attempts }
+  claim if result.is_complete {
+    every node in result.cluster.nodes {
+      node.tracker.outcomes.size == actions.count(action => action is :submit(_))
+    }
+  }
+
   var world = World {
     settings,
     cluster: Cluster(settings.node_count, settings.attempts),
@@ -185,6 +226,8 @@ fn World.run_machine(edit self, node: NodeId) {
 }
 
 fn World.work(edit self, node: NodeId) {
+  proved require node < @machines.size, @is_up(node)
+
   was_running = @cluster.nodes[node].trial.is_running
   @cluster.work(node) catch Crash(_) {
     @note_progress(node, :crashed(@on_trial(node)))
@@ -200,6 +243,8 @@ fn World.work(edit self, node: NodeId) {
 }
 
 fn World.boot(edit self, node: NodeId) {
+  proved require node < @machines.size, not @is_up(node)
+
   was_running = @cluster.nodes[node].trial.is_running
   @cluster.restart(node)
   @machines[node].down_until = none

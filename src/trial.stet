@@ -57,9 +57,7 @@ pub type Trial {
 
   // Only a restart counts a failure, and only `work` starts an attempt.
   claim every method except [restart] { identical(@failures, old @failures) }
-  claim every method except [work] {
-    if @is_running { old @is_running and @position == old @position }
-  }
+  claim every method except [work] { @has_started_nothing_since(old self) }
 
 // The same node at a later time, which has forgotten no failure.
 pub spec fn Trial.continues(self, earlier: Trial) -> Bool {
@@ -89,6 +87,10 @@ pub spec fn Trial.is_idle(self) -> Bool { not @is_running and @finding is none }
 
 pub spec fn Trial.has_same_failures(self, earlier: Trial) -> Bool {
   every position: Size { @failures_at(position) == earlier.failures_at(position) }
+}
+
+pub spec fn Trial.has_started_nothing_since(self, earlier: Trial) -> Bool {
+  if @is_running { earlier.is_running and @position == earlier.position }
 }
 
 // An attempt that was cut short counts once, against its own command.
