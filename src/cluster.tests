@@ -122,25 +122,29 @@ test "a command that's sent again, to a node that missed it, is committed once" 
 }
 
 // There's no clock here. Anything may happen next, so a packet can arrive very late.
+fn Cluster.endure(edit self, edit rng: random.Rng, commands: [Command], turns: Int) {
+  for _ in 0..turns {
+    node = rng.below(@nodes.size)
+    match rng.below(50) {
+      0 => @request(node, commands[rng.below(commands.size)])
+      1 => @fire_timer(node)
+      2 => if rng.chance(0.3) { @restart(node) }
+      3..=9 => @work(node) catch Crash(_) { @restart(node) }
+      else => if not @packets.is_empty() {
+        at = rng.below(@packets.size)
+        if rng.chance(0.9) { @deliver(at) }
+        if rng.chance(0.9) { @discard(at) }
+      }
+    }
+  }
+}
+
 test "many clients at once, on a hostile network, keep every rule" (seed: Int) {
   var rng = random.new(seed)
   size = rng.between(1, 5)
   var cluster = Cluster(size, 2)
   commands = model.random_commands(edit rng, 6, size)
-  for _ in 0..1500 {
-    node = rng.below(size)
-    match rng.below(50) {
-      0 => cluster.request(node, commands[rng.below(commands.size)])
-      1 => cluster.fire_timer(node)
-      2 => if rng.chance(0.3) { cluster.restart(node) }
-      3..=9 => cluster.work(node) catch Crash(_) { cluster.restart(node) }
-      else => if not cluster.packets.is_empty() {
-        at = rng.below(cluster.packets.size)
-        if rng.chance(0.9) { cluster.deliver(at) }
-        if rng.chance(0.9) { cluster.discard(at) }
-      }
-    }
-  }
+  cluster.endure(edit rng, commands, 1500)
 
   // Then the network recovers, and the clients keep asking.
   everyone = List.filled_by(size, node => NodeId(node))
@@ -163,5 +167,37 @@ test "many clients at once, on a hostile network, keep every rule" (seed: Int) {
     if outcome.verdict is :quarantine(_) {
       expect cluster.nodes.count(node => node.trial.failures_at(position) == 2) > size / 2
     }
+  }
+}
+
+test "any bare majority finishes all that was committed, and takes new commands" (seed: Int) {
+  var rng = random.new(seed)
+  size = rng.between(3, 5)
+  var cluster = Cluster(size, 2)
+  commands = model.random_commands(edit rng, 6, size)
+  cluster.endure(edit rng, commands, rng.below(1000))
+  promised = commands.filter(command => cluster.nodes.any(node => node.has_committed(command.id)))
+
+  // The others are gone for good, and these have only what's on their disks.
+  var survivors = List.filled_by(size, node => NodeId(node))
+  rng.shuffle(edit survivors)
+  survivors.truncate(size / 2 + 1)
+  for node in survivors { cluster.restart(node) }
+
+  // No client asks again for what it was told is committed.
+  cluster.run(survivors)
+  for node in survivors {
+    settled = cluster.nodes[node].tracker.outcomes.map(outcome => outcome.command)
+    expect promised.all(command => settled.has(command))
+  }
+
+  for command in [Command { id: 6, steps: [:crash([])] }, Command { id: 7, steps: [:add("new")] }] {
+    for _ in 0..3 { cluster.commit(command, survivors) }
+  }
+
+  cluster.run(survivors)
+  for node in survivors {
+    expect cluster.verdicts_on(node).last_items(2) is [:quarantine(_), :apply([_])]
+    model.expect_matches_model(cluster.nodes[node].tracker)
   }
 }

@@ -112,3 +112,19 @@ test "random scripts under random faults keep every rule" (seed: Int) {
     }
   }
 }
+
+test "a bare majority settles a random script before the others come back" (seed: Int) {
+  var rng = random.new(seed)
+  settings = Settings { ..calm, node_count: rng.between(3, 5), loss: 10, power_cuts: 5, seed }
+  var nodes = List.filled_by(settings.node_count, node => NodeId(node))
+  rng.shuffle(edit nodes)
+  majority = settings.node_count / 2 + 1
+  away = Outage { nodes: nodes[majority..], ticks: 10_000 }
+  var actions: List<Action> = [if rng.chance(0.5) { :cut(away) } else { :isolate(away) }]
+  for command in model.random_commands(edit rng, 6, nodes.size) { actions.push(:submit(command)) }
+
+  ran = run(actions, settings)
+  expect ran.is_complete
+  expect nodes[..majority].all(node => ran.first_tick(node, :settled(5)) < away.ticks)
+  expect away.nodes.all(node => ran.first_tick(node, :settled(0)) > away.ticks)
+}
