@@ -97,6 +97,24 @@ test "the quarantine list tells crashes from power cuts" with scenarios {
   })
 }
 
+test "the quarantine list gives each witness its own failures" with scenarios {
+  input = "add a; log a 1; crash\nwait 1\ncut 1 for 5"
+  with_tool(() => {
+    output = run_command("--nodes 2 --attempts 5 --power-cuts 0 --loss 0", input: input).stdout
+    expect output.contains("node 1 gave up after 4 crashes and 1 power cut\n")
+    expect output.contains("node 2 gave up after 5 crashes\n")
+  })
+}
+
+test "--seed and --power-cuts reach the simulation" with scenarios {
+  with_tool(() => {
+    expect run_command("office.txt --seed 2").stdout != run_command("office.txt").stdout
+
+    // A cut in every tick leaves one node no time to do anything.
+    expect run_command("--nodes 1 --power-cuts 1000", input: "add a").exit_code == 1
+  })
+}
+
 test "--trace prints a timeline first" with scenarios {
   input = "add a\nadd a\nwait 50\ncrash\nwait 1\ncut 1 for 5\nisolate 1 for 2"
   expected = """

@@ -25,6 +25,11 @@ test "reads every kind of line" {
   expect script.sources.get(3) == "first: add bug#7;assign bug#7 zoë"
 }
 
+test "a command comes after every label that it lists" {
+  script = parse("a: add a\nb: add b\nc: add c\nafter c a; add d; after b", 1)
+  expect script.actions[3] == :submit(Command { id: 4, after: [3, 1, 2], steps: [:add("d")] })
+}
+
 fn complaint(text: Str) -> Text {
   _ = parse(text, 3) catch e { return "{e.line}: {e.message}" }
   "accepted"

@@ -1,5 +1,6 @@
 import ./model
-import ./command { Job }
+import ./command { Job, Step }
+import ./report
 import ./script
 
 const calm = Settings { node_count: 3, attempts: 3, loss: 0, power_cuts: 0, seed: 1 }
@@ -49,6 +50,60 @@ test "a power cut during an attempt is counted, and the command still gets appli
 test "a run that can't make progress is called off" {
   ran = run_script("add a", Settings { ..calm, loss: 100 })
   expect not ran.is_complete and ran.events.is_empty()
+}
+
+// Settles the command on these nodes, and loses every packet for the others.
+fn Cluster.settle_among(edit self, command: Command, among: [NodeId]) {
+  @request(among[0], command)
+  for _ in 0..10 {
+    while @packets.last() is some(packet) {
+      at = @packets.size - 1
+      if among.has(packet.to) { @deliver(at) }
+      @discard(at)
+    }
+
+    for node in among { @work(node) }
+  }
+}
+
+// A script's faults all end, so a run like this has to be made by hand.
+test "if a run stops with a replica behind, the report follows the others and doesn't count it" {
+  parsed = script.parse("add a\nadd a\nadd b", 3)
+  [:submit(first), :submit(second), _] = parsed.actions else panic("it has three commands")
+  var cluster = Cluster(3, 2)
+  cluster.settle_among(first, [0, 1, 2])
+  cluster.settle_among(second, [1, 2])
+  expected = """
+    3 commands: 1 applied, 0 quarantined, 1 rejected.
+    0 crashes and 0 power cuts in 9 ticks.
+
+    Quarantined
+      none
+
+    Rejected
+      line 2: add a
+        there's already a job a
+
+    No verdict
+      line 3: add b
+
+    Records (held by 2 of 3 replicas)
+      JOB  OWNER  HOURS  STATUS
+      a    -          0  open
+    """
+
+  stalled = Run { cluster, events: [], ticks: 9, is_complete: false }
+  expect report.summary(stalled, parsed) == "{expected}\n"
+}
+
+test "a run isn't called off while a long command is still running" {
+  command = Command { id: 1, steps: List.filled(patience + 100, Step.crash([1])) }
+  expect run([:submit(command)], Settings { ..calm, node_count: 1 }).is_complete
+}
+
+test "nodes that were isolated separately can't talk to each other" {
+  ran = run_script("isolate 1 for 2000\nisolate 2 for 2000\nadd a", calm)
+  expect ran.is_complete and ran.events.all(event => event.what is :isolated or event.tick > 2000)
 }
 
 test "the seed decides the whole run" {

@@ -29,3 +29,10 @@ write_script 20
 "$PROGRAM" --nodes 99 < script > out
 expect_line '81 commands: 75 applied, 2 quarantined, 4 rejected.'
 expect_line 'Records (held by 99 of 99 replicas)'
+
+# A report that can't be written isn't a success.
+if [ -w /dev/full ]; then
+  code=0
+  "$PROGRAM" script > /dev/full 2> out || code=$?
+  [ "$code" = 3 ] || { echo "expected exit code 3 for lost output, but got $code"; exit 1; }
+fi
