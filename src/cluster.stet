@@ -15,6 +15,7 @@ pub type Cluster { pub readonly nodes: List<Node>, pub readonly packets: List<Pa
       and node.trial.me == id
       and node.trial.node_count == @nodes.size
   }
+  claim every node in @nodes { node.is_up_to_date() }
 
   // Nothing is ever forged.
   claim every packet in @packets { is_genuine(@nodes, packet.payload) }

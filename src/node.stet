@@ -68,6 +68,9 @@ pub type Node {
   claim every method except [work] { @trial.has_started_nothing_since(old @trial) }
 
   claim every method { @continues(old self) }
+  claim every pub method {
+    if (old self).is_up_to_date() { @is_up_to_date() }
+  }
   claim every method except [on_payload] { @has_heard_nothing_since(old self) }
 
 // The same node at a later time.
@@ -75,6 +78,11 @@ pub spec fn Node.continues(self, earlier: Node) -> Bool {
   @commands.continues(earlier.commands)
     and @verdicts.continues(earlier.verdicts)
     and @trial.continues(earlier.trial)
+}
+
+// It has settled every command for which it knows both the command and the verdict.
+pub spec fn Node.is_up_to_date(self) -> Bool {
+  @trial.position == min(@commands.decisions.size, @verdicts.decisions.size)
 }
 
 pub spec fn Node.has_heard(self, payload: Payload) -> Bool {
@@ -114,6 +122,10 @@ pub fn Node.has_committed(self, id: CommandId) -> Bool { @committed.has(id) }
 // Comes back from a crash or a power cut, with only what's on disk.
 pub fn Node.restart(edit self) {
   claim @trial.has_restarted_from(old @trial)
+
+  // So no rule holds only because something in memory outlived the node.
+  claim @commands.has_nothing_in_memory(), @verdicts.has_nothing_in_memory()
+  claim @trial.has_nothing_in_memory()
 
   @commands.restart()
   @verdicts.restart()

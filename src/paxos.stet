@@ -97,6 +97,8 @@ pub spec fn Log.continues<V>(self, earlier: Log<V>) -> Bool {
     and earlier.decisions.is_prefix_of(@decisions)
 }
 
+pub spec fn Log.has_nothing_in_memory<V>(self) -> Bool { @campaign is none and not @heard_campaign }
+
 pub fn is_majority(count: Size, node_count: Size) -> Bool { 2 * count > node_count }
 
 pub fn Log.new<V>(me: NodeId, node_count: Size) -> Log<V> { Log { me, node_count } }

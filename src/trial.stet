@@ -85,6 +85,10 @@ pub spec fn Trial.is_about(self, command: Command, history: [Outcome]) -> Bool {
 
 pub spec fn Trial.is_idle(self) -> Bool { not @is_running and @finding is none }
 
+pub spec fn Trial.has_nothing_in_memory(self) -> Bool {
+  @scratch.is_blank() and @witnesses.size == 0
+}
+
 pub spec fn Trial.has_same_failures(self, earlier: Trial) -> Bool {
   every position: Size { @failures_at(position) == earlier.failures_at(position) }
 }
@@ -135,7 +139,7 @@ pub fn Trial.work(edit self, command: Command, tracker: Tracker) -> Bool {
 }
 
 pub fn Trial.restart(edit self) {
-  claim @has_restarted_from(old self)
+  claim @has_restarted_from(old self), identical(@finding, old @finding)
 
   if @is_running { @failures[@position] = @failures_at(@position) + 1 }
   @is_running = false
