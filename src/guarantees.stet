@@ -59,7 +59,6 @@ pub proof fn no_committed_command_is_skipped(
   logs_form_groups(cluster)
   if cluster.nodes[contact].commands.decisions.find_where(d => d.value.id == id) is some(at) {
     paxos.decisions_agree(cluster.nodes.map(node => node.commands), contact, replica, at)
-    prove outcomes[at].command.id == id
   }
 }
 

@@ -109,12 +109,7 @@ fn note_loss(edit lost: Map<Need, Casualty>, steps: [Step], casualty: Casualty) 
       == if meaning.would_supply(steps, need) { casualty } else { (old lost).get(need) }
   }
 
-  for at, step in steps {
-    invariant every need: Need {
-      lost.get(need)
-        == if meaning.would_supply(steps[..at], need) { casualty } else { (old lost).get(need) }
-    }
-
+  for step in steps {
     if need_met_by(step) is some(need) { lost[need] = casualty }
   }
 }

@@ -17,10 +17,7 @@ proof fn replay_matches(history: [Outcome], count: Size, node_count: Size, job: 
   require are_earned(history, node_count), count <= history.size
   claim last_applied(history[..count], job) == meaning.replayed(history[..count], job)
 
-  if count > 0 {
-    replay_matches(history, count - 1, node_count, job)
-    prove is_earned(history[count - 1], history[..count - 1], node_count)
-  }
+  if count > 0 { replay_matches(history, count - 1, node_count, job) }
 }
 
 spec fn are_earned(history: [Outcome], node_count: Size) -> Bool {
