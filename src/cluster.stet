@@ -61,6 +61,7 @@ pub fn Cluster.request(edit self, node: NodeId, command: Command) {
 
 // Fails with a Crash if the command kills the node, which then has to restart.
 pub fn Cluster.work(edit self, node: NodeId) {
+  claim if fails { (old @nodes)[node].is_trying_a_killer() }
   claim every id, other in @nodes { id == node or identical(other, (old @nodes)[id]) }
 
   if @nodes[node].work() is some(send) { @post(node, node, send) }

@@ -85,6 +85,12 @@ pub spec fn Node.is_up_to_date(self) -> Bool {
   @trial.position == min(@commands.decisions.size, @verdicts.decisions.size)
 }
 
+// The command on trial has a crash that was planted for this node.
+pub spec fn Node.is_trying_a_killer(self) -> Bool {
+  @commands.decisions.get(@trial.position) is some(decision)
+    and any step in decision.value.steps { meaning.kills(step, @trial.me) }
+}
+
 pub spec fn Node.has_heard(self, payload: Payload) -> Bool {
   match payload {
     :commands(message) => @commands.heard.has(message)
@@ -166,6 +172,7 @@ pub fn Node.on_payload(edit self, payload: Payload) -> Send? {
 // Spends a moment on the command that's on trial, and fails with a Crash if that kills the node.
 pub fn Node.work(edit self) -> Send? {
   claim if succeeds and result is some(send) { @may_send(send.payload) }
+  claim if fails { (old self).is_trying_a_killer() }
 
   // An attempt is always at the command that's committed at the trial's position.
   claim before Trial.work(trial, command, _) {
