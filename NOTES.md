@@ -10,6 +10,10 @@
 - **What does "depend" mean?** Here a command depends on a quarantined one if it says so with
   `after`, or if it needs a job or an owner that's missing and that the quarantined one would have
   supplied. Merely naming the same job isn't enough, or one bad command would freeze a job for good.
+- **Which reason does a dependent command get if something else is wrong with it too?** The first
+  that a run meets. So `add a; log b 1`, where a exists and b was lost, is rejected because of a,
+  and doesn't name the quarantine. If it crashes first, or power cuts spoil its attempts, it's
+  quarantined itself. I take rule 4 to be about a command that gets as far as its dependency.
 
 ## Rules that must always hold
 1. A command is never applied on one replica and quarantined on another.

@@ -69,29 +69,50 @@ takes a tick, a packet about two, and a restart 10 to 40.
    to apply carries the changes, so nothing is ever run against the real records.
 
 Start reading at src/node.stet, which has the rules that a node follows. src/simulation.stet is the
-world around the nodes, and src/guarantees.stet states the main results.
+world around the nodes, src/guarantees.stet states the main results, and src/meaning.stet says what
+a command means in them.
 
 ## What's proved
-These hold for any number of nodes, and any order of requests, crashes, restarts, and lost, repeated
-or late packets. In this model, what a node writes to disk in one step is saved whole, before it
-sends anything.
+These hold for any number of nodes, commands of any length, and any order of requests, crashes,
+restarts, and lost, repeated or late packets.
 
-- **A command is never applied on one replica and quarantined on another.** Replicas that have
-  settled the same position in the log have the same command and verdict there, and those that have
-  settled as many commands have the same records.
+- **A command is never applied on one replica and quarantined on another.** Wherever it's settled,
+  it has the same position in the log and the same verdict, so it's never carried out twice either.
+  Replicas that have settled as many commands have the same records.
 - **Quarantine requires repeated failed attempts at that same command on a majority.** Each of a
-  majority of the nodes has counted at least its limit of failures there, which is 2 or more. A
-  failure is counted only when a restart finds an attempt unfinished.
-- **A quarantined or rejected command leaves no partial changes behind.** The records hold exactly
-  what the applied verdicts wrote, and each attempt starts on a blank scratch copy.
+  majority of the nodes has counted its limit of failures at it, which is 2 or more. A node counts a
+  failure only when it restarts and finds an attempt unfinished. In a simulated run, the timeline
+  has a crash or a power cut during that command for each one.
+- **No command leaves partial changes behind.** A verdict to apply carries the effects of the whole
+  command, run on the records before it. So the records are what all the steps of the applied
+  commands make, with nothing from a quarantined or rejected one.
+- **A command that depends on a quarantined one is never applied.** Unless it's quarantined itself,
+  it's rejected. The reason names a quarantined command that it depends on, directly or through
+  others, unless something else has refused it before the step that needs the lost work.
+- **A rejection gives the true reason:** the first that a run of the command meets. A command that
+  it calls quarantined really was.
+- **A committed command is never taken back or skipped.** A replica that has got past its position
+  has settled it.
+- **A command crashes only the nodes that its crash was planted for,** and one that would crash them
+  all is never applied. A node that has reached its limit of failures stops trying the command.
+
+### Where the proofs stop
+- What a node writes to disk in one step is taken to be saved whole, before it sends anything. A
+  restart is proved to empty the fields that are marked as being in memory, but there's no real disk.
+- A command is known by its id, and clients are trusted not to give two commands the same one.
+- They say what never happens, and not that anything does. Nodes that did nothing would keep them.
+- They start from the commands that the nodes agreed on and end at the replicas' records. They
+  don't cover reading the script, writing the report, or a panic.
 
 ## What's only tested
 Random scripts, under random faults and with several clients at once, are compared with a plain,
 unreplicated tracker. That and the example tests cover the rest:
 
-- The steps make the right changes, and dependent commands are rejected with the right reasons.
-- No committed command is lost or carried out twice.
-- Work goes on while a majority can talk, and every replica catches up.
+- Work goes on while a majority can talk, whichever majority it is. Every committed command gets its
+  verdict, and every replica catches up.
+- The commands that are committed are the ones that were sent, and a script's are in its order.
+- The simulation makes the faults that the script and the options ask for.
 - Scripts are read, and reports are written, correctly.
 
+## What's checked as it runs
 The report's "held by 3 of 3 replicas" is checked on every run, by comparing them.
