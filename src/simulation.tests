@@ -183,3 +183,13 @@ test "a bare majority settles a random script before the others come back" (seed
   expect nodes[..majority].all(node => ran.first_tick(node, :settled(5)) < away.ticks)
   expect away.nodes.all(node => ran.first_tick(node, :settled(0)) > away.ticks)
 }
+
+test "a large cluster isn't stopped by losing half of its packets" {
+  expect run_script("add a", Settings { ..calm, node_count: 31, loss: 50 }).is_complete
+}
+
+test "a bare majority of a large cluster isn't stopped by losing a fifth of its packets" {
+  text = "cut 12 13 14 15 16 17 18 19 20 21 for 10000\nadd a"
+  ran = run_script(text, Settings { ..calm, node_count: 21, loss: 20 })
+  expect ran.first_tick(0, :settled(0)) < 10_000
+}
