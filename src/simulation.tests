@@ -193,3 +193,21 @@ test "a bare majority of a large cluster isn't stopped by losing a fifth of its 
   ran = run_script(text, Settings { ..calm, node_count: 21, loss: 20 })
   expect ran.first_tick(0, :settled(0)) < 10_000
 }
+
+// The chance that a whole majority answers any one message shrinks quickly with the cluster's size,
+// so this takes larger clusters and heavier loss than the tests above.
+test "any majority gets through lost packets, however large the cluster is" (seed: Int) {
+  set_time_limit(120s)
+  var rng = random.new(seed)
+  node_count = rng.between(3, 21)
+  settings = Settings { ..calm, node_count, loss: rng.between(0, 50), power_cuts: 5, seed }
+  var nodes = List.filled_by(node_count, node => NodeId(node))
+  rng.shuffle(edit nodes)
+  present = rng.between(node_count / 2 + 1, node_count)
+  away = Outage { nodes: nodes[present..], ticks: 12_000 }
+  commands = script.parse("crash\nadd a", node_count).actions
+
+  ran = run([Action.cut(away)] + commands, settings)
+  expect ran.is_complete
+  expect nodes[..present].all(node => ran.first_tick(node, :settled(1)) < away.ticks)
+}

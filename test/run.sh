@@ -30,6 +30,13 @@ write_script 20
 expect_line '81 commands: 75 applied, 2 quarantined, 4 rejected.'
 expect_line 'Records (held by 99 of 99 replicas)'
 
+# A bare majority of the largest cluster loses half of its packets, and still does all the work
+# before the others come back.
+printf 'cut %s for 20000\ncrash\nadd a\n' "$(seq -s ' ' 51 99)" > lossy
+"$PROGRAM" lossy --nodes 99 --loss 50 --trace > out
+awk '/node 1 applies line 3/ && $1 < 20000 { ok = 1 } END { exit !ok }' out ||
+  { echo "expected the majority to apply line 3 by itself"; exit 1; }
+
 # A report that can't be written isn't a success.
 if [ -w /dev/full ]; then
   code=0
