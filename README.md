@@ -12,12 +12,11 @@ quarantine list and the final records.
 The first run prints this:
 
     8 commands: 4 applied, 1 quarantined, 3 rejected.
-    9 crashes and 2 power cuts in 352 ticks.
+    8 crashes and 1 power cut in 285 ticks.
 
     Quarantined
       line 7: import: add payroll; log website 40; crash; assign payroll bob
         node 1 gave up after 3 crashes
-        node 2 gave up after 3 crashes
         node 3 gave up after 3 crashes
 
     Rejected

@@ -121,6 +121,13 @@ test "a command that's sent again, to a node that missed it, is committed once" 
   expect cluster.nodes.all(node => node.commands.decisions.size == 1)
 }
 
+test "a request doesn't undo a campaign that's under way" {
+  var cluster = Cluster(5, 2)
+  cluster.commit(add_roof, [0, 1])
+  cluster.request(each(0, 1), poison)
+  expect cluster.packets.is_empty()
+}
+
 // There's no clock here. Anything may happen next, so a packet can arrive very late.
 fn Cluster.endure(edit self, edit rng: random.Rng, commands: [Command], turns: Int) {
   for _ in 0..turns {

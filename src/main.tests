@@ -16,12 +16,11 @@ fn with_tool(scene: fn()) {
 test "the example prints its quarantine list, its rejections and its records" with scenarios {
   expected = """
     8 commands: 4 applied, 1 quarantined, 3 rejected.
-    9 crashes and 2 power cuts in 352 ticks.
+    8 crashes and 1 power cut in 285 ticks.
 
     Quarantined
       line 7: import: add payroll; log website 40; crash; assign payroll bob
         node 1 gave up after 3 crashes
-        node 2 gave up after 3 crashes
         node 3 gave up after 3 crashes
 
     Rejected
@@ -120,8 +119,8 @@ test "--trace prints a timeline first" with scenarios {
   expected = """
     node 1 tells the client that line 1 is committed
     node 1 finishes trying line 1 on its scratch copy
-    node 1 tells the client that line 2 is committed
     node 1 applies line 1
+    node 1 tells the client that line 2 is committed
     node 1 finishes trying line 2 on its scratch copy
     node 1 rejects line 2
     node 1 tells the client that line 4 is committed
@@ -138,7 +137,7 @@ test "--trace prints a timeline first" with scenarios {
   with_tool(() => {
     result = run_command("--trace --nodes 1 --attempts 2 --power-cuts 0", input: input)
     (timeline, summary) = result.stdout.cut_text("\n\n")
-    expect timeline.starts_with("    12  node 1 tells")
+    expect timeline.starts_with("     7  node 1 tells")
     expect timeline.lines().map(line => line[8..]) == expected.lines()
     expect summary?.starts_with("3 commands") == true
   })

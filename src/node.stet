@@ -139,11 +139,12 @@ pub fn Node.restart(edit self) {
 }
 
 // A client asks for a command to be committed, and asks again, of any node, until it is. That can't
-// commit it twice, because a node knows every slot before the one that it proposes for.
+// commit it twice, because a node knows every slot before the one that it proposes for. A request
+// is dropped while a campaign is under way.
 pub fn Node.on_request(edit self, command: Command) -> Send? {
   claim if result is some(send) { @may_send(send.payload) }
 
-  if @has_committed(command.id) { return none }
+  if @has_committed(command.id) or @commands.is_busy() { return none }
   about_commands(@commands.propose(command))
 }
 
@@ -190,7 +191,7 @@ pub fn Node.work(edit self) -> Send? {
 }
 
 // Repeats whatever may have been lost. It should fire at uneven intervals, each long enough for a
-// campaign to finish.
+// campaign to finish if nothing is lost.
 pub fn Node.on_timer(edit self) -> List<Send> {
   claim every send in result { @may_send(send.payload) }
 

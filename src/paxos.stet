@@ -13,6 +13,10 @@ fn Ballot.is_above(self, other: Ballot?) -> Bool {
   @round > rival.round or (@round == rival.round and @node > rival.node)
 }
 
+// How many calls of `retry` the others give this ballot's campaign. The earlier rounds may have
+// failed for lack of time, so it doubles with each, up to 64.
+fn Ballot.time_allowed(self) -> Size { 1 << min(@round, 6) }
+
 pub data Proposal<V> { ballot: Ballot, value: V }
 
 pub type Body<V> =
@@ -41,6 +45,7 @@ data Pledges<V> {
   highest_round: Size = 0,  // This keeps the node from using a ballot twice.
   promised: Ballot? = none,
   last_vote: Proposal<V>? = none,
+  retries_to_wait: Size = 0,  // how much longer it leaves the slot to another node's campaign
 }
 
 // This node's own try at deciding the open slot. It collects promises until it has a majority,
@@ -63,7 +68,6 @@ pub type Log<V> {
 
   // In memory.
   campaign: Campaign<V>? = none,
-  heard_campaign: Bool = false,  // anyone's, since the last `retry`
 
   // The node's whole past, for proofs. None of this exists when the program runs.
   said: ProofOnly<List<Statement<V>>> = proof_only([]),
@@ -97,16 +101,16 @@ pub spec fn Log.continues<V>(self, earlier: Log<V>) -> Bool {
     and earlier.decisions.is_prefix_of(@decisions)
 }
 
-pub spec fn Log.has_nothing_in_memory<V>(self) -> Bool { @campaign is none and not @heard_campaign }
+pub spec fn Log.has_nothing_in_memory<V>(self) -> Bool { @campaign is none }
 
 pub fn is_majority(count: Size, node_count: Size) -> Bool { 2 * count > node_count }
 
 pub fn Log.new<V>(me: NodeId, node_count: Size) -> Log<V> { Log { me, node_count } }
 
-pub fn Log.restart(edit self) {
-  @campaign = none
-  @heard_campaign = false
-}
+pub fn Log.restart(edit self) { @campaign = none }
+
+// A campaign seems to be under way, this node's or another's, and a new one would undo its work.
+pub fn Log.is_busy(self) -> Bool { @campaign is not none or @pledges.retries_to_wait > 0 }
 
 // Starts a new campaign for the open slot. Another value may win it.
 pub fn Log.propose<V: Copy>(edit self, take value: V) -> Outgoing<V> {
@@ -117,16 +121,26 @@ pub fn Log.propose<V: Copy>(edit self, take value: V) -> Outgoing<V> {
   @start_campaign(value)
 }
 
-// Starts a campaign, unless there has been one since the last call, which may yet finish. A node
-// with no value of its own proposes the one that it voted for, because that may have won without
-// any surviving node knowing.
+// Carries on this node's campaign, or starts one if nobody seems to have any. A node with no value
+// of its own proposes the one that it voted for, because that may have won without any surviving
+// node knowing.
 pub fn Log.retry<V: Copy + Owned>(edit self, take wish: V?) -> Outgoing<V>? {
   claim if result is some(outgoing) { @knows(outgoing.message) }
   claim identical(@wishes, old @wishes)
     or (old wish is some(value)
       and identical(@wishes, old @wishes + [Wish { slot: old @decisions.size, value }]))
 
-  if replace(edit @heard_campaign, false) { return none }
+  // The ballot stays the same, so the answers add up, however few get through each time.
+  if @campaign is some(campaign) {
+    if not campaign.is_prepared(@node_count) { return @say(:everyone, :prepare(campaign.ballot)) }
+    return @say(:everyone, :accept(Proposal { ballot: campaign.ballot, value: campaign.value }))
+  }
+
+  if @pledges.retries_to_wait > 0 {
+    @pledges.retries_to_wait -= 1
+    return none
+  }
+
   if wish is some(value) { return @propose(value) }
   @start_campaign(try @pledges.last_vote?.value)
 }
@@ -149,7 +163,6 @@ pub fn Log.receive<V: Copy + Owned>(edit self, message: Message<V>) -> Outgoing<
     return if is_question { @pass_on(message.slot) } else { none }
   }
 
-  if message.body is :prepare(_) | :accept(_) { @heard_campaign = true }
   match message.body {
     :prepare(ballot) => @on_prepare(ballot)
     :promise(ballot, last_vote) => @on_promise(message.author, ballot, last_vote)
@@ -157,6 +170,7 @@ pub fn Log.receive<V: Copy + Owned>(edit self, message: Message<V>) -> Outgoing<
     :vote(ballot) => @on_vote(message.author, ballot)
     :outbid(ballot) => {
       @pledges.highest_round = max(@pledges.highest_round, ballot.round)
+      if ballot.is_above(@campaign?.ballot) { @campaign = none }
       none
     }
     :decided(value) => {
@@ -177,12 +191,14 @@ fn Log.start_campaign<V: Copy>(edit self, take value: V) -> Outgoing<V> {
   @say(:everyone, :prepare(ballot))
 }
 
-fn Log.on_prepare<V: Copy>(edit self, ballot: Ballot) -> Outgoing<V> {
-  if @pledges.promised is some(promised) and not ballot.is_above(promised) {
+fn Log.on_prepare<V: Copy>(edit self, ballot: Ballot) -> Outgoing<V>? {
+  if @pledges.promised is some(promised) and promised.is_above(ballot) {
     return @say(:sender, :outbid(promised))
   }
 
-  @pledges.promise(ballot)
+  // A promise may have been lost, so it's repeated, unless the campaign has gone on to the votes.
+  if @pledges.last_vote?.ballot == ballot { return none }
+  @pledges.promise(ballot, @me)
   @say(:sender, :promise(ballot, @pledges.last_vote))
 }
 
@@ -216,7 +232,7 @@ fn Log.on_accept<V: Copy + Owned>(edit self, proposal: Proposal<V>) -> Outgoing<
     return @say(:sender, :outbid(promised))
   }
 
-  @pledges.promise(proposal.ballot)
+  @pledges.promise(proposal.ballot, @me)
   @pledges.last_vote = proposal
   @say(:sender, :vote(proposal.ballot))
 }
@@ -237,7 +253,12 @@ fn Log.on_vote<V: Copy>(edit self, voter: NodeId, ballot: Ballot) -> Outgoing<V>
 
 fn Campaign.is_prepared(self, node_count: Size) -> Bool { is_majority(@promisers.size, node_count) }
 
-fn Pledges.promise(edit self, ballot: Ballot) {
+fn Pledges.promise(edit self, ballot: Ballot, me: NodeId) {
+  // A repeat doesn't renew the wait, or a node that could send but not hear would block the slot.
+  if @promised != ballot {
+    @retries_to_wait = if ballot.node == me { 0 } else { ballot.time_allowed() }
+  }
+
   @promised = ballot
   @highest_round = max(@highest_round, ballot.round)
 }
