@@ -56,3 +56,7 @@ test complaint {
   "log a 0"              => "1: expected a whole number of hours from 1 up, not 0"
   "add \u{1b}[2J"        => "1: this line has a control character"
 }
+
+test "a step isn't taken for part of a label" {
+  expect complaint("crash;import: add payroll") == "1: a label has to come before the first step"
+}
