@@ -1,3 +1,5 @@
+import random
+
 test "reads every kind of line" {
   text = """
     # A comment, and then a blank line.
@@ -59,4 +61,19 @@ test complaint {
 
 test "a step isn't taken for part of a label" {
   expect complaint("crash;import: add payroll") == "1: a label has to come before the first step"
+}
+
+test "a line that's accepted keeps all of its steps, however it's spaced" (seed: Int) {
+  var rng = random.new(seed)
+  steps = ["crash", "crash on 1", "add a", "log a 1"]
+  for _ in 0..20 {
+    clauses = List.filled_by(rng.between(1, 3), _ => {
+      label = ["", "", "x: ", "x:"][rng.below(4)]
+      "{label}{steps[rng.below(steps.size)]}"
+    })
+
+    line = clauses.join([";", "; ", " ;"][rng.below(3)])
+    script = parse(line, 1) catch _ { continue }
+    expect script.actions is [:submit(command)] and command.steps.size == clauses.size
+  }
 }
