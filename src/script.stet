@@ -84,6 +84,7 @@ fn Parser.command(edit self, source: Str) -> Command {
 
   if label is some(name) {
     if name.is_empty() { fail @error("expected a label before the colon") }
+    if name.has(';') { fail @error("a label has to come before the first step") }
     if @labels.get(name) is some(line) { fail @error("line {line} is already labeled {name}") }
     @labels[name] = @line
   }
