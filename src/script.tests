@@ -77,3 +77,8 @@ test "a line that's accepted keeps all of its steps, however it's spaced" (seed:
     expect script.actions is [:submit(command)] and command.steps.size == clauses.size
   }
 }
+
+test "a comment doesn't swallow the commands after a lone carriage return" {
+  expect complaint("# Monday\radd a\rcrash\r")
+    == "1: lines have to end with LF or CR LF, not just CR"
+}
