@@ -82,3 +82,12 @@ test "a comment doesn't swallow the commands after a lone carriage return" {
   expect complaint("# Monday\radd a\rcrash\r")
     == "1: lines have to end with LF or CR LF, not just CR"
 }
+
+test "a script is read as it would be with LF, or else refused, however its lines end" {
+  (first, second) = (each("# note", "add a # note", "crash on 1", ""), each("add b", "2"))
+  (ending, last_ending) = (each("\r", "\r\n", "\n\r", "\r\r\n"), each("", "\r", "\n"))
+  if complaint("{first}{ending}{second}{last_ending}") == "accepted" {
+    plain = parse("{first}\n{second}", 3) catch _ { panic("with LF, it's refused") }
+    expect parse("{first}{ending}{second}{last_ending}", 3) == plain
+  }
+}
