@@ -25,6 +25,12 @@ pub fn parse(text: Str, node_count: Size) -> Script {
   var parser = Parser { node_count }, script = Script {}
   for index, line in text.lines() {
     parser.line = index + 1
+
+    // An editor shows this as several lines, and a comment on one would hide the rest.
+    if line.trim_end().has('\r') {
+      fail parser.error("lines have to end with LF or CR LF, not just CR")
+    }
+
     words = words_before_comment(line)
     if words.is_empty() { continue }
     source = words.join(" ")
