@@ -58,7 +58,8 @@ Each command is sent once the one before it is committed, without waiting for it
 takes a tick, a packet about two, and a restart 10 to 40.
 
 ## How it works
-1. The nodes agree on the order of commands, by Paxos. That changes no record.
+1. The nodes agree on the order of commands, by Paxos. That changes no record. A proposer keeps
+   asking until a majority has answered, and the others give it longer with each round.
 2. Each node notes on disk that it's starting an attempt, and runs the command on a scratch copy. If
    it restarts and finds the note, that attempt failed. After `--attempts` failures it gives up, and
    tells the others.
@@ -81,13 +82,16 @@ restarts, and lost, repeated or late packets.
 - **Quarantine requires repeated failed attempts at that same command on a majority.** Each of a
   majority of the nodes has counted its limit of failures at it, which is 2 or more. A node counts a
   failure only when it restarts and finds an attempt unfinished. In a simulated run, the timeline
-  has a crash or a power cut during that command for each one.
+  has a crash or a power cut during that command for each one. Power cuts alone are enough, so a
+  harmless command can be quarantined.
 - **No command leaves partial changes behind.** A verdict to apply carries the effects of the whole
   command, run on the records before it. So the records are what all the steps of the applied
   commands make, with nothing from a quarantined or rejected one.
-- **A command that depends on a quarantined one is never applied.** Unless it's quarantined itself,
-  it's rejected. The reason names a quarantined command that it depends on, directly or through
-  others, unless something else has refused it before the step that needs the lost work.
+- **A command that depends on a quarantined one is never applied.** It depends on one that it names
+  with `after`, or that would have supplied a job or an owner that it finds missing. Unless it's
+  quarantined itself, it's rejected. The reason names a quarantined command that it depends on,
+  directly or through others, unless something else has refused it before the step that needs the
+  lost work.
 - **A rejection gives the true reason:** the first that a run of the command meets. A command that
   it calls quarantined really was.
 - **A committed command is never taken back or skipped.** A replica that has got past its position
@@ -108,7 +112,8 @@ Random scripts, under random faults and with several clients at once, are compar
 unreplicated tracker. That and the example tests cover the rest:
 
 - Work goes on while a majority can talk, whichever majority it is. Every committed command gets its
-  verdict, and every replica catches up.
+  verdict, and every replica catches up. That's tested with up to 99 nodes and half of the packets
+  lost.
 - The commands that are committed are the ones that were sent, and a script's are in its order.
 - The simulation makes the faults that the script and the options ask for.
 - Scripts are read, and reports are written, correctly.
