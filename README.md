@@ -32,8 +32,11 @@ The first run prints this:
       website  ann        4  finished
       backups  bob        0  open
 
-`--help` lists the options. The exit code is 0 if every command got its verdict on every replica, 1
-if the run was called off for lack of progress, 2 for bad input, and 3 if the output was lost.
+`--brief` leaves out the second line and the "gave up" lines, so that runs with different seeds can
+be compared. `--help` lists the other options.
+
+The exit code is 0 if every command got its verdict on every replica, 1 if the run was called off
+for lack of progress, 2 for bad input, and 3 if the output was lost.
 
 ## Scripts
 A line is a command or a fault, and a word that starts with `#` starts a comment. A command is an

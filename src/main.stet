@@ -16,6 +16,7 @@ data Options {
   loss: Percent = 2,            // the percentage of packets that are lost
   seed: Int = 1,                // the same seed repeats a run exactly
   trace: Bool,                  // print a timeline first
+  brief: Bool,                  // leave out the counts of faults, to compare seeds
 }
 
 Options is cli.Cli { script as "SCRIPT" }
@@ -50,7 +51,7 @@ fn main() -> u8 {
       add("\n")
     }
 
-    add(report.summary(run, parsed))
+    add(report.summary(run, parsed, is_brief: options.brief))
   }) catch e {
     return complain(3, "the output is incomplete: {e}")
   }

@@ -114,6 +114,15 @@ test "--seed and --power-cuts reach the simulation" with scenarios {
   })
 }
 
+test "--brief leaves out the second line and who gave up, whatever the seed" with scenarios {
+  seed = each(1, 2, 3)
+  with_tool(() => {
+    full = run_command("office.txt").stdout.lines().map(line => "{line}\n")
+    expected = full[0] + full[2..].filter(line => not line.contains("gave up")).join("")
+    expect run_command("office.txt --brief --seed {seed}") == CommandResult { stdout: expected }
+  })
+}
+
 test "--trace prints a timeline first" with scenarios {
   input = "add a\nadd a\nwait 50\ncrash\nwait 1\ncut 1 for 5\nisolate 1 for 2"
   expected = """

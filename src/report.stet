@@ -9,8 +9,8 @@ import ./tracker { Outcome, Tracker }
 data Deaths { crashes: Int = 0, power_cuts: Int = 0 }
 
 // The quarantine list, the rejections and the final records. If the run was called off, they come
-// from the replica that got furthest.
-pub fn summary(run: Run, script: Script) -> Text {
+// from the replica that got furthest. A brief one doesn't count the faults.
+pub fn summary(run: Run, script: Script, is_brief: Bool = false) -> Text {
   furthest = run.cluster.nodes.max_by(node => node.tracker.outcomes.size) else panic("no nodes")
   tracker = furthest.tracker
   deaths = count_deaths(run.events)
@@ -22,6 +22,7 @@ pub fn summary(run: Run, script: Script) -> Text {
     match outcome.verdict {
       :apply(_) => applied += 1
       :reject(reason) => rejected.push("{heading}\n    {explain(reason)}")
+      :quarantine(_) if is_brief => quarantined.push(heading)
       :quarantine(witnesses) => {
         evidence = witnesses.sorted().map(node => {
           "\n    node {node + 1} gave up after {deaths[(id, node)].in_words()}"
@@ -38,7 +39,7 @@ pub fn summary(run: Run, script: Script) -> Text {
   var text = script.sources.size.with_noun("command", "commands")
   text += ": {applied.with_commas()} applied, {quarantined.size.with_commas()} quarantined"
   text += ", {rejected.size.with_commas()} rejected.\n"
-  text += fault_counts(run)
+  if not is_brief { text += fault_counts(run) }
   text += section("Quarantined", quarantined)
   text += section("Rejected", rejected)
   if not unsettled.is_empty() {
