@@ -3,7 +3,7 @@
 // Nodes are numbered from 0 in the code, and from 1 wherever a user sees them.
 pub type NodeId = Size
 
-// The client chooses a command's id, and never gives two commands the same one.
+// A command's id is its line in the script, so ids are in script order and never shared.
 pub type CommandId = Int
 
 pub type Hours = Int where it >= 1

@@ -185,38 +185,37 @@ pub proof fn poison_is_never_applied(cluster: Cluster, replica: NodeId, position
 
 // A command that comes `after` a lost one is never applied. It's rejected, and the reason names a
 // lost command from that list, unless it's quarantined itself.
-pub proof fn followers_are_rejected(cluster: Cluster, replica: NodeId, earlier: Size, later: Size) {
+pub proof fn followers_are_rejected(
+  cluster: Cluster,
+  replica: NodeId,
+  earlier: CommandId,
+  position: Size,
+) {
   require replica < cluster.nodes.size
 
   spec outcomes = cluster.nodes[replica].tracker.outcomes
 
-  require earlier < later < outcomes.size, meaning.as_loss(outcomes[earlier]) is not none
+  require position < outcomes.size, meaning.loss_of(outcomes[..position], earlier) is not none
 
-  spec follower = outcomes[later]
+  spec follower = outcomes[position]
 
-  require follower.command.after.has(outcomes[earlier].command.id)
+  require earlier < follower.command.id, follower.command.after.has(earlier)
 
   claim follower.verdict is :quarantine(_)
     or (follower.verdict is :reject(:depends_on(cause, none))
       and follower.command.after.has(cause.id))
 
-  verdicts_come_from_whole_runs(cluster, replica, later)
-  prove every at in 0..later {
-    at == earlier or outcomes[at].command.id != outcomes[earlier].command.id
-  } by {
-    a_command_has_one_verdict(cluster, replica, at, replica, earlier)
-  }
-
-  prove meaning.loss_of(outcomes[..later], outcomes[earlier].command.id) is not none
+  verdicts_come_from_whole_runs(cluster, replica, position)
 }
 
-// A command with a step that lacks what a lost one would have supplied is never applied. It's
-// rejected for that, unless it's quarantined itself or has been refused before it gets that far.
+// A command with a step that lacks what a lost one above it would have supplied is never applied.
+// It's rejected for that, unless it's quarantined itself or has been refused before it gets that
+// far.
 pub proof fn users_of_lost_work_are_rejected(
   cluster: Cluster,
   replica: NodeId,
-  earlier: Size,
-  later: Size,
+  earlier: CommandId,
+  position: Size,
   step: Size,
   need: Need,
 ) {
@@ -224,26 +223,29 @@ pub proof fn users_of_lost_work_are_rejected(
 
   spec outcomes = cluster.nodes[replica].tracker.outcomes
 
-  require earlier < later < outcomes.size, meaning.as_loss(outcomes[earlier]) is not none
-  require meaning.would_supply(outcomes[earlier].command.steps, need)
+  require position < outcomes.size
 
-  spec user = outcomes[later]
-  spec history = outcomes[..later]
+  spec user = outcomes[position]
+  spec history = outcomes[..position]
 
+  require earlier < user.command.id, meaning.is_lost_supplier(history, earlier, need)
   require step < user.command.steps.size, meaning.lacks(history, user.command.steps, step, need)
 
   claim match user.verdict {
     :apply(_) => false
     :quarantine(_) => true
-    :reject(reason) => (reason is :depends_on(_, some(named)) and named == need)
-      or meaning.objection_to_order(history, user.command.after) == reason
+    :reject(reason) => (reason is :depends_on(cause, some(named))
+        and named == need
+        and cause.id >= earlier)
+      or meaning.objection_to_order(history, user.command) == reason
       or any at in 0..step {
-        meaning.objection_to_step(history, user.command.steps, at) == reason
+        meaning.objection_to_step(history, user.command, at) == reason
       }
   }
 
-  verdicts_come_from_whole_runs(cluster, replica, later)
-  prove meaning.lost_supplier(history, need) is not none
+  verdicts_come_from_whole_runs(cluster, replica, position)
+  prove meaning.last_supplier(history, history.size, need, user.command.id) is some(id)
+    and id >= earlier
 }
 
 // A reason never blames the wrong command. It names an earlier one that was lost, and that this one

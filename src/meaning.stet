@@ -12,17 +12,15 @@ pub spec fn is_result_of_run(
   node: NodeId,
 ) -> Bool {
   steps = command.steps
-  if objection_to_order(history, command.after) is some(reason) {
-    return verdict == :reject(reason)
-  }
+  if objection_to_order(history, command) is some(reason) { return verdict == :reject(reason) }
 
   match verdict {
-    :apply(changes) => gets_through(history, steps, steps.size, node) and every name: Text {
+    :apply(changes) => gets_through(history, command, steps.size, node) and every name: Text {
       after_changes(last_applied(history, name), changes, name)
         == job_after(last_applied(history, name), steps, steps.size, name)
     }
     :reject(reason) => any at in 0..steps.size {
-      gets_through(history, steps, at, node) and objection_to_step(history, steps, at) == reason
+      gets_through(history, command, at, node) and objection_to_step(history, command, at) == reason
     }
     :quarantine(_) => false
   }
@@ -38,9 +36,9 @@ pub spec fn replayed(history: [Outcome], name: Text) -> Job? {
 }
 
 // None of the first `count` steps is refused, or crashes this node.
-pub spec fn gets_through(history: [Outcome], steps: [Step], count: Int, node: NodeId) -> Bool {
-  count <= steps.size and every at in 0..count {
-    objection_to_step(history, steps, at) is none and not kills(steps[at], node)
+pub spec fn gets_through(history: [Outcome], command: Command, count: Int, node: NodeId) -> Bool {
+  count <= command.steps.size and every at in 0..count {
+    objection_to_step(history, command, at) is none and not kills(command.steps[at], node)
   }
 }
 
@@ -81,26 +79,35 @@ pub spec fn changed_by(step: Step, job: Job?) -> Job? {
 }
 
 // Why this step is refused, once those before it have run.
-pub spec fn objection_to_step(history: [Outcome], steps: [Step], at: Int) -> Reason? {
+pub spec fn objection_to_step(history: [Outcome], command: Command, at: Int) -> Reason? {
+  steps = command.steps
   if at < 0 or at >= steps.size { return none }
   name = try job_named_by(steps[at])
-  objection(history, steps[at], name, job_after(last_applied(history, name), steps, at, name))
+  found = job_after(last_applied(history, name), steps, at, name)
+  objection(history, command.id, steps[at], name, found)
 }
 
-pub spec fn objection(history: [Outcome], step: Step, name: Text, found: Job?) -> Reason? {
+pub spec fn objection(
+  history: [Outcome],
+  line: CommandId,
+  step: Step,
+  name: Text,
+  found: Job?,
+) -> Reason? {
   if step is :add(_) {
     return if found is none { none } else { :already_exists(name) }
   }
 
-  job = found else return reason_for_lack(history, :job(name))
+  job = found else return reason_for_lack(history, :job(name), line)
   if job.is_finished { return :already_finished(name) }
   match step {
     :log(_, hours) if job.hours + hours > Int.max_value() => :too_many_hours(name)
-    :finish(_) if job.owner is none => reason_for_lack(history, :owner(name))
+    :finish(_) if job.owner is none => reason_for_lack(history, :owner(name), line)
     else => none
   }
 }
 
+// The command's latest outcome.
 pub spec fn outcome_in(history: [Outcome], id: CommandId) -> Outcome? {
   claim if result is some(found) {
     found.command.id == id and any outcome in history { identical(outcome, found) }
@@ -128,14 +135,17 @@ pub spec fn was_applied(history: [Outcome], id: CommandId) -> Bool {
   outcome_in(history, id) is some(outcome) and outcome.verdict is :apply(_)
 }
 
-// Why a command can't come after these: the first that was lost, or else the first that wasn't
-// applied.
-pub spec fn objection_to_order(history: [Outcome], after: [CommandId]) -> Reason? {
-  if after.first_where(id => loss_of(history, id) is not none) is some(id) {
+// Why a command can't come after those that it lists: the first that was lost, or else the first
+// that wasn't applied. Only the lines above it count as either.
+pub spec fn objection_to_order(history: [Outcome], command: Command) -> Reason? {
+  if command.after.first_where(id => id < command.id and loss_of(history, id) is not none)
+      is some(id) {
     return :depends_on(try loss_of(history, id), none)
   }
 
-  :not_applied(try after.first_where(id => not was_applied(history, id)))
+  :not_applied(
+    try command.after.first_where(id => id >= command.id or not was_applied(history, id))
+  )
 }
 
 // This step needs a job or an owner that neither the records nor the steps before it have.
@@ -161,23 +171,36 @@ pub spec fn would_supply(steps: [Step], need: Need) -> Bool {
   }
 }
 
-// The latest lost command that would have met the need.
-pub spec fn lost_supplier(history: [Outcome], need: Need) -> Casualty? {
-  claim if result is some(loss) {
-    any outcome in history {
-      as_loss(outcome) == loss and would_supply(outcome.command.steps, need)
-    }
-  } else {
-    every outcome in history {
-      as_loss(outcome) is none or not would_supply(outcome.command.steps, need)
+// By its latest verdict, the command is lost, and it would have met the need.
+pub spec fn is_lost_supplier(history: [Outcome], id: CommandId, need: Need) -> Bool {
+  outcome_in(history, id) is some(outcome)
+    and as_loss(outcome) is not none
+    and would_supply(outcome.command.steps, need)
+}
+
+// The last such command above this line, of those in the first `count` outcomes.
+pub spec fn last_supplier(
+  history: [Outcome],
+  count: Int,
+  need: Need,
+  line: CommandId,
+) -> CommandId? {
+  claim if result is some(id) { id < line and is_lost_supplier(history, id, need) }
+  claim every at in 0..count {
+    if count <= history.size
+        and history[at].command.id < line
+        and is_lost_supplier(history, history[at].command.id, need) {
+      result is some(id) and id >= history[at].command.id
     }
   }
 
-  last = history.last() else return none
-  if as_loss(last) is some(loss) and would_supply(last.command.steps, need) { return loss }
-  lost_supplier(history[..history.size - 1], need)
+  if count <= 0 or count > history.size { return none }
+  best = last_supplier(history, count - 1, need, line)
+  id = history[count - 1].command.id
+  if id < line and is_lost_supplier(history, id, need) { max(id, best else id) } else { best }
 }
 
-pub spec fn reason_for_lack(history: [Outcome], need: Need) -> Reason {
-  if lost_supplier(history, need) is some(loss) { :depends_on(loss, need) } else { :missing(need) }
+pub spec fn reason_for_lack(history: [Outcome], need: Need, line: CommandId) -> Reason {
+  supplier = last_supplier(history, history.size, need, line) else return :missing(need)
+  if loss_of(history, supplier) is some(loss) { :depends_on(loss, need) } else { :missing(need) }
 }

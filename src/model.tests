@@ -1,7 +1,7 @@
 // A plain, unreplicated job tracker to compare the real one with, and random commands to give both.
 // It shares only types with the real code.
 import random
-import ./command { Casualty, Command, Job, Need, NodeId, Reason, Step }
+import ./command { Casualty, Command, CommandId, Job, Need, NodeId, Reason, Step }
 import ./tracker { Outcome, Tracker }
 
 // Few names, so that commands often depend on each other.
@@ -61,13 +61,14 @@ pub fn expect_matches_model(tracker: Tracker) {
 }
 
 fn carry_out(edit jobs: List<Job>, command: Command, earlier: [Outcome]) -> Reason? {
+  above = latest_above(command.id, earlier)
   for id in command.after {
-    other = earlier.first_where(outcome => outcome.command.id == id) else continue
+    other = above.first_where(outcome => outcome.command.id == id) else continue
     if as_casualty(other) is some(casualty) { return :depends_on(casualty, none) }
   }
 
   for id in command.after {
-    other = earlier.first_where(outcome => outcome.command.id == id) else return :not_applied(id)
+    other = above.first_where(outcome => outcome.command.id == id) else return :not_applied(id)
     if other.verdict is not :apply(_) { return :not_applied(id) }
   }
 
@@ -78,12 +79,12 @@ fn carry_out(edit jobs: List<Job>, command: Command, earlier: [Outcome]) -> Reas
         jobs.push(Job { name })
       }
       :assign(name, _) | :log(name, _) | :finish(name) => {
-        at = jobs.find_where(job => job.name == name) else return blame(:job(name), earlier)
+        at = jobs.find_where(job => job.name == name) else return blame(:job(name), above)
         if jobs[at].is_finished { return :already_finished(name) }
         if step is :assign(_, owner) { jobs[at].owner = owner }
         if step is :log(_, hours) { jobs[at].hours += hours }
         if step is :finish(_) {
-          if jobs[at].owner is none { return blame(:owner(name), earlier) }
+          if jobs[at].owner is none { return blame(:owner(name), above) }
           jobs[at].is_finished = true
         }
       }
@@ -94,8 +95,14 @@ fn carry_out(edit jobs: List<Job>, command: Command, earlier: [Outcome]) -> Reas
   none
 }
 
-fn blame(need: Need, earlier: [Outcome]) -> Reason {
-  for outcome in reverse earlier {
+// The latest outcome of each command above this line, in script order.
+fn latest_above(line: CommandId, outcomes: [Outcome]) -> List<Outcome> {
+  latest = Map.of(outcomes, outcome => (outcome.command.id, outcome)).values()
+  latest.filter(outcome => outcome.command.id < line).sorted_by(outcome => outcome.command.id)
+}
+
+fn blame(need: Need, above: [Outcome]) -> Reason {
+  for outcome in reverse above {
     would_have_met = outcome.command.steps.any(step => match need {
       :job(name) => step == :add(name)
       :owner(name) => step is :assign(job, _) and job == name

@@ -1,6 +1,6 @@
 // Runs a command on a scratch copy of the records, one step at a time, so that a node can die
 // between any two steps.
-import ./command { Command, Job, NodeId, Reason, Step, Verdict }
+import ./command { Command, CommandId, Job, NodeId, Reason, Step, Verdict }
 import ./meaning
 import ./tracker { Outcome, Tracker, after_changes, last_applied }
 
@@ -16,8 +16,8 @@ pub spec fn Scratch.is_blank(self) -> Bool { @changed.size == 0 and @steps_done 
 
 // It holds exactly what the command's steps so far make of the records that the history left.
 pub spec fn Scratch.is_partway(self, command: Command, history: [Outcome], node: NodeId) -> Bool {
-  (@steps_done == 0 or meaning.objection_to_order(history, command.after) is none)
-    and meaning.gets_through(history, command.steps, @steps_done, node)
+  (@steps_done == 0 or meaning.objection_to_order(history, command) is none)
+    and meaning.gets_through(history, command, @steps_done, node)
     and every name: Text {
       @view(history, name)
         == meaning.job_after(last_applied(history, name), command.steps, @steps_done, name)
@@ -46,22 +46,21 @@ pub fn Scratch.advance(edit self, command: Command, tracker: Tracker, node: Node
     command.steps.get(@steps_done) is some(step) and meaning.kills(step, node)
   }
 
-  if @steps_done == 0 and tracker.refusal_after(command.after) is some(reason) {
-    return :reject(reason)
-  }
+  if @steps_done == 0 and tracker.refusal_after(command) is some(reason) { return :reject(reason) }
 
   step = command.steps.get(@steps_done) else return :apply(@changed.values())
-  @run(step, tracker, node) catch Reason(reason) { return :reject(reason) }
+  @run(step, command.id, tracker, node) catch Reason(reason) { return :reject(reason) }
   @steps_done += 1
   none
 }
 
-fn Scratch.run(edit self, step: Step, tracker: Tracker, node: NodeId) {
+fn Scratch.run(edit self, step: Step, line: CommandId, tracker: Tracker, node: NodeId) {
   spec history = tracker.outcomes
   claim @steps_done == old @steps_done
   claim if fails { identical(@changed, old @changed) }
   claim if meaning.job_named_by(step) is some(name) {
-    if meaning.objection(history, step, name, (old self).view(history, name)) is some(expected) {
+    if meaning.objection(history, line, step, name, (old self).view(history, name))
+        is some(expected) {
       fails Reason(reason) and reason == expected
     } else {
       succeeds
@@ -80,15 +79,15 @@ fn Scratch.run(edit self, step: Step, tracker: Tracker, node: NodeId) {
       if @changed.has(name) or tracker.jobs.has(name) { fail Reason.already_exists(name) }
       @changed[name] = Job { name }
     }
-    :assign(name, owner) => @changed[name] = Job { ..@open_job(name, tracker), owner }
+    :assign(name, owner) => @changed[name] = Job { ..@open_job(name, line, tracker), owner }
     :log(name, hours) => {
-      job = @open_job(name, tracker)
+      job = @open_job(name, line, tracker)
       total = job.hours.checked_add(hours) else fail Reason.too_many_hours(name)
       @changed[name] = Job { ..job, hours: total }
     }
     :finish(name) => {
-      job = @open_job(name, tracker)
-      if job.owner is none { fail tracker.why_missing(:owner(name)) }
+      job = @open_job(name, line, tracker)
+      if job.owner is none { fail tracker.why_missing(:owner(name), line) }
       @changed[name] = Job { ..job, is_finished: true }
     }
     :crash(only_on) => if only_on.is_empty() or only_on.has(node) { fail Crash {} }
@@ -96,8 +95,10 @@ fn Scratch.run(edit self, step: Step, tracker: Tracker, node: NodeId) {
 }
 
 // Returns the job as this command sees it, if it can still be changed.
-fn Scratch.open_job(self, name: Str, tracker: Tracker) -> Job {
-  job = @changed.get(name) else tracker.jobs.get(name) else fail tracker.why_missing(:job(name))
+fn Scratch.open_job(self, name: Str, line: CommandId, tracker: Tracker) -> Job {
+  job = @changed.get(name)
+    else tracker.jobs.get(name)
+    else fail tracker.why_missing(:job(name), line)
   if job.is_finished { fail Reason.already_finished(name) }
   job
 }

@@ -11,12 +11,16 @@ fn run_to_end(command: Command, tracker: Tracker) -> Verdict {
   }
 }
 
-// Settles the steps as the next command, and quarantines it if it crashes. Ids count from 1.
-fn submit(edit tracker: Tracker, steps: List<Step>, after: List<Int> = []) -> Verdict {
-  command = Command { id: tracker.outcomes.size + 1, after, steps }
+// Runs the command and settles it, with a quarantine if it crashes.
+fn settle(edit tracker: Tracker, command: Command) -> Verdict {
   verdict = run_to_end(command, tracker) catch Crash(_) { Verdict.quarantine([0]) }
   tracker.settle(Outcome { command, verdict })
   verdict
+}
+
+// Settles the steps as the next command. Ids count from 1.
+fn submit(edit tracker: Tracker, steps: List<Step>, after: List<Int> = []) -> Verdict {
+  settle(edit tracker, Command { id: tracker.outcomes.size + 1, after, steps })
 }
 
 test "a command's steps see each other's changes" {
@@ -106,6 +110,32 @@ test "after names the quarantined command, whatever else is listed before it" {
     == :reject(:depends_on(Casualty { id: 3, quarantined: 3 }, none))
 }
 
+test "only a command's latest verdict counts, for after and for reasons" {
+  var tracker = Tracker()
+  _ = submit(edit tracker, [:add("roof"), :crash([])])
+  _ = submit(edit tracker, [:add("roof"), :crash([])])
+  _ = submit(edit tracker, [:crash([])])
+  _ = settle(edit tracker, Command { id: 2, steps: [:add("roof"), :add("roof")] })
+  _ = settle(edit tracker, Command { id: 3, steps: [] })
+  expect submit(edit tracker, [], after: [2]) == :reject(:not_applied(2))
+  expect submit(edit tracker, [], after: [3]) == :apply([])
+  expect submit(edit tracker, [:log("roof", 1)])
+    == :reject(:depends_on(Casualty { id: 1, quarantined: 1 }, :job("roof")))
+}
+
+test "a command never depends on itself or on a later line" {
+  var tracker = Tracker()
+  for id in [2, 4, 6] {
+    _ = settle(edit tracker, Command { id, steps: [:add("roof"), :crash([])] })
+  }
+
+  expect settle(edit tracker, Command { id: 1, steps: [:log("roof", 1)] })
+    == :reject(:missing(:job("roof")))
+  expect settle(edit tracker, Command { id: 4, steps: [:log("roof", 1), :add("roof")] })
+    == :reject(:depends_on(Casualty { id: 2, quarantined: 2 }, :job("roof")))
+  expect settle(edit tracker, Command { id: 5, after: [6], steps: [] }) == :reject(:not_applied(6))
+}
+
 test "a command takes effect whole or not at all, however long it is" {
   length = each(0, 1, 2, 3, 4, 17, 300)
   var tracker = Tracker(), steps: List<Step> = [:add("roof")]
@@ -118,10 +148,6 @@ test "a command takes effect whole or not at all, however long it is" {
 
 test "one node's verdicts on random commands match the plain model" (seed: Int) {
   var rng = random.new(seed), tracker = Tracker()
-  for command in model.random_commands(edit rng, 40, 1) {
-    verdict = run_to_end(command, tracker) catch Crash(_) { Verdict.quarantine([0]) }
-    tracker.settle(Outcome { command, verdict })
-  }
-
+  for command in model.random_commands(edit rng, 40, 1) { _ = settle(edit tracker, command) }
   model.expect_matches_model(tracker)
 }

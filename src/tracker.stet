@@ -1,5 +1,6 @@
 // One replica's records. They change only when a command is settled by its verdict.
 import ./command { Casualty, Command, CommandId, Job, Need, Reason, Step, Verdict }
+import ./index { Index }
 import ./meaning
 
 pub data Outcome { command: Command, verdict: Verdict }
@@ -8,10 +9,10 @@ pub type Tracker {
   pub readonly jobs: Map<Text, Job> = Map(),
   // One for each settled command, in the order of the log.
   pub readonly outcomes: List<Outcome> = [],
-  positions: Map<CommandId, Size> = Map(),  // where each command is in `outcomes`
-  // The latest casualty that would have met each need. This only explains rejections, and never
+  positions: Map<CommandId, Size> = Map(),  // where each command's latest outcome is
+  // The lost commands that would have met each need. This only explains rejections, and never
   // causes one, so a later command can still supply what was lost.
-  lost: Map<Need, Casualty> = Map(),
+  lost: Index<Need> = Index(),
 }
   // The records hold all that the applied verdicts wrote, and nothing else.
   claim every name: Text { @jobs.get(name) == last_applied(@outcomes, name) }
@@ -24,7 +25,11 @@ pub type Tracker {
       meaning.outcome_in(@outcomes, id) is none
     }
   }
-  claim every need: Need { @lost.get(need) == meaning.lost_supplier(@outcomes, need) }
+  claim every need: Need {
+    every id: CommandId {
+      @lost.has(need, id) == meaning.is_lost_supplier(@outcomes, id, need)
+    }
+  }
 
 // The job as the last verdict to apply a change to it left it.
 pub spec fn last_applied(outcomes: [Outcome], name: Text) -> Job? {
@@ -64,35 +69,46 @@ pub fn Tracker.settle(edit self, take outcome: Outcome) {
     }
   }
 
-  if outcome.casualty() is some(casualty) { note_loss(edit @lost, outcome.command.steps, casualty) }
+  // Only a command's latest verdict counts.
+  id = outcome.command.id
+  if @positions.get(id) is some(at) { forget_loss(edit @lost, @outcomes[at].command) }
+  if outcome.casualty() is not none { note_loss(edit @lost, outcome.command) }
 
-  @positions[outcome.command.id] = @outcomes.size
+  @positions[id] = @outcomes.size
   @outcomes.push(outcome)
 }
 
-// Returns why a command can't come after these, or none if it can. A quarantine is named ahead of
-// any other reason.
-pub fn Tracker.refusal_after(self, ids: [CommandId]) -> Reason? {
-  claim result == meaning.objection_to_order(@outcomes, ids)
+// The command's latest outcome.
+pub fn Tracker.outcome_of(self, id: CommandId) -> read Outcome? {
+  @outcomes[try @positions.get(id)]
+}
 
-  for id in ids {
-    if @outcome_of(id)?.casualty() is some(casualty) { return :depends_on(casualty, none) }
+// Returns why a command can't come after those that it lists, or none if it can. A quarantine is
+// named ahead of any other reason.
+pub fn Tracker.refusal_after(self, command: Command) -> Reason? {
+  claim result == meaning.objection_to_order(@outcomes, command)
+
+  for id in command.after {
+    if id < command.id and @outcome_of(id)?.casualty() is some(casualty) {
+      return :depends_on(casualty, none)
+    }
   }
 
-  for id in ids {
-    if @outcome_of(id)?.verdict is not some(:apply(_)) { return :not_applied(id) }
+  for id in command.after {
+    if id >= command.id or @outcome_of(id)?.verdict is not some(:apply(_)) {
+      return :not_applied(id)
+    }
   }
 
   none
 }
 
-fn Tracker.outcome_of(self, id: CommandId) -> read Outcome? { @outcomes[try @positions.get(id)] }
+// Returns the reason to give the command on this line, which found something missing.
+pub fn Tracker.why_missing(self, need: Need, line: CommandId) -> Reason {
+  claim result == meaning.reason_for_lack(@outcomes, need, line)
 
-// Returns the reason to give a command that found this missing.
-pub fn Tracker.why_missing(self, need: Need) -> Reason {
-  claim result == meaning.reason_for_lack(@outcomes, need)
-
-  if @lost.get(need) is some(casualty) { :depends_on(casualty, need) } else { :missing(need) }
+  supplier = @lost.last_above(need, line) else return :missing(need)
+  :depends_on(@outcome_of(supplier)?.casualty() else panic("the supplier was lost"), need)
 }
 
 fn Outcome.casualty(self) -> Casualty? {
@@ -103,14 +119,31 @@ fn Outcome.casualty(self) -> Casualty? {
   }
 }
 
-fn note_loss(edit lost: Map<Need, Casualty>, steps: [Step], casualty: Casualty) {
+fn note_loss(edit lost: Index<Need>, command: Command) {
   claim every need: Need {
-    lost.get(need)
-      == if meaning.would_supply(steps, need) { casualty } else { (old lost).get(need) }
+    every id: CommandId {
+      lost.has(need, id)
+        == ((old lost).has(need, id)
+          or (id == command.id and meaning.would_supply(command.steps, need)))
+    }
   }
 
-  for step in steps {
-    if need_met_by(step) is some(need) { lost[need] = casualty }
+  for step in command.steps {
+    if need_met_by(step) is some(need) { lost.add(need, command.id) }
+  }
+}
+
+fn forget_loss(edit lost: Index<Need>, command: Command) {
+  claim every need: Need {
+    every id: CommandId {
+      lost.has(need, id)
+        == ((old lost).has(need, id)
+          and not (id == command.id and meaning.would_supply(command.steps, need)))
+    }
+  }
+
+  for step in command.steps {
+    if need_met_by(step) is some(need) { lost.remove(need, command.id) }
   }
 }
 
