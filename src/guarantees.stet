@@ -6,7 +6,7 @@ import ./cluster { Cluster, is_genuine }
 import ./command { CommandId, Need, NodeId }
 import ./meaning
 import ./paxos
-import ./simulation { Run, death_count }
+import ./simulation { Case, Run, death_count }
 import ./tracker { Outcome, last_applied }
 
 // A command is never applied on one replica and quarantined on another, nor settled twice. Wherever
@@ -110,8 +110,8 @@ pub proof fn failures_are_at_the_same_command(
   paxos.decisions_agree(cluster.nodes.map(each => each.commands), replica, node, position)
 }
 
-// In a simulated run, those failures are real. Each witness crashed or lost power while trying that
-// command, at least as often as its limit.
+// In a simulated run, those failures are real. Each witness crashed or lost power during that run
+// of the command, at least as often as its limit.
 pub proof fn witnesses_really_died(ran: Run, replica: NodeId, position: Size, witness: NodeId) {
   spec nodes = ran.cluster.nodes
 
@@ -122,7 +122,8 @@ pub proof fn witnesses_really_died(ran: Run, replica: NodeId, position: Size, wi
   require outcome.verdict is :quarantine(witnesses) and witnesses.has(witness)
 
   claim witness < nodes.size
-    and death_count(ran.events, witness, outcome.command.id) >= nodes[witness].trial.limit
+    and death_count(ran.events, witness, Case { id: outcome.command.id, position })
+      >= nodes[witness].trial.limit
 
   quarantine_needs_a_majority(ran.cluster, replica, position)
   failures_are_at_the_same_command(ran.cluster, replica, witness, position)

@@ -1,8 +1,8 @@
 // Puts a run into words.
 import unicode
-import ./command { Casualty, CommandId, Job, Need, NodeId, Reason }
+import ./command { Casualty, Job, Need, NodeId, Reason }
 import ./script { Script }
-import ./simulation { Event, Run }
+import ./simulation { Case, Event, Run }
 import ./tracker { Outcome, Tracker }
 
 // Why a node's attempts at a command failed.
@@ -16,7 +16,7 @@ pub fn summary(run: Run, script: Script, is_brief: Bool = false) -> Text {
   deaths = count_deaths(run.events)
   var quarantined = List<Text>(), rejected = List<Text>(), unsettled = copy script.sources
   var applied = 0
-  for outcome in tracker.outcomes {
+  for position, outcome in tracker.outcomes {
     id = outcome.command.id
     heading = "line {id}: {script.sources[id]}"
     match outcome.verdict {
@@ -25,7 +25,7 @@ pub fn summary(run: Run, script: Script, is_brief: Bool = false) -> Text {
       :quarantine(_) if is_brief => quarantined.push(heading)
       :quarantine(witnesses) => {
         evidence = witnesses.sorted().map(node => {
-          "\n    node {node + 1} gave up after {deaths[(id, node)].in_words()}"
+          "\n    node {node + 1} gave up after {deaths[(Case { id, position }, node)].in_words()}"
         })
 
         quarantined.push(heading + evidence.join(""))
@@ -54,8 +54,8 @@ pub fn describe(event: Event, run: Run) -> Text {
   what = match event.what {
     :committed(id) => "tells the client that line {id} is committed"
     :finished_attempt(id) => "finishes trying line {id} on its scratch copy"
-    :crashed(id) => "CRASHES while trying line {id}"
-    :lost_power(some(id)) => "loses power while trying line {id}"
+    :crashed(case) => "CRASHES while trying line {case.id}"
+    :lost_power(some(case)) => "loses power while trying line {case.id}"
     :lost_power(none) => "loses power"
     :restarted => "restarts"
     :gave_up(id) => "gives up on line {id}"
@@ -88,15 +88,15 @@ fn fault_counts(run: Run) -> Text {
   "{crashes} and {cuts.with_noun("power cut", "power cuts")} in {ticks}.\n"
 }
 
-fn count_deaths(events: [Event]) -> Map<(CommandId, NodeId), Deaths> {
-  var deaths = Map<(CommandId, NodeId), Deaths>()
+fn count_deaths(events: [Event]) -> Map<(Case, NodeId), Deaths> {
+  var deaths = Map<(Case, NodeId), Deaths>()
   for event in events {
-    if event.what is :crashed(id) {
-      deaths.get_or_insert((id, event.node), Deaths {}).crashes += 1
+    if event.what is :crashed(case) {
+      deaths.get_or_insert((case, event.node), Deaths {}).crashes += 1
     }
 
-    if event.what is :lost_power(some(id)) {
-      deaths.get_or_insert((id, event.node), Deaths {}).power_cuts += 1
+    if event.what is :lost_power(some(case)) {
+      deaths.get_or_insert((case, event.node), Deaths {}).power_cuts += 1
     }
   }
 

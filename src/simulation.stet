@@ -27,12 +27,16 @@ pub data Settings {
   seed: Int,
 }
 
+// One run of a command, which the nodes may attempt several times. Its verdict goes at this
+// position.
+pub data Case { id: CommandId, position: Size }
+
 // What happened to a node. Unlike the nodes, the simulation knows a crash from a power cut.
 pub type Happening =
   | committed(CommandId)
   | finished_attempt(CommandId)
-  | crashed(CommandId)
-  | lost_power(during: CommandId?)
+  | crashed(Case)
+  | lost_power(during: Case?)
   | restarted
   | gave_up(CommandId)
   | isolated
@@ -51,7 +55,8 @@ pub type Run {
   // No node has counted more failures at a command than it had deaths while trying it.
   claim every id, node in @cluster.nodes {
     every position, decision in node.commands.decisions {
-      node.trial.failures_at(position) <= death_count(@events, id, decision.value.id)
+      node.trial.failures_at(position)
+        <= death_count(@events, id, Case { id: decision.value.id, position })
     }
   }
 
@@ -87,16 +92,17 @@ type World {
         @machines[id].down_until is not none
           and node.trial.is_running
           and node.trial.position == position
-      ) <= death_count(@events, id, decision.value.id)
+      ) <= death_count(@events, id, Case { id: decision.value.id, position })
     }
   }
 
   claim every method { identical(@settings, old @settings) }
 
-// How often the node crashed or lost power while it was trying this command.
-pub spec fn death_count(events: [Event], node: NodeId, id: CommandId) -> Int {
+// How often the node crashed or lost power during this run of a command.
+pub spec fn death_count(events: [Event], node: NodeId, case: Case) -> Int {
   events.count(
-    event => event.node == node and (event.what == :crashed(id) or event.what == :lost_power(id))
+    event => event.node == node
+      and (event.what == :crashed(case) or event.what == :lost_power(case))
   )
 }
 
@@ -238,7 +244,7 @@ fn World.work(edit self, node: NodeId) {
   if @cluster.nodes[node].trial.is_running {
     @busy_until = max(@busy_until, @now)
   } else if was_running {
-    @note_progress(node, :finished_attempt(@on_trial(node)))
+    @note_progress(node, :finished_attempt(@on_trial(node).id))
   }
 }
 
@@ -250,15 +256,16 @@ fn World.boot(edit self, node: NodeId) {
   @machines[node].down_until = none
   @note(node, :restarted)
   if was_running and @cluster.nodes[node].trial.testimony() is not none {
-    @note(node, :gave_up(@on_trial(node)))
+    @note(node, :gave_up(@on_trial(node).id))
   }
 }
 
 fn World.is_up(self, node: NodeId) -> Bool { @machines[node].down_until is none }
 
-// The command that the node is trying. It has to have one.
-fn World.on_trial(self, node: NodeId) -> CommandId {
-  @cluster.nodes[node].commands.decisions[@cluster.nodes[node].trial.position].value.id
+// What the node is trying. It has to be trying something.
+fn World.on_trial(self, node: NodeId) -> Case {
+  position = @cluster.nodes[node].trial.position
+  Case { id: @cluster.nodes[node].commands.decisions[position].value.id, position }
 }
 
 // Picks a tick that's this far ahead.

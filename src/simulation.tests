@@ -42,7 +42,7 @@ test "a power cut during an attempt is counted, and the command still gets appli
     node_count: 1,
   })
 
-  expect ran.events.any(event => event.what == :lost_power(1))
+  expect ran.events.any(event => event.what == :lost_power(Case { id: 1, position: 0 }))
   expect ran.cluster.nodes[0].trial.failures_at(0) == 1
   expect ran.cluster.nodes[0].tracker.jobs.values() == [Job { name: "a", hours: 2 }]
 }
@@ -119,9 +119,9 @@ fn random_outage(edit rng: random.Rng, node_count: Size) -> Outage {
 }
 
 // Counts from the simulation's own record, and not from anything that the nodes say.
-fn Run.deaths(self, node: NodeId, id: CommandId) -> Int {
+fn Run.deaths(self, node: NodeId, case: Case) -> Int {
   @events.count(event => {
-    event.node == node and (event.what == :crashed(id) or event.what == :lost_power(id))
+    event.node == node and (event.what == :crashed(case) or event.what == :lost_power(case))
   })
 }
 
@@ -158,8 +158,9 @@ test "random scripts under random faults keep every rule" (seed: Int) {
     model.expect_matches_model(node.tracker)
   }
 
-  for outcome in outcomes {
-    deaths = List.filled_by(settings.node_count, node => ran.deaths(node, outcome.command.id))
+  for position, outcome in outcomes {
+    case = Case { id: outcome.command.id, position }
+    deaths = List.filled_by(settings.node_count, node => ran.deaths(node, case))
     expect deaths.all(count => count <= settings.attempts)
     if outcome.verdict is :quarantine(witnesses) {
       expect Set.of(witnesses).size > settings.node_count / 2
