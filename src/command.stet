@@ -22,6 +22,19 @@ pub data Command {
   steps: List<Step>,
 }
 
+// Asks for a quarantined command to be run again, and then those that were waiting for it.
+pub data Retry { id: CommandId, target: CommandId, is_fixed: Bool = false }
+
+// What a client commits to the log.
+pub type Entry = command(Command) | retry(Retry)
+
+pub fn Entry.id(self) -> CommandId {
+  match self {
+    :command(command) => command.id
+    :retry(retry) => retry.id
+  }
+}
+
 pub data Job { name: Text, owner: Text? = none, hours: Int = 0, is_finished: Bool = false }
 
 // Something that a step needs an earlier step to have done.

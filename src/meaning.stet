@@ -1,6 +1,6 @@
 // What a command means, given the outcomes before it. Only claims use this. It shares nothing but
 // types with the code that it judges, and has none of that code's indexes or scratch copies.
-import ./command { Casualty, Command, CommandId, Job, Need, NodeId, Reason, Step, Verdict }
+import ./command { Casualty, Command, CommandId, Entry, Job, Need, NodeId, Reason, Step, Verdict }
 import ./tracker { Outcome, after_changes, last_applied }
 
 // This is the verdict that the node would reach by running the whole command, in one go, on the
@@ -203,4 +203,76 @@ pub spec fn last_supplier(
 pub spec fn reason_for_lack(history: [Outcome], need: Need, line: CommandId) -> Reason {
   supplier = last_supplier(history, history.size, need, line) else return :missing(need)
   if loss_of(history, supplier) is some(loss) { :depends_on(loss, need) } else { :missing(need) }
+}
+
+pub spec fn is_quarantined(history: [Outcome], id: CommandId) -> Bool {
+  outcome_in(history, id) is some(outcome) and outcome.verdict is :quarantine(_)
+}
+
+// The command's latest verdict is a rejection that names `root` as the quarantined line.
+pub spec fn is_waiting(history: [Outcome], id: CommandId, root: CommandId) -> Bool {
+  outcome_in(history, id) is some(outcome)
+    and outcome.verdict is :reject(:depends_on(cause, _))
+    and cause.quarantined == root
+}
+
+// The first such command in the script, of those in the first `count` outcomes.
+pub spec fn first_waiting(history: [Outcome], count: Int, root: CommandId) -> CommandId? {
+  claim if result is some(id) { is_waiting(history, id, root) }
+  claim every at in 0..count {
+    if count <= history.size and is_waiting(history, history[at].command.id, root) {
+      result is some(id) and id <= history[at].command.id
+    }
+  }
+
+  if count <= 0 or count > history.size { return none }
+  best = first_waiting(history, count - 1, root)
+  id = history[count - 1].command.id
+  if is_waiting(history, id, root) { min(id, best else id) } else { best }
+}
+
+pub spec fn first_in_line(history: [Outcome], root: CommandId) -> Command? {
+  outcome_in(history, try first_waiting(history, history.size, root))?.command
+}
+
+pub spec fn without_crashes(command: Command) -> Command {
+  Command { ..command, steps: command.steps.filter(step => step is not :crash(_)) }
+}
+
+// The run that the entry at this position in the log calls for after this history, or none if it
+// calls for no more.
+pub spec fn run_due(entry: Entry, at: Int, history: [Outcome]) -> Command? {
+  has_begun = history.last() is some(last) and last.entry == at
+  match entry {
+    :command(command) => if has_begun { none } else { command }
+    :retry(retry) => if not is_quarantined(history, retry.target) {
+      if has_begun { first_in_line(history, retry.target) } else { none }
+    } else if has_begun {
+      none
+    } else {
+      command = (try outcome_in(history, retry.target)).command
+      if retry.is_fixed { without_crashes(command) } else { command }
+    }
+  }
+}
+
+// The history has finished with the first `count` entries, and hasn't gone past the next.
+pub spec fn has_finished(entries: [Entry], count: Int, history: [Outcome]) -> Bool {
+  latest = history.last()?.entry else 0
+  latest <= count <= entries.size
+    and every at in latest..count { run_due(entries[at], at, history) is none }
+}
+
+// This is the run that comes next after the history, for the entry at this position.
+pub spec fn is_next(entries: [Entry], at: Int, command: Command, history: [Outcome]) -> Bool {
+  0 <= at < entries.size
+    and has_finished(entries, at, history)
+    and run_due(entries[at], at, history) == command
+}
+
+// The history has the runs that the entries call for, in order, and no others.
+pub spec fn follows(entries: [Entry], history: [Outcome]) -> Bool {
+  every position, outcome in history {
+    is_next(entries, outcome.entry, outcome.command, history[..position])
+  }
 }

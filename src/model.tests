@@ -1,7 +1,7 @@
 // A plain, unreplicated job tracker to compare the real one with, and random commands to give both.
 // It shares only types with the real code.
 import random
-import ./command { Casualty, Command, CommandId, Job, Need, NodeId, Reason, Step }
+import ./command { Casualty, Command, CommandId, Entry, Job, Need, NodeId, Reason, Retry, Step }
 import ./tracker { Outcome, Tracker }
 
 // Few names, so that commands often depend on each other.
@@ -26,6 +26,30 @@ pub fn random_commands(edit rng: random.Rng, count: Size, node_count: Size) -> L
   commands
 }
 
+// Random commands, with more crashes, and with retries in place of some. Most retries name a
+// command that crashes.
+pub fn random_entries(edit rng: random.Rng, count: Size, node_count: Size) -> List<Entry> {
+  var entries = List<Entry>()
+  var suspects = List<CommandId>()
+  var commands = random_commands(edit rng, count, node_count)
+  for edit command in commands {
+    if not suspects.is_empty() and rng.chance(0.3) {
+      target = if rng.chance(0.9) { suspects[rng.below(suspects.size)] } else { rng.below(count) }
+      entries.push(:retry(Retry { id: command.id, target, is_fixed: rng.chance(0.7) }))
+      continue
+    }
+
+    if rng.chance(0.25) {
+      command.steps.insert(rng.below(command.steps.size + 1), :crash([]))
+    }
+
+    if command.steps.any(step => step is :crash(_)) { suspects.push(command.id) }
+    entries.push(:command(command))
+  }
+
+  entries
+}
+
 fn random_step(edit rng: random.Rng, id: Size, node_count: Size) -> Step {
   job = "job{rng.below(4)}"
   match rng.below(12) {
@@ -35,6 +59,51 @@ fn random_step(edit rng: random.Rng, id: Size, node_count: Size) -> Step {
     9 => :finish(job)
     10 => :crash([])
     else => :crash(List.filled_by(node_count, node => NodeId(node)).filter(_ => rng.chance(0.6)))
+  }
+}
+
+// Checks that the tracker ran just what the entries call for, in order, and got the right verdicts.
+pub fn expect_follows_entries(tracker: Tracker, entries: [Entry]) {
+  outcomes = tracker.outcomes
+  var commands = Map<CommandId, Command>(), runs = List<(Int, Command)>()
+  for at, entry in entries {
+    match entry {
+      :command(command) => {
+        commands[command.id] = command
+        runs.push((at, command))
+      }
+      :retry(retry) => {
+        latest = latest_above(Int.max_value(), outcomes[..runs.size])
+        target = latest.first_where(outcome => outcome.command.id == retry.target) else continue
+        if target.verdict is not :quarantine(_) { continue }
+        if retry.is_fixed {
+          commands[retry.target].steps.retain(step => step is not :crash(_))
+        }
+
+        runs.push((at, commands[retry.target]))
+        if outcomes[runs.size - 1].verdict is :quarantine(_) { continue }
+        for outcome in latest {
+          if outcome.verdict is :reject(:depends_on(cause, _))
+              and cause.quarantined == retry.target {
+            runs.push((at, commands[outcome.command.id]))
+          }
+        }
+      }
+    }
+  }
+
+  expect outcomes.map(outcome => (Int(outcome.entry), outcome.command)) == runs
+  expect_matches_model(tracker)
+
+  // Nothing took effect twice, and every reason that stands is still true.
+  applied = outcomes.filter(outcome => outcome.verdict is :apply(_))
+  expect Set.of(applied.map(outcome => outcome.command.id)).size == applied.size
+  standing = latest_above(Int.max_value(), outcomes)
+  losses = standing.filter_map(outcome => as_casualty(outcome))
+  for outcome in standing {
+    if outcome.verdict is :reject(:depends_on(cause, _)) {
+      expect losses.has(cause) and losses.has(Casualty { ..cause, id: cause.quarantined })
+    }
   }
 }
 

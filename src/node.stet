@@ -219,7 +219,12 @@ fn Node.verdict_to_propose(self) -> Verdict? {
 fn Node.settle_next(edit self) {
   command = @commands.decisions.get(@trial.position) else return
   verdict = @verdicts.decisions.get(@trial.position) else return
-  @tracker.settle(Outcome { command: command.value, verdict: verdict.value })
+  @tracker.settle(Outcome {
+    entry: @trial.position,
+    command: command.value,
+    verdict: verdict.value,
+  })
+
   @trial.move_on()
 }
 

@@ -14,7 +14,7 @@ fn run_to_end(command: Command, tracker: Tracker) -> Verdict {
 // Runs the command and settles it, with a quarantine if it crashes.
 fn settle(edit tracker: Tracker, command: Command) -> Verdict {
   verdict = run_to_end(command, tracker) catch Crash(_) { Verdict.quarantine([0]) }
-  tracker.settle(Outcome { command, verdict })
+  tracker.settle(Outcome { entry: tracker.outcomes.size, command, verdict })
   verdict
 }
 

@@ -3,21 +3,24 @@ import ./command { Casualty, Command, CommandId, Job, Need, Reason, Step, Verdic
 import ./index { Index }
 import ./meaning
 
-pub data Outcome { command: Command, verdict: Verdict }
+// One run of a command. `entry` is the position in the log of the entry that called for it, which
+// is the command itself or a retry.
+pub data Outcome { entry: Size, command: Command, verdict: Verdict }
 
 pub type Tracker {
   pub readonly jobs: Map<Text, Job> = Map(),
-  // One for each settled command, in the order of the log.
+  // One for each settled run, in the order of the verdicts.
   pub readonly outcomes: List<Outcome> = [],
   positions: Map<CommandId, Size> = Map(),  // where each command's latest outcome is
   // The lost commands that would have met each need. This only explains rejections, and never
   // causes one, so a later command can still supply what was lost.
   lost: Index<Need> = Index(),
+  waiting: Index<CommandId> = Index(),  // by the quarantined command that they're waiting for
 }
   // The records hold all that the applied verdicts wrote, and nothing else.
   claim every name: Text { @jobs.get(name) == last_applied(@outcomes, name) }
 
-  // The two indexes say just what a search of the outcomes would.
+  // The indexes say just what a search of the outcomes would.
   claim every id: CommandId {
     if @positions.get(id) is some(at) {
       at < @outcomes.size and identical(meaning.outcome_in(@outcomes, id), @outcomes[at])
@@ -28,6 +31,11 @@ pub type Tracker {
   claim every need: Need {
     every id: CommandId {
       @lost.has(need, id) == meaning.is_lost_supplier(@outcomes, id, need)
+    }
+  }
+  claim every root: CommandId {
+    every id: CommandId {
+      @waiting.has(root, id) == meaning.is_waiting(@outcomes, id, root)
     }
   }
 
@@ -71,8 +79,13 @@ pub fn Tracker.settle(edit self, take outcome: Outcome) {
 
   // Only a command's latest verdict counts.
   id = outcome.command.id
-  if @positions.get(id) is some(at) { forget_loss(edit @lost, @outcomes[at].command) }
+  if @positions.get(id) is some(at) {
+    forget_loss(edit @lost, @outcomes[at].command)
+    if @outcomes[at].awaited() is some(root) { @waiting.remove(root, id) }
+  }
+
   if outcome.casualty() is not none { note_loss(edit @lost, outcome.command) }
+  if outcome.awaited() is some(root) { @waiting.add(root, id) }
 
   @positions[id] = @outcomes.size
   @outcomes.push(outcome)
@@ -81,6 +94,19 @@ pub fn Tracker.settle(edit self, take outcome: Outcome) {
 // The command's latest outcome.
 pub fn Tracker.outcome_of(self, id: CommandId) -> read Outcome? {
   @outcomes[try @positions.get(id)]
+}
+
+// Returns the command if its latest verdict is a quarantine.
+pub fn Tracker.quarantined(self, id: CommandId) -> read Command? {
+  outcome = try @outcome_of(id)
+  if outcome.verdict is :quarantine(_) { outcome.command } else { none }
+}
+
+// Of the commands that are waiting for this one, the first in the script.
+pub fn Tracker.first_waiting_for(self, root: CommandId) -> read Command? {
+  claim result == meaning.first_in_line(@outcomes, root)
+
+  @outcome_of(try @waiting.first(root))?.command
 }
 
 // Returns why a command can't come after those that it lists, or none if it can. A quarantine is
@@ -117,6 +143,11 @@ fn Outcome.casualty(self) -> Casualty? {
     :reject(:depends_on(cause, _)) => Casualty { id: @command.id, quarantined: cause.quarantined }
     :reject(_) | :apply(_) => none
   }
+}
+
+// The quarantined command that this one's reason names.
+fn Outcome.awaited(self) -> CommandId? {
+  if @verdict is :reject(:depends_on(cause, _)) { cause.quarantined } else { none }
 }
 
 fn note_loss(edit lost: Index<Need>, command: Command) {
