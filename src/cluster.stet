@@ -1,6 +1,6 @@
 // The nodes, and the packets on their way between them. Its caller chooses what happens next, so
 // packets can be lost, repeated or reordered, and a node can restart at any point.
-import ./command { Command, NodeId }
+import ./command { Entry, NodeId }
 import ./node { Node, Payload, Send }
 import ./trial { AttemptLimit }
 
@@ -49,14 +49,14 @@ pub spec fn is_genuine(nodes: [Node], payload: Payload) -> Bool {
 pub fn Cluster.new(node_count: Size, limit: AttemptLimit) -> Cluster {
   claim result.nodes.size == node_count
   claim every node in result.nodes {
-    node.trial.limit == limit and node.commands.decisions.size == 0
+    node.trial.limit == limit and node.commands.decisions.size == 0 and node.docket.tried.size == 0
   }
 
   Cluster { nodes: List.filled_by(node_count, me => Node(me, node_count, limit)) }
 }
 
-pub fn Cluster.request(edit self, node: NodeId, command: Command) {
-  if @nodes[node].on_request(command) is some(send) { @post(node, node, send) }
+pub fn Cluster.request(edit self, node: NodeId, entry: Entry) {
+  if @nodes[node].on_request(entry) is some(send) { @post(node, node, send) }
 }
 
 // Fails with a Crash if the command kills the node, which then has to restart.

@@ -1,7 +1,8 @@
 import random
 import ./model
-import ./command { Casualty, Job, Verdict }
+import ./command { Casualty, Command, Job, Retry, Verdict }
 import ./scratch { Crash }
+import ./trial { Testimony }
 
 const add_roof = Command { id: 1, steps: [:add("roof")] }
 const poison = Command { id: 2, steps: [:log("roof", 5), :add("door"), :crash([])] }
@@ -15,9 +16,15 @@ fn Cluster.flush(edit self, among: [NodeId]) {
   }
 }
 
-fn Cluster.commit(edit self, command: Command, among: [NodeId]) {
-  @request(among[0], command)
+fn Cluster.send(edit self, entry: Entry, among: [NodeId]) {
+  @request(among[0], entry)
   @flush(among)
+}
+
+fn Cluster.commit(edit self, command: Command, among: [NodeId]) { @send(:command(command), among) }
+
+fn Cluster.log_of(self, node: NodeId) -> List<Entry> {
+  @nodes[node].commands.decisions.map(decision => decision.value)
 }
 
 // Lets these nodes run for long enough to do all that they can. A node that crashes restarts.
@@ -101,7 +108,7 @@ test "power cuts quarantine a harmless command only if they spoil every attempt 
 
 test "the others finish a committed command if the only node that knew of it disappears" {
   var cluster = Cluster(3, 2)
-  cluster.request(0, add_roof)
+  cluster.request(0, :command(add_roof))
   while not cluster.nodes[0].has_committed(1) {
     cluster.deliver(0)
     cluster.discard(0)
@@ -124,16 +131,57 @@ test "a command that's sent again, to a node that missed it, is committed once" 
 test "a request doesn't undo a campaign that's under way" {
   var cluster = Cluster(5, 2)
   cluster.commit(add_roof, [0, 1])
-  cluster.request(each(0, 1), poison)
+  cluster.request(each(0, 1), :command(poison))
   expect cluster.packets.is_empty()
 }
 
+test "quarantining a rerun takes fresh failures, and old testimony doesn't count" {
+  var cluster = Cluster(3, 2)
+  cluster.commit(Command { id: 1, steps: [:crash([])] }, [0, 1, 2])
+  cluster.run([0, 1, 2])
+  cluster.send(:retry(Retry { id: 2, target: 1 }), [0, 1, 2])
+  for witness in [0, 1, 2] {
+    _ = cluster.nodes[0].on_payload(:testimony(Testimony { witness, position: 0 }))
+  }
+
+  cluster.run([0])
+  expect cluster.nodes[0].trial.verdict() is none
+  cluster.run([0, 1])
+  expect cluster.verdicts_on(0) is [:quarantine(_), :quarantine(_)]
+  expect [0, 1, 2].map(node => cluster.nodes[node].trial.failures_at(1)) == [2, 2, 0]
+}
+
+test "a node that has a retry's verdicts before the retry itself settles them all at once" {
+  var cluster = Cluster(3, 2)
+  for command in [add_roof, poison, Command { id: 3, steps: [:log("door", 1)] }] {
+    cluster.commit(command, [0, 1, 2])
+  }
+
+  cluster.run([0, 1, 2])
+  cluster.send(:retry(Retry { id: 4, target: 2, is_fixed: true }), [0, 1])
+  cluster.run([0, 1])
+
+  // Node 2 hears only about verdicts.
+  cluster.fire_timer(2)
+  while cluster.packets.last() is some(packet) {
+    at = cluster.packets.size - 1
+    if packet.payload is :verdicts(_) { cluster.deliver(at) }
+    cluster.discard(at)
+  }
+
+  expect cluster.nodes[2].verdicts.decisions.size == 5 and cluster.verdicts_on(2).size == 3
+  cluster.fire_timer(2)
+  cluster.flush([0, 2])
+  expect cluster.nodes[2].tracker.jobs.values()
+    == [Job { name: "roof", hours: 5 }, Job { name: "door", hours: 1 }]
+}
+
 // There's no clock here. Anything may happen next, so a packet can arrive very late.
-fn Cluster.endure(edit self, edit rng: random.Rng, commands: [Command], turns: Int) {
+fn Cluster.endure(edit self, edit rng: random.Rng, entries: [Entry], turns: Int) {
   for _ in 0..turns {
     node = rng.below(@nodes.size)
     match rng.below(50) {
-      0 => @request(node, commands[rng.below(commands.size)])
+      0 => @request(node, entries[rng.below(entries.size)])
       1 => @fire_timer(node)
       2 => if rng.chance(0.3) { @restart(node) }
       3..=9 => @work(node) catch Crash(_) { @restart(node) }
@@ -150,24 +198,24 @@ test "many clients at once, on a hostile network, keep every rule" (seed: Int) {
   var rng = random.new(seed)
   size = rng.between(1, 5)
   var cluster = Cluster(size, 2)
-  commands = model.random_commands(edit rng, 6, size)
-  cluster.endure(edit rng, commands, 1500)
+  entries = model.random_script(edit rng, 6, size)
+  cluster.endure(edit rng, entries, 1500)
 
   // Then the network recovers, and the clients keep asking.
   everyone = List.filled_by(size, node => NodeId(node))
   cluster.run(everyone)
-  for command in commands {
+  for entry in entries {
     // One request may be outbid, and the next may finish another's campaign.
-    for _ in 0..3 { cluster.commit(command, everyone) }
+    for _ in 0..3 { cluster.send(entry, everyone) }
   }
 
   cluster.run(everyone)
 
   outcomes = cluster.nodes[0].tracker.outcomes
-  expect outcomes.map(outcome => outcome.command).sorted_by(command => command.id) == commands
+  expect cluster.log_of(0).sorted_by(entry => entry.id()) == entries
   for node in cluster.nodes {
     expect node.tracker.outcomes == outcomes
-    model.expect_matches_model(node.tracker)
+    model.expect_follows_entries(node.tracker, cluster.log_of(0))
   }
 
   for position, outcome in outcomes {
@@ -181,9 +229,9 @@ test "any bare majority finishes all that was committed, and takes new commands"
   var rng = random.new(seed)
   size = rng.between(3, 5)
   var cluster = Cluster(size, 2)
-  commands = model.random_commands(edit rng, 6, size)
-  cluster.endure(edit rng, commands, rng.below(1000))
-  promised = commands.filter(command => cluster.nodes.any(node => node.has_committed(command.id)))
+  entries = model.random_script(edit rng, 6, size)
+  cluster.endure(edit rng, entries, rng.below(1000))
+  promised = entries.filter(entry => cluster.nodes.any(node => node.has_committed(entry.id())))
 
   // The others are gone for good, and these have only what's on their disks.
   var survivors = List.filled_by(size, node => NodeId(node))
@@ -194,17 +242,20 @@ test "any bare majority finishes all that was committed, and takes new commands"
   // No client asks again for what it was told is committed.
   cluster.run(survivors)
   for node in survivors {
-    settled = cluster.nodes[node].tracker.outcomes.map(outcome => outcome.command)
-    expect promised.all(command => settled.has(command))
+    expect promised.all(entry => cluster.log_of(node).has(entry))
+    model.expect_follows_entries(cluster.nodes[node].tracker, cluster.log_of(node))
   }
 
-  for command in [Command { id: 6, steps: [:crash([])] }, Command { id: 7, steps: [:add("new")] }] {
+  for command in [
+    Command { id: 20, steps: [:crash([])] },
+    Command { id: 21, steps: [:add("new")] },
+  ] {
     for _ in 0..3 { cluster.commit(command, survivors) }
   }
 
   cluster.run(survivors)
   for node in survivors {
     expect cluster.verdicts_on(node).last_items(2) is [:quarantine(_), :apply([_])]
-    model.expect_matches_model(cluster.nodes[node].tracker)
+    model.expect_follows_entries(cluster.nodes[node].tracker, cluster.log_of(node))
   }
 }

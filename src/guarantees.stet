@@ -57,7 +57,7 @@ pub proof fn no_committed_command_is_skipped(
   claim any outcome in outcomes { outcome.command.id == id }
 
   logs_form_groups(cluster)
-  if cluster.nodes[contact].commands.decisions.find_where(d => d.value.id == id) is some(at) {
+  if cluster.nodes[contact].commands.decisions.find_where(d => d.value.id() == id) is some(at) {
     paxos.decisions_agree(cluster.nodes.map(node => node.commands), contact, replica, at)
   }
 }
@@ -103,8 +103,8 @@ pub proof fn failures_are_at_the_same_command(
 ) {
   require replica < cluster.nodes.size, position < cluster.nodes[replica].tracker.outcomes.size
   require node < cluster.nodes.size, cluster.nodes[node].trial.failures_at(position) > 0
-  claim cluster.nodes[node].commands.decisions.get(position) is some(tried)
-    and identical(tried.value, cluster.nodes[replica].tracker.outcomes[position].command)
+  claim cluster.nodes[node].docket.tried.get(position) is some(tried)
+    and identical(tried, cluster.nodes[replica].tracker.outcomes[position].command)
 
   logs_form_groups(cluster)
   paxos.decisions_agree(cluster.nodes.map(each => each.commands), replica, node, position)

@@ -50,6 +50,12 @@ pub fn random_entries(edit rng: random.Rng, count: Size, node_count: Size) -> Li
   entries
 }
 
+// Half of these have retries.
+pub fn random_script(edit rng: random.Rng, count: Size, node_count: Size) -> List<Entry> {
+  if rng.chance(0.5) { return random_entries(edit rng, count + 5, node_count) }
+  random_commands(edit rng, count, node_count).map(command => Entry.command(command))
+}
+
 fn random_step(edit rng: random.Rng, id: Size, node_count: Size) -> Step {
   job = "job{rng.below(4)}"
   match rng.below(12) {

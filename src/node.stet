@@ -1,68 +1,73 @@
-// The rules that each node follows. There are two logs: one puts the commands in order, and the
-// other has a verdict for each, at the same position. Committing a command changes no record, so
-// it's always safe. Only its verdict does that.
+// The rules that each node follows. There are two logs: one puts the commands and retries in order,
+// and the other has a verdict for each run that they call for. Committing an entry changes no
+// record, so it's always safe. Only a verdict does that.
 //
 // A node has no clock and no network. It takes one event at a time and returns what to send, and
 // what it writes to disk is safe before anything is sent.
-import ./command { Command, CommandId, NodeId, Verdict }
+import ./command { CommandId, Entry, NodeId, Verdict }
+import ./docket { Docket }
 import ./meaning
 import ./paxos { Audience, Log, Message, Outgoing }
-import ./tracker { Outcome, Tracker }
+import ./tracker { Tracker }
 import ./trial { AttemptLimit, Testimony, Trial }
 
-pub type Payload = commands(Message<Command>) | verdicts(Message<Verdict>) | testimony(Testimony)
+pub type Payload = commands(Message<Entry>) | verdicts(Message<Verdict>) | testimony(Testimony)
 pub data Send { to: Audience, payload: Payload }
 
 pub type Node {
-  pub readonly commands: Log<Command>,
+  pub readonly commands: Log<Entry>,
   pub readonly verdicts: Log<Verdict>,
   pub readonly trial: Trial,
 
   // On disk.
   pub readonly tracker: Tracker = Tracker(),
+  pub readonly docket: Docket = Docket(),
   committed: Set<CommandId> = Set(),
 }
-  // Each command is settled as the two logs say.
-  claim @tracker.outcomes.size == @trial.position
-  claim @trial.position <= min(@commands.decisions.size, @verdicts.decisions.size)
+  // Each run is the one that the entries call for, and is settled as the other log says.
+  claim @docket.taken <= @commands.decisions.size
+  claim every at, entry in @docket.entries { identical(entry, @commands.decisions[at].value) }
+  claim @docket.is_in_step(@tracker.outcomes)
+  claim @tracker.outcomes.size == @trial.position <= @verdicts.decisions.size
+  claim @docket.tried.size == @trial.position + Int(@docket.on_trial is not none)
   claim every at, outcome in @tracker.outcomes {
-    identical(outcome.command, @commands.decisions[at].value)
+    identical(outcome.command, @docket.tried[at])
       and identical(outcome.verdict, @verdicts.decisions[at].value)
   }
   claim every wish in @verdicts.wishes { @trial.has_grounds(wish.slot, wish.value) }
 
-  // It only ever tries the command that's committed at the trial's position, on the records before
-  // it, and proposes to apply or reject a command only as a whole run of it said to.
-  claim if @commands.decisions.get(@trial.position) is some(decision) {
-    @trial.is_about(decision.value, @tracker.outcomes)
+  // It only ever tries the command that's on trial, on the records before it, and proposes to apply
+  // or reject a command only as a whole run of it said to.
+  claim if @docket.on_trial is some(command) {
+    @trial.is_about(command, @tracker.outcomes)
   } else {
     @trial.is_idle()
   }
   claim every wish in @verdicts.wishes {
     wish.value is :quarantine(_)
       or (wish.slot <= @tracker.outcomes.size
-        and wish.slot < @commands.decisions.size
+        and wish.slot < @docket.tried.size
         and meaning.is_result_of_run(
           wish.value,
-          @commands.decisions[wish.slot].value,
+          @docket.tried[wish.slot],
           @tracker.outcomes[..wish.slot],
           @trial.me,
         ))
   }
 
-  // It never proposes a command that an earlier slot holds.
+  // It never proposes an entry that an earlier slot holds.
   claim every id: CommandId {
-    @committed.has(id) == any decision in @commands.decisions { decision.value.id == id }
+    @committed.has(id) == any decision in @commands.decisions { decision.value.id() == id }
   }
   claim every wish in @commands.wishes {
     wish.slot <= @commands.decisions.size
-      and every at in 0..wish.slot { @commands.decisions[at].value.id != wish.value.id }
+      and every at in 0..wish.slot { @commands.decisions[at].value.id() != wish.value.id() }
   }
 
-  // Only a restart counts a failure, and only against a command that this node has committed. Only
+  // Only a restart counts a failure, and only against a command that has been on trial. Only
   // `work` starts an attempt.
   claim every position: Size {
-    position < @commands.decisions.size or @trial.failures_at(position) == 0
+    position < @docket.tried.size or @trial.failures_at(position) == 0
   }
   claim every method except [restart] { @trial.has_same_failures(old @trial) }
   claim every method except [work] { @trial.has_started_nothing_since(old @trial) }
@@ -78,17 +83,21 @@ pub spec fn Node.continues(self, earlier: Node) -> Bool {
   @commands.continues(earlier.commands)
     and @verdicts.continues(earlier.verdicts)
     and @trial.continues(earlier.trial)
+    and earlier.docket.tried.is_prefix_of(@docket.tried)
 }
 
-// It has settled every command for which it knows both the command and the verdict.
+// It has taken up every entry that it can, and settled every run whose verdict it knows.
 pub spec fn Node.is_up_to_date(self) -> Bool {
-  @trial.position == min(@commands.decisions.size, @verdicts.decisions.size)
+  if @docket.on_trial is none {
+    @docket.taken == @commands.decisions.size
+  } else {
+    @trial.position == @verdicts.decisions.size
+  }
 }
 
 // The command on trial has a crash that was planted for this node.
 pub spec fn Node.is_trying_a_killer(self) -> Bool {
-  @commands.decisions.get(@trial.position) is some(decision)
-    and any step in decision.value.steps { meaning.kills(step, @trial.me) }
+  @docket.on_trial is some(command) and any step in command.steps { meaning.kills(step, @trial.me) }
 }
 
 pub spec fn Node.has_heard(self, payload: Payload) -> Bool {
@@ -117,7 +126,7 @@ pub spec fn Node.has_heard_nothing_since(self, earlier: Node) -> Bool {
 
 pub fn Node.new(me: NodeId, node_count: Size, limit: AttemptLimit) -> Node {
   Node {
-    commands: Log<Command>(me, node_count),
+    commands: Log<Entry>(me, node_count),
     verdicts: Log<Verdict>(me, node_count),
     trial: Trial(me, node_count, limit),
   }
@@ -138,14 +147,14 @@ pub fn Node.restart(edit self) {
   @trial.restart()
 }
 
-// A client asks for a command to be committed, and asks again, of any node, until it is. That can't
+// A client asks for an entry to be committed, and asks again, of any node, until it is. That can't
 // commit it twice, because a node knows every slot before the one that it proposes for. A request
 // is dropped while a campaign is under way.
-pub fn Node.on_request(edit self, command: Command) -> Send? {
+pub fn Node.on_request(edit self, entry: Entry) -> Send? {
   claim if result is some(send) { @may_send(send.payload) }
 
-  if @has_committed(command.id) or @commands.is_busy() { return none }
-  about_commands(@commands.propose(command))
+  if @has_committed(entry.id()) or @commands.is_busy() { return none }
+  about_commands(@commands.propose(entry))
 }
 
 pub fn Node.on_payload(edit self, payload: Payload) -> Send? {
@@ -158,7 +167,7 @@ pub fn Node.on_payload(edit self, payload: Payload) -> Send? {
   match payload {
     :commands(message) => {
       if @commands.receive(message) is some(outgoing) { reply = about_commands(outgoing) }
-      if @commands.decisions.last() is some(decision) { @committed.add(decision.value.id) }
+      if @commands.decisions.last() is some(decision) { @committed.add(decision.value.id()) }
     }
     :verdicts(message) => {
       if @verdicts.receive(message) is some(outgoing) { reply = about_verdicts(outgoing) }
@@ -166,7 +175,8 @@ pub fn Node.on_payload(edit self, payload: Payload) -> Send? {
     :testimony(testimony) => @trial.hear(testimony)
   }
 
-  @settle_next()
+  // A node that was behind may have all of a retry's verdicts before it has the retry.
+  while @move_on() {}
   reply
 }
 
@@ -175,15 +185,13 @@ pub fn Node.work(edit self) -> Send? {
   claim if succeeds and result is some(send) { @may_send(send.payload) }
   claim if fails { (old self).is_trying_a_killer() }
 
-  // An attempt is always at the command that's committed at the trial's position.
+  // An attempt is always at the command that's on trial.
   claim before Trial.work(trial, command, _) {
-    (old @commands.decisions).get(trial.position) is some(decision)
-      and identical(command, decision.value)
+    trial.position == old @trial.position and old @docket.on_trial == command
   }
 
-  decision = try @commands.decisions.get(@trial.position)
-  is_my_turn = decision.announcer == @trial.me
-  has_finished = @trial.work(decision.value, @tracker)
+  is_my_turn = @commands.decisions.get(@docket.finished())?.announcer == @trial.me
+  has_finished = @trial.work(try @docket.on_trial, @tracker)
 
   // Everyone finishes at about the same time, so the others leave it to their timers.
   if not (has_finished and is_my_turn) { return none }
@@ -215,20 +223,24 @@ fn Node.verdict_to_propose(self) -> Verdict? {
   if @verdicts.decisions.size == @trial.position { @trial.verdict() } else { none }
 }
 
-// A message decides at most one slot, so it can make at most one command ready.
-fn Node.settle_next(edit self) {
-  command = @commands.decisions.get(@trial.position) else return
-  verdict = @verdicts.decisions.get(@trial.position) else return
-  @tracker.settle(Outcome {
-    entry: @trial.position,
-    command: command.value,
-    verdict: verdict.value,
-  })
+// Settles the command on trial, or takes up the next entry if there's none. Returns false if it has
+// to wait for a log.
+fn Node.move_on(edit self) -> Bool {
+  claim result or @is_up_to_date()
 
-  @trial.move_on()
+  if @docket.on_trial is none {
+    entry = @commands.decisions.get(@docket.taken) else return false
+    @docket.take_up(entry.value, @tracker)
+  } else {
+    verdict = @verdicts.decisions.get(@trial.position) else return false
+    @docket.settle(verdict.value, edit @tracker)
+    @trial.move_on()
+  }
+
+  true
 }
 
-fn about_commands(take outgoing: Outgoing<Command>) -> Send {
+fn about_commands(take outgoing: Outgoing<Entry>) -> Send {
   Send { to: outgoing.to, payload: :commands(outgoing.message) }
 }
 

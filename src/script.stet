@@ -1,5 +1,5 @@
 // Reads a script, which has a command or a fault on each line. README.md describes the format.
-import ./command { Command, CommandId, Hours, NodeId, Step }
+import ./command { Command, CommandId, Entry, Hours, NodeId, Step }
 
 // Every tick is simulated, so a much longer span would look like a hang.
 pub type Ticks = Int where 1 <= it <= 1_000_000
@@ -7,7 +7,7 @@ pub type Ticks = Int where 1 <= it <= 1_000_000
 pub data Outage { nodes: List<NodeId>, ticks: Ticks }
 
 pub type Action =
-  | submit(Command)  // Its id is its line number.
+  | submit(Entry)  // Its id is its line number.
   | cut(Outage)
   | isolate(Outage)
   | wait(Ticks)
@@ -43,10 +43,10 @@ pub fn parse(text: Str, node_count: Size) -> Script {
       ["isolate", ..] => Action.isolate(parser.outage(words))
       ["wait", ticks] => Action.wait(parser.ticks(ticks))
       ["wait", ..] => fail parser.error("expected wait TICKS")
-      else => Action.submit(parser.command(source))
+      else => Action.submit(:command(parser.command(source)))
     }
 
-    if action is :submit(command) { script.sources[command.id] = source }
+    if action is :submit(entry) { script.sources[entry.id()] = source }
     script.actions.push(action)
   }
 

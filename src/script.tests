@@ -13,13 +13,13 @@ test "reads every kind of line" {
 
   script = parse(text, 3)
   expect script.actions == [
-    :submit(Command { id: 3, steps: [:add("bug#7"), :assign("bug#7", "zoë")] }),
+    :submit(:command(Command { id: 3, steps: [:add("bug#7"), :assign("bug#7", "zoë")] })),
     :cut(Outage { nodes: [0, 2], ticks: 50 }),
-    :submit(Command {
+    :submit(:command(Command {
       id: 5,
       after: [3],
       steps: [:log("bug#7", 2), :crash([1, 2]), :finish("bug#7"), :crash([])],
-    }),
+    })),
     :isolate(Outage { nodes: [1], ticks: 1_000_000 }),
     :wait(1),
   ]
@@ -29,7 +29,8 @@ test "reads every kind of line" {
 
 test "a command comes after every label that it lists" {
   script = parse("a: add a\nb: add b\nc: add c\nafter c a; add d; after b", 1)
-  expect script.actions[3] == :submit(Command { id: 4, after: [3, 1, 2], steps: [:add("d")] })
+  expect script.actions[3]
+    == :submit(:command(Command { id: 4, after: [3, 1, 2], steps: [:add("d")] }))
 }
 
 fn complaint(text: Str) -> Text {
@@ -74,7 +75,7 @@ test "a line that's accepted keeps all of its steps, however it's spaced" (seed:
 
     line = clauses.join([";", "; ", " ;"][rng.below(3)])
     script = parse(line, 1) catch _ { continue }
-    expect script.actions is [:submit(command)] and command.steps.size == clauses.size
+    expect script.actions is [:submit(:command(command))] and command.steps.size == clauses.size
   }
 }
 

@@ -2,7 +2,7 @@
 // follows a script. The same seed always gives the same run.
 import random
 import ./cluster { Cluster }
-import ./command { Command, CommandId, NodeId }
+import ./command { CommandId, Entry, NodeId }
 import ./scratch { Crash }
 import ./script { Action, Outage }
 import ./trial { AttemptLimit }
@@ -45,7 +45,7 @@ pub type Happening =
 
 pub data Event { tick: Int, node: NodeId, what: Happening }
 
-// A run is complete if every command in the script was settled on every node.
+// A run is complete if every node has finished with every command and retry in the script.
 pub type Run {
   pub readonly cluster: Cluster,
   pub readonly events: List<Event>,
@@ -54,9 +54,9 @@ pub type Run {
 }
   // No node has counted more failures at a command than it had deaths while trying it.
   claim every id, node in @cluster.nodes {
-    every position, decision in node.commands.decisions {
+    every position, command in node.docket.tried {
       node.trial.failures_at(position)
-        <= death_count(@events, id, Case { id: decision.value.id, position })
+        <= death_count(@events, id, Case { id: command.id, position })
     }
   }
 
@@ -69,7 +69,7 @@ data Client {
   next_action: Size = 0,
   asleep_until: Int = 0,
   contact: NodeId = 0,    // the node that it's talking to
-  asked_at: Int? = none,  // when it last sent the next action's command
+  asked_at: Int? = none,  // when it last sent the next action's entry
 }
 
 type World {
@@ -87,12 +87,12 @@ type World {
 
   // Each failure that a node has counted, or will count when it boots, is a death in the timeline.
   claim every id, node in @cluster.nodes {
-    every position, decision in node.commands.decisions {
+    every position, command in node.docket.tried {
       node.trial.failures_at(position) + Int(
         @machines[id].down_until is not none
           and node.trial.is_running
           and node.trial.position == position
-      ) <= death_count(@events, id, Case { id: decision.value.id, position })
+      ) <= death_count(@events, id, Case { id: command.id, position })
     }
   }
 
@@ -111,7 +111,7 @@ pub fn run(actions: [Action], settings: Settings) -> Run {
   claim every node in result.cluster.nodes { node.trial.limit == settings.attempts }
   claim if result.is_complete {
     every node in result.cluster.nodes {
-      node.tracker.outcomes.size == actions.count(action => action is :submit(_))
+      node.docket.finished() == actions.count(action => action is :submit(_))
     }
   }
 
@@ -122,10 +122,10 @@ pub fn run(actions: [Action], settings: Settings) -> Run {
     rng: random.new(settings.seed),
   }
 
-  command_count = actions.count(action => action is :submit(_))
+  entry_count = actions.count(action => action is :submit(_))
   loop {
     is_complete = world.client.next_action == actions.size
-      and world.cluster.nodes.all(node => node.tracker.outcomes.size == command_count)
+      and world.cluster.nodes.all(node => node.docket.finished() == entry_count)
     if is_complete or world.now > world.busy_until + patience {
       return Run { cluster: world.cluster, events: world.events, ticks: world.now, is_complete }
     }
@@ -145,20 +145,29 @@ fn World.move_packets(edit self) {
     (from, to) = (@cluster.packets[at].from, @cluster.packets[at].to)
     is_lost = from != to and @rng.below(100) < @settings.loss
     if not is_lost and @is_up(to) and @machines[from].island == @machines[to].island {
-      position = @cluster.nodes[to].trial.position
-      @cluster.deliver(at)
-      if @cluster.nodes[to].trial.position > position { @note_progress(to, :settled(position)) }
+      @deliver(at, to)
     }
 
     if not @rng.chance(duplicate_chance) { @cluster.discard(at) }
   }
 }
 
-// The client sends one command at a time. It waits for that to be committed, but not for a verdict.
+fn World.deliver(edit self, at: Size, to: NodeId) {
+  (settled, finished) = (@cluster.nodes[to].trial.position, @cluster.nodes[to].docket.finished())
+  @cluster.deliver(at)
+  for position in settled..@cluster.nodes[to].trial.position {
+    @note_progress(to, :settled(position))
+  }
+
+  // A retry that changes nothing has no verdict, but getting past it is progress too.
+  if @cluster.nodes[to].docket.finished() > finished { @busy_until = max(@busy_until, @now) }
+}
+
+// The client sends one entry at a time. It waits for that to be committed, but not for a verdict.
 fn World.follow_script(edit self, actions: [Action]) {
   while @now >= @client.asleep_until and actions.get(@client.next_action) is some(action) {
     match action {
-      :submit(command) => if not @press_for(command) { return }
+      :submit(entry) => if not @press_for(entry) { return }
       :cut(outage) => for node in outage.nodes { @cut_power(node, @allow_for(outage.ticks)) }
       :isolate(outage) => @isolate(outage)
       :wait(ticks) => @client.asleep_until = @allow_for(ticks)
@@ -168,10 +177,10 @@ fn World.follow_script(edit self, actions: [Action]) {
   }
 }
 
-// Sends the command, or sends it to another node if it's overdue. Returns true once it's committed.
-fn World.press_for(edit self, command: Command) -> Bool {
-  if @is_up(@client.contact) and @cluster.nodes[@client.contact].has_committed(command.id) {
-    @note_progress(@client.contact, :committed(command.id))
+// Sends the entry, or sends it to another node if it's overdue. Returns true once it's committed.
+fn World.press_for(edit self, entry: Entry) -> Bool {
+  if @is_up(@client.contact) and @cluster.nodes[@client.contact].has_committed(entry.id()) {
+    @note_progress(@client.contact, :committed(entry.id()))
     @client.asked_at = none
     return true
   }
@@ -182,7 +191,7 @@ fn World.press_for(edit self, command: Command) -> Bool {
   }
 
   @client.asked_at = @now
-  if @is_up(@client.contact) { @cluster.request(@client.contact, command) }
+  if @is_up(@client.contact) { @cluster.request(@client.contact, entry) }
   false
 }
 
@@ -264,8 +273,8 @@ fn World.is_up(self, node: NodeId) -> Bool { @machines[node].down_until is none 
 
 // What the node is trying. It has to be trying something.
 fn World.on_trial(self, node: NodeId) -> Case {
-  position = @cluster.nodes[node].trial.position
-  Case { id: @cluster.nodes[node].commands.decisions[position].value.id, position }
+  command = @cluster.nodes[node].docket.on_trial else panic("no command is on trial")
+  Case { id: command.id, position: @cluster.nodes[node].trial.position }
 }
 
 // Picks a tick that's this far ahead.

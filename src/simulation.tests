@@ -1,5 +1,5 @@
 import ./model
-import ./command { Job, Step }
+import ./command { Command, Job, Retry, Step }
 import ./report
 import ./script
 
@@ -52,9 +52,9 @@ test "a run that can't make progress is called off" {
   expect not ran.is_complete and ran.events.is_empty()
 }
 
-// Settles the command on these nodes, and loses every packet for the others.
-fn Cluster.settle_among(edit self, command: Command, among: [NodeId]) {
-  @request(among[0], command)
+// Settles the entry on these nodes, and loses every packet for the others.
+fn Cluster.settle_among(edit self, entry: Entry, among: [NodeId]) {
+  @request(among[0], entry)
   for _ in 0..10 {
     while @packets.last() is some(packet) {
       at = @packets.size - 1
@@ -96,9 +96,18 @@ test "if a run stops with a replica behind, the report follows the others and do
   expect report.summary(stalled, parsed) == "{expected}\n"
 }
 
+test "a run isn't called off while a node catches up on retries that change nothing" {
+  set_time_limit(120s)
+  count = patience / 3
+  var actions: List<Action> = [:cut(Outage { nodes: [2], ticks: 15 * count })]
+  for id in 0..count { actions.push(:submit(:retry(Retry { id, target: -1 }))) }
+  ran = run(actions, calm)
+  expect ran.is_complete and ran.ticks > 15 * count + patience
+}
+
 test "a run isn't called off while a long command is still running" {
   command = Command { id: 1, steps: List.filled(patience + 100, Step.crash([1])) }
-  expect run([:submit(command)], Settings { ..calm, node_count: 1 }).is_complete
+  expect run([:submit(:command(command))], Settings { ..calm, node_count: 1 }).is_complete
 }
 
 test "nodes that were isolated separately can't talk to each other" {
@@ -135,10 +144,10 @@ test "random scripts under random faults keep every rule" (seed: Int) {
     seed,
   }
 
-  commands = model.random_commands(edit rng, 15, settings.node_count)
+  entries = model.random_script(edit rng, 15, settings.node_count)
   var actions = List<Action>()
-  for command in commands {
-    actions.push(:submit(command))
+  for entry in entries {
+    actions.push(:submit(entry))
     if rng.chance(0.3) { actions.push(:wait(rng.between(1, 20))) }
     if rng.chance(0.15) {
       actions.push(:cut(random_outage(edit rng, settings.node_count)))
@@ -152,10 +161,9 @@ test "random scripts under random faults keep every rule" (seed: Int) {
   ran = run(actions, settings)
   expect ran.is_complete
   outcomes = ran.cluster.nodes[0].tracker.outcomes
-  expect outcomes.map(outcome => outcome.command) == commands
   for node in ran.cluster.nodes {
     expect node.tracker.outcomes == outcomes
-    model.expect_matches_model(node.tracker)
+    model.expect_follows_entries(node.tracker, entries)
   }
 
   for position, outcome in outcomes {
@@ -177,7 +185,9 @@ test "a bare majority settles a random script before the others come back" (seed
   majority = settings.node_count / 2 + 1
   away = Outage { nodes: nodes[majority..], ticks: 10_000 }
   var actions: List<Action> = [if rng.chance(0.5) { :cut(away) } else { :isolate(away) }]
-  for command in model.random_commands(edit rng, 6, nodes.size) { actions.push(:submit(command)) }
+  for command in model.random_commands(edit rng, 6, nodes.size) {
+    actions.push(:submit(:command(command)))
+  }
 
   ran = run(actions, settings)
   expect ran.is_complete

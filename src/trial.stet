@@ -1,4 +1,4 @@
-// One node's attempts at the first command that has no verdict yet, and the verdict that it would
+// One node's attempts at the command that's on trial, and the verdict that it would
 // propose.
 //
 // A node that dies can't write down why. So it notes on disk that an attempt is running before it
@@ -13,7 +13,7 @@ import ./tracker { Outcome, Tracker }
 // How many attempts at a command must fail before a node gives up. One is never enough.
 pub type AttemptLimit = Int where it >= 2
 
-// A node's word that it has given up on the command at this position in the log.
+// A node's word that it has given up on the run whose verdict goes at this position.
 pub data Testimony { witness: NodeId, position: Size }
 
 pub type Trial {

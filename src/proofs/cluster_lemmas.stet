@@ -46,14 +46,14 @@ proof fn is_committed_once(cluster: Cluster, replica: NodeId, earlier: Size, lat
 
   require earlier < later < decisions.size
 
-  claim decisions[earlier].value.id != decisions[later].value.id
+  claim decisions[earlier].value.id() != decisions[later].value.id()
 
   logs = cluster.nodes.map(node => node.commands)
   logs_form_groups(cluster)
   paxos.decision_was_wished(logs, replica, later)
   prove every id, proposer in cluster.nodes {
     if paxos.has_wished(proposer.commands.wishes, later, decisions[later].value) {
-      decisions[earlier].value.id != decisions[later].value.id
+      decisions[earlier].value.id() != decisions[later].value.id()
     }
   } by {
     paxos.decisions_agree(logs, replica, id, earlier)
