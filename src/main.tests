@@ -189,3 +189,333 @@ test "a reader that goes away ends the tool with 141" with scenarios {
     expect process.wait_for_exit(1m) == 141
   })
 }
+
+fn expect_brief_report(options: Str, input: Str, expected: Str) {
+  with_tool(() => {
+    expect run_command("--brief --power-cuts 0 {options}", input: input)
+      == CommandResult { stdout: "{expected}\n" }
+  })
+}
+
+test "a fixed command is applied, and so are those that waited for it" with scenarios {
+  input = """
+    add website; assign website ann
+    import: add payroll; log website 40; crash; assign payroll bob
+    add payslips; log payroll 2
+    assign payslips cy
+    after import; add audit
+    log website 1
+    log nothing 1
+    retry import fixed
+    after import; finish payroll
+    """
+
+  expected = """
+    8 commands: 7 applied, 0 quarantined, 1 rejected.
+
+    Quarantined
+      none
+
+    Rejected
+      line 7: log nothing 1
+        there's no job nothing
+
+    Retries
+      line 8: retry import fixed
+        line 2 applied
+        line 3 applied
+        line 4 applied
+        line 5 applied
+
+    Records (held by 3 of 3 replicas)
+      JOB       OWNER  HOURS  STATUS
+      website   ann       41  open
+      payroll   bob        2  finished
+      payslips  cy         0  open
+      audit     -          0  open
+    """
+
+  expect_brief_report("", input, expected)
+}
+
+test "a retry that isn't fixed is quarantined again, and faults between retries change nothing"
+    with scenarios {
+  input = """
+    ok: add a
+    big: log a 40; crash
+    after big; log a 2
+    retry big
+    isolate 1 2 for 300
+    retry big fixed
+    cut 3 4 5 for 50
+    retry big fixed
+    retry big
+    retry ok
+    """
+
+  expected = """
+    3 commands: 3 applied, 0 quarantined, 0 rejected.
+
+    Quarantined
+      none
+
+    Rejected
+      none
+
+    Retries
+      line 4: retry big
+        line 2 quarantined
+      line 6: retry big fixed
+        line 2 applied
+        line 3 applied
+      line 8: retry big fixed
+        line 2 isn't in quarantine
+      line 9: retry big
+        line 2 isn't in quarantine
+      line 10: retry ok
+        line 1 isn't in quarantine
+
+    Records (held by 5 of 5 replicas)
+      JOB  OWNER  HOURS  STATUS
+      a    -         42  open
+    """
+
+  expect_brief_report("--nodes 5 --loss 30 --seed 4", input, expected)
+}
+
+test "a rerun that lacks another quarantined command's work waits for that one" with scenarios {
+  input = """
+    one: add a; crash
+    two: add b; crash
+    add c; log a 1; log b 1
+    log c 5
+    retry one fixed
+    """
+
+  expected = """
+    4 commands: 1 applied, 1 quarantined, 2 rejected.
+
+    Quarantined
+      line 2: two: add b; crash
+
+    Rejected
+      line 3: add c; log a 1; log b 1
+        needs the job b from line 2, which was quarantined
+      line 4: log c 5
+        needs the job c from line 3, which depended on quarantined line 2
+
+    Retries
+      line 5: retry one fixed
+        line 1 applied
+        line 3 rejected
+        line 4 rejected
+
+    Records (held by 3 of 3 replicas)
+      JOB  OWNER  HOURS  STATUS
+      a    -          0  open
+    """
+
+  expect_brief_report("", input, expected)
+}
+
+test "a dependent that crashes is quarantined itself, and the retry goes on" with scenarios {
+  input = """
+    one: add a; crash
+    two: log a 3; add b; crash
+    log b 1
+    log a 10
+    retry two fixed
+    retry one fixed
+    retry two
+    retry two fixed
+    """
+
+  expected = """
+    4 commands: 4 applied, 0 quarantined, 0 rejected.
+
+    Quarantined
+      none
+
+    Rejected
+      none
+
+    Retries
+      line 5: retry two fixed
+        line 2 isn't in quarantine
+      line 6: retry one fixed
+        line 1 applied
+        line 2 quarantined
+        line 3 rejected
+        line 4 applied
+      line 7: retry two
+        line 2 quarantined
+      line 8: retry two fixed
+        line 2 applied
+        line 3 applied
+
+    Records (held by 3 of 3 replicas)
+      JOB  OWNER  HOURS  STATUS
+      a    -         13  open
+      b    -          1  open
+    """
+
+  expect_brief_report("", input, expected)
+}
+
+test "if the retried command is rejected, those that waited get new reasons" with scenarios {
+  input = """
+    add website; assign website ann
+    import: add payroll; log website 40; crash
+    log payroll 2
+    after import; add audit
+    finish website
+    retry import fixed
+    retry import fixed
+    """
+
+  expected = """
+    5 commands: 2 applied, 0 quarantined, 3 rejected.
+
+    Quarantined
+      none
+
+    Rejected
+      line 2: import: add payroll; log website 40; crash
+        website is already finished
+      line 3: log payroll 2
+        there's no job payroll
+      line 4: after import; add audit
+        comes after line 2, which wasn't applied
+
+    Retries
+      line 6: retry import fixed
+        line 2 rejected
+        line 3 rejected
+        line 4 rejected
+      line 7: retry import fixed
+        line 2 isn't in quarantine
+
+    Records (held by 3 of 3 replicas)
+      JOB      OWNER  HOURS  STATUS
+      website  ann        0  finished
+    """
+
+  expect_brief_report("", input, expected)
+}
+
+test "a command stays fixed while it waits, and its assign replaces a newer owner" with scenarios {
+  input = """
+    add w
+    one: add a; crash
+    two: assign w bob; crash; log a 1
+    assign w cy
+    retry two fixed
+    retry one fixed
+    """
+
+  expected = """
+    4 commands: 4 applied, 0 quarantined, 0 rejected.
+
+    Quarantined
+      none
+
+    Rejected
+      none
+
+    Retries
+      line 5: retry two fixed
+        line 3 rejected
+      line 6: retry one fixed
+        line 2 applied
+        line 3 applied
+
+    Records (held by 3 of 3 replicas)
+      JOB  OWNER  HOURS  STATUS
+      w    bob        0  open
+      a    -          1  open
+    """
+
+  expect_brief_report("", input, expected)
+}
+
+test "a command waits for the last supplier above it, and never for a later line" with scenarios {
+  input = """
+    first: add a; crash
+    second: add a; crash
+    log a 4
+    log a 1; log b 1
+    third: add b; crash
+    retry first fixed
+    retry second fixed
+    """
+
+  expected = """
+    5 commands: 2 applied, 1 quarantined, 2 rejected.
+
+    Quarantined
+      line 5: third: add b; crash
+
+    Rejected
+      line 2: second: add a; crash
+        there's already a job a
+      line 4: log a 1; log b 1
+        there's no job b
+
+    Retries
+      line 6: retry first fixed
+        line 1 applied
+      line 7: retry second fixed
+        line 2 rejected
+        line 3 applied
+        line 4 rejected
+
+    Records (held by 3 of 3 replicas)
+      JOB  OWNER  HOURS  STATUS
+      a    -          4  open
+    """
+
+  expect_brief_report("", input, expected)
+}
+
+test "a retry of a later line is bad input" with scenarios {
+  with_tool(() => {
+    expect run_command("", input: "add a\nretry import fixed\nimport: add b; crash\n")
+      == refusal("line 2: no earlier command is labeled import")
+  })
+}
+
+test "the gave up lines count only the latest run's failures" with scenarios {
+  input = "x: add a; crash\nwait 1\ncut 1 for 5\nretry x"
+  with_tool(() => {
+    output = run_command("--nodes 1 --power-cuts 0", input: input).stdout
+    expect output.contains("5 crashes and 1 power cut in")
+    expect output.contains("  line 1: x: add a; crash\n    node 1 gave up after 3 crashes\n\n")
+  })
+}
+
+test "--trace names a rerun by the command's own line" with scenarios {
+  input = "x: add a; crash\nlog a 1\nwait 200\nretry x fixed"
+  expected = """
+    node 1 tells the client that line 4 is committed
+    node 1 finishes trying line 1 on its scratch copy
+    node 1 applies line 1
+    node 1 finishes trying line 2 on its scratch copy
+    node 1 applies line 2
+    """
+
+  with_tool(() => {
+    (timeline, _) =
+      run_command("--trace --nodes 1 --power-cuts 0", input: input).stdout.cut_text("\n\n")
+    expect timeline.lines().map(line => line[8..]).last_items(5) == expected.lines()
+  })
+}
+
+test "a retry that was never committed is listed under No verdict" with scenarios {
+  with_tool(() => {
+    result = run_command("--loss 100", input: "x: add a\nretry x")
+    expect result.exit_code == 1 and result.stdout.starts_with("1 command: 0 applied")
+    expect result.stdout.contains(
+      "Retries\n  none\n\nNo verdict\n  line 1: x: add a\n  line 2: retry x\n"
+    )
+  })
+}

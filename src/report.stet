@@ -1,6 +1,7 @@
 // Puts a run into words.
 import unicode
-import ./command { Casualty, Job, Need, NodeId, Reason }
+import ./command { Casualty, Job, Need, NodeId, Reason, Verdict }
+import ./node { Node }
 import ./script { Script }
 import ./simulation { Case, Event, Run }
 import ./tracker { Outcome, Tracker }
@@ -8,18 +9,19 @@ import ./tracker { Outcome, Tracker }
 // Why a node's attempts at a command failed.
 data Deaths { crashes: Int = 0, power_cuts: Int = 0 }
 
-// The quarantine list, the rejections and the final records. If the run was called off, they come
-// from the replica that got furthest. A brief one doesn't count the faults.
+// The quarantine list, the rejections, the retries and the final records. If the run was called
+// off, they come from the replica that got furthest. A brief one doesn't count the faults.
 pub fn summary(run: Run, script: Script, is_brief: Bool = false) -> Text {
-  furthest = run.cluster.nodes.max_by(node => node.tracker.outcomes.size) else panic("no nodes")
+  furthest = run.cluster.nodes.max_by(node => (node.tracker.outcomes.size, node.docket.finished()))
+    else panic("no nodes")
   tracker = furthest.tracker
   deaths = count_deaths(run.events)
-  var quarantined = List<Text>(), rejected = List<Text>(), unsettled = copy script.sources
+  var quarantined = List<Text>(), rejected = List<Text>()
   var applied = 0
-  for position, outcome in tracker.outcomes {
-    id = outcome.command.id
-    heading = "line {id}: {script.sources[id]}"
-    match outcome.verdict {
+  for id, source in script.sources {
+    position = tracker.position_of(id) else continue
+    heading = "line {id}: {source}"
+    match tracker.outcomes[position].verdict {
       :apply(_) => applied += 1
       :reject(reason) => rejected.push("{heading}\n    {explain(reason)}")
       :quarantine(_) if is_brief => quarantined.push(heading)
@@ -33,20 +35,49 @@ pub fn summary(run: Run, script: Script, is_brief: Bool = false) -> Text {
     }
   }
 
-  settled = Set.of(tracker.outcomes.map(outcome => outcome.command.id))
-  unsettled.retain((id, _) => not settled.has(id))
+  finished = furthest.commands.decisions[..furthest.docket.finished()]
+  settled = Set.of(finished.map(decision => decision.value.id()))
+  unsettled = script.sources.filter((id, _) => not settled.has(id))
+  retry_count = script.actions.count(action => action is :submit(:retry(_)))
 
-  var text = script.sources.size.with_noun("command", "commands")
+  var text = (script.sources.size - retry_count).with_noun("command", "commands")
   text += ": {applied.with_commas()} applied, {quarantined.size.with_commas()} quarantined"
   text += ", {rejected.size.with_commas()} rejected.\n"
   if not is_brief { text += fault_counts(run) }
   text += section("Quarantined", quarantined)
   text += section("Rejected", rejected)
+  if retry_count > 0 { text += section("Retries", retries(furthest, script)) }
   if not unsettled.is_empty() {
     text += section("No verdict", unsettled.map((id, source) => "line {id}: {source}"))
   }
 
   text + section("Records ({holders(run, tracker)})", job_table(tracker.jobs.values()))
+}
+
+// Each retry that has got anywhere on this node, with what it has settled.
+fn retries(node: Node, script: Script) -> List<Text> {
+  outcomes = node.tracker.outcomes
+  var lines = List<Text>()
+  for at, decision in node.commands.decisions {
+    :retry(retry) = decision.value else continue
+    from = outcomes.partition_point(outcome => outcome.entry < at)
+    reruns = outcomes[from..outcomes.partition_point(outcome => outcome.entry <= at)]
+    if reruns.is_empty() and at >= node.docket.finished() { break }
+
+    lines.push("line {retry.id}: {script.sources[retry.id]}")
+    if reruns.is_empty() { lines.push("  line {retry.target} isn't in quarantine") }
+    for rerun in reruns {
+      lines.push("  line {rerun.command.id} {name_verdict(rerun.verdict)}")
+    }
+  }
+
+  lines
+}
+
+table name_verdict(verdict: Verdict) -> Str {
+  :apply(_)      => "applied"
+  :reject(_)     => "rejected"
+  :quarantine(_) => "quarantined"
 }
 
 // One line of the timeline.

@@ -1,5 +1,5 @@
-// Reads a script, which has a command or a fault on each line. README.md describes the format.
-import ./command { Command, CommandId, Entry, Hours, NodeId, Step }
+// Reads a script, which has a command, a retry or a fault on each line. README.md has the format.
+import ./command { Command, CommandId, Entry, Hours, NodeId, Retry, Step }
 
 // Every tick is simulated, so a much longer span would look like a hang.
 pub type Ticks = Int where 1 <= it <= 1_000_000
@@ -14,7 +14,7 @@ pub type Action =
 
 pub data Script {
   actions: List<Action> = [],
-  sources: Map<CommandId, Text> = Map(),  // each command as it was written
+  sources: Map<CommandId, Text> = Map(),  // each command and retry as it was written
 }
 
 pub data ScriptError { line: Int, message: Text }
@@ -43,6 +43,7 @@ pub fn parse(text: Str, node_count: Size) -> Script {
       ["isolate", ..] => Action.isolate(parser.outage(words))
       ["wait", ticks] => Action.wait(parser.ticks(ticks))
       ["wait", ..] => fail parser.error("expected wait TICKS")
+      ["retry", ..] => Action.submit(:retry(parser.retry(words)))
       else => Action.submit(:command(parser.command(source)))
     }
 
@@ -70,6 +71,16 @@ fn Parser.outage(self, words: [Str]) -> Outage {
   Outage { nodes: @nodes(words[1..words.size - 2]), ticks: @ticks(words[words.size - 1]) }
 }
 
+fn Parser.retry(self, words: [Str]) -> Retry {
+  is_fixed = words is [_, _, "fixed"]
+  if not (is_fixed or words.size == 2) { fail @error("expected {usage("retry")}") }
+  Retry { id: @line, target: @labeled(words[1]), is_fixed }
+}
+
+fn Parser.labeled(self, name: Str) -> CommandId {
+  @labels.get(name) else fail @error("no earlier command is labeled {name}")
+}
+
 fn Parser.command(edit self, source: Str) -> Command {
   (first_word, rest) = source.cut(' ')
   label = first_word.strip_suffix(":")
@@ -79,10 +90,7 @@ fn Parser.command(edit self, source: Str) -> Command {
   for clause in body.split(';') {
     words = clause.words().list()
     if words is ["after", _, ..] {
-      for name in words[1..] {
-        id = @labels.get(name) else fail @error("no earlier command is labeled {name}")
-        command.after.push(id)
-      }
+      for name in words[1..] { command.after.push(@labeled(name)) }
     } else {
       command.steps.push(@step(words))
     }
@@ -118,6 +126,7 @@ table usage(verb: Str) -> Str {
   "finish" => "finish JOB"
   "crash"  => "crash, or crash on NODE..."
   "after"  => "after LABEL..."
+  "retry"  => "retry LABEL or retry LABEL fixed, alone on its line"
   else     => "a step: add, assign, log, finish, crash or after"
 }
 

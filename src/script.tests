@@ -92,3 +92,34 @@ test "a script is read as it would be with LF, or else refused, however its line
     expect parse("{first}{ending}{second}{last_ending}", 3) == plain
   }
 }
+
+test "a retry names an earlier command, whatever its label is" {
+  script = parse("retry: add a\nfixed: add b\nretry retry fixed\n  retry   fixed # again", 1)
+  expect script.actions[2..] == [
+    :submit(:retry(Retry { id: 3, target: 1, is_fixed: true })),
+    :submit(:retry(Retry { id: 4, target: 2, is_fixed: false })),
+  ]
+
+  expect script.sources.get(4) == "retry fixed"
+}
+
+test "a retry stands alone, with no label or other steps" {
+  line = each(
+    "retry",
+    "retry x now",
+    "retry x fixed fixed",
+    "retry x; add b",
+    "retry x fixed;",
+    "retry x ;",
+    "add b; retry x",
+    "y: retry x",
+  )
+
+  expect complaint("x: add a\n{line}")
+    == "2: expected retry LABEL or retry LABEL fixed, alone on its line"
+}
+
+test "a retry can't name a label that's unknown or comes later" {
+  expect complaint("retry x\nx: add a") == "1: no earlier command is labeled x"
+  expect complaint("x: add a\nretry x;crash") == "2: no earlier command is labeled x;crash"
+}

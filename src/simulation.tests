@@ -96,6 +96,63 @@ test "if a run stops with a replica behind, the report follows the others and do
   expect report.summary(stalled, parsed) == "{expected}\n"
 }
 
+// Commits the entry on a cluster of one node, which doesn't try anything meanwhile.
+fn Cluster.commit_alone(edit self, entry: Entry) {
+  @request(0, entry)
+  while not @packets.is_empty() {
+    @deliver(0)
+    @discard(0)
+  }
+}
+
+// Carries on until node 0 has settled this many runs.
+fn Cluster.run_until(edit self, settled: Size) {
+  while @nodes[0].trial.position < settled {
+    @work(0) catch Crash(_) { @restart(0) }
+    if @packets.is_empty() { @fire_timer(0) }
+    @deliver(0)
+    @discard(0)
+  }
+}
+
+test "if a run stops during a retry, the report shows what was settled and what wasn't" {
+  parsed = script.parse("x: add a; crash\ny: log a 1\nlog a 2\nretry y\nretry x fixed\nretry x", 1)
+  var cluster = Cluster(1, 2)
+  for action in parsed.actions {
+    if action is :submit(entry) { cluster.commit_alone(entry) }
+  }
+
+  cluster.run_until(5)
+  expected = """
+    3 commands: 2 applied, 0 quarantined, 1 rejected.
+
+    Quarantined
+      none
+
+    Rejected
+      line 3: log a 2
+        needs the job a from line 1, which was quarantined
+
+    Retries
+      line 4: retry y
+        line 2 isn't in quarantine
+      line 5: retry x fixed
+        line 1 applied
+        line 2 applied
+
+    No verdict
+      line 5: retry x fixed
+      line 6: retry x
+
+    Records (held by 1 of 1 replica)
+      JOB  OWNER  HOURS  STATUS
+      a    -          1  open
+    """
+
+  stalled = Run { cluster, events: [], ticks: 9, is_complete: false }
+  expect report.summary(stalled, parsed, is_brief: true) == "{expected}\n"
+}
+
 test "a run isn't called off while a node catches up on retries that change nothing" {
   set_time_limit(120s)
   count = patience / 3

@@ -91,10 +91,10 @@ pub fn Tracker.settle(edit self, take outcome: Outcome) {
   @outcomes.push(outcome)
 }
 
-// The command's latest outcome.
-pub fn Tracker.outcome_of(self, id: CommandId) -> read Outcome? {
-  @outcomes[try @positions.get(id)]
-}
+// Where the command's latest outcome is.
+pub fn Tracker.position_of(self, id: CommandId) -> Size? { @positions.get(id) }
+
+fn Tracker.outcome_of(self, id: CommandId) -> read Outcome? { @outcomes[try @positions.get(id)] }
 
 // Returns the command if its latest verdict is a quarantine.
 pub fn Tracker.quarantined(self, id: CommandId) -> read Command? {
