@@ -1,5 +1,5 @@
 #!/bin/sh
-# Runs the built program, $PROGRAM, on a long script and on the largest cluster.
+# Runs the built program, $PROGRAM, on long scripts and on the largest cluster.
 set -eu
 
 expect_line() {
@@ -36,6 +36,27 @@ printf 'cut %s for 20000\ncrash\nadd a\n' "$(seq -s ' ' 51 99)" > lossy
 "$PROGRAM" lossy --nodes 99 --loss 50 --trace > out
 awk '/node 1 applies line 3/ && $1 < 20000 { ok = 1 } END { exit !ok }' out ||
   { echo "expected the majority to apply line 3 by itself"; exit 1; }
+
+# A retry with 100,000 waiting commands takes about as long as sending them. They would all supply
+# the same things, and each rerun looks for a supplier among them, so a search of a list would show.
+awk 'BEGIN {
+  print "add a"
+  print "bug: add b; crash"
+  for (i = 1; i <= 100000; i++) print "log b 1; " (i % 2 ? "assign b ann" : "finish a; assign a bob")
+}' > waiting
+started=$(date +%s)
+"$PROGRAM" waiting > out
+sending=$(($(date +%s) - started))
+expect_line '100,002 commands: 1 applied, 1 quarantined, 100,000 rejected.'
+
+echo 'retry bug fixed' >> waiting
+started=$(date +%s)
+"$PROGRAM" waiting > out
+retrying=$(($(date +%s) - started - sending))
+expect_line '100,002 commands: 50,002 applied, 0 quarantined, 50,000 rejected.'
+grep -qE '^  b +ann +50000  open$' out
+[ "$retrying" -le $((3 * sending + 5)) ] ||
+  { echo "sending took $sending s, and retrying $retrying s"; exit 1; }
 
 # A report that can't be written isn't a success.
 if [ -w /dev/full ]; then
