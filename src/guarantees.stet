@@ -1,31 +1,43 @@
 // The spec's rules, proved for every cluster: any number of nodes, after any sequence of requests,
 // attempts, crashes, restarts, and lost, repeated or reordered packets.
-part proofs/cluster_lemmas
+part proofs/cluster_lemmas, proofs/retry_lemmas
 
 import ./cluster { Cluster, is_genuine }
-import ./command { CommandId, Need, NodeId }
+import ./command { Command, CommandId, Entry, Need, NodeId }
 import ./meaning
 import ./paxos
 import ./simulation { Case, Run, death_count }
 import ./tracker { Outcome, last_applied }
 
-// A command is never applied on one replica and quarantined on another, nor settled twice. Wherever
-// it has been settled, on any replica, it has the same position and the same verdict.
-pub proof fn a_command_has_one_verdict(cluster: Cluster, a: NodeId, i: Size, b: NodeId, j: Size) {
+// A command gets a second verdict, on any replica, only from a later retry, and only if it was
+// lost. So once it's applied it never runs again, and no retry runs it twice.
+pub proof fn only_a_lost_command_is_run_again(
+  cluster: Cluster,
+  a: NodeId,
+  i: Size,
+  b: NodeId,
+  j: Size,
+) {
   require a < cluster.nodes.size, i < cluster.nodes[a].tracker.outcomes.size
   require b < cluster.nodes.size, j < cluster.nodes[b].tracker.outcomes.size
 
   spec first = cluster.nodes[a].tracker.outcomes[i]
   spec second = cluster.nodes[b].tracker.outcomes[j]
-  claim if first.command.id == second.command.id { i == j and identical(first, second) }
+  claim if first.command.id == second.command.id and i < j {
+    meaning.as_loss(first) is not none
+      and first.entry < second.entry
+      and cluster.nodes[b].docket.entries.get(second.entry) is some(:retry(_))
+  }
 
-  outcomes_agree(cluster, a, b, min(i, j))
-  if i < j { is_committed_once(cluster, b, i, j) }
-  if j < i { is_committed_once(cluster, a, j, i) }
+  if first.command.id == second.command.id and i < j {
+    outcomes_agree(cluster, a, b, i)
+    history_is_sound(cluster, b)
+    reruns_follow_losses(cluster.nodes[b].docket.entries, cluster.nodes[b].tracker.outcomes, i, j)
+  }
 }
 
-// Wherever two replicas have both settled a position, they have the same command and the same
-// verdict there.
+// Wherever two replicas have both settled a position, they ran the same command there, for the same
+// entry, and have the same verdict. So no run is applied on one and quarantined on another.
 pub proof fn outcomes_agree(cluster: Cluster, a: NodeId, b: NodeId, position: Size) {
   require a < cluster.nodes.size, position < cluster.nodes[a].tracker.outcomes.size
   require b < cluster.nodes.size, position < cluster.nodes[b].tracker.outcomes.size
@@ -34,32 +46,31 @@ pub proof fn outcomes_agree(cluster: Cluster, a: NodeId, b: NodeId, position: Si
     cluster.nodes[b].tracker.outcomes[position],
   )
 
-  logs_form_groups(cluster)
-  paxos.decisions_agree(cluster.nodes.map(node => node.commands), a, b, position)
-  paxos.decisions_agree(cluster.nodes.map(node => node.verdicts), a, b, position)
+  histories_agree(cluster, a, b, position + 1)
 }
 
-// No replica skips a committed command. If a node can tell a client that it's committed, then any
-// replica that has settled as many commands as that node has committed has settled this one.
+// No replica skips a committed command. Once it has finished with that position in the log, it has
+// settled the command just as it was committed.
 pub proof fn no_committed_command_is_skipped(
   cluster: Cluster,
   contact: NodeId,
   replica: NodeId,
-  id: CommandId,
+  at: Size,
 ) {
-  require contact < cluster.nodes.size, cluster.nodes[contact].has_committed(id)
-  require replica < cluster.nodes.size
+  require contact < cluster.nodes.size, at < cluster.nodes[contact].commands.decisions.size
+  require replica < cluster.nodes.size, at < cluster.nodes[replica].docket.finished()
 
-  spec outcomes = cluster.nodes[replica].tracker.outcomes
-
-  require outcomes.size >= cluster.nodes[contact].commands.decisions.size
-
-  claim any outcome in outcomes { outcome.command.id == id }
+  claim if cluster.nodes[contact].commands.decisions[at].value is :command(command) {
+    any outcome in cluster.nodes[replica].tracker.outcomes {
+      outcome.entry == at and outcome.command == command
+    }
+  }
 
   logs_form_groups(cluster)
-  if cluster.nodes[contact].commands.decisions.find_where(d => d.value.id() == id) is some(at) {
-    paxos.decisions_agree(cluster.nodes.map(node => node.commands), contact, replica, at)
-  }
+  paxos.decisions_agree(cluster.nodes.map(node => node.commands), contact, replica, at)
+  docket_is_in_step(cluster, replica)
+  node = cluster.nodes[replica]
+  command_is_run(node.docket.entries, node.tracker.outcomes, node.docket.finished(), at)
 }
 
 // Two replicas that have settled as many commands hold the same records.
@@ -106,8 +117,7 @@ pub proof fn failures_are_at_the_same_command(
   claim cluster.nodes[node].docket.tried.get(position) is some(tried)
     and identical(tried, cluster.nodes[replica].tracker.outcomes[position].command)
 
-  logs_form_groups(cluster)
-  paxos.decisions_agree(cluster.nodes.map(each => each.commands), replica, node, position)
+  trials_agree(cluster, replica, node, position)
 }
 
 // In a simulated run, those failures are real. Each witness crashed or lost power during that run
@@ -147,7 +157,7 @@ pub proof fn verdicts_come_from_whole_runs(cluster: Cluster, replica: NodeId, po
       meaning.is_result_of_run(outcome.verdict, outcome.command, outcomes[..position], id)
     }
   } by {
-    paxos.decisions_agree(cluster.nodes.map(node => node.commands), replica, id, position)
+    trials_agree(cluster, replica, id, position)
     histories_agree(cluster, replica, id, position)
   }
 }
@@ -249,31 +259,46 @@ pub proof fn users_of_lost_work_are_rejected(
     and id >= earlier
 }
 
-// A reason never blames the wrong command. It names an earlier one that was lost, and that this one
-// came after or needed, and an earlier one that really was quarantined.
+// A reason never blames the wrong command. It names a line above this one that was lost at the
+// time, and that this one came after or needed, and a line that was in quarantine.
 pub proof fn blame_is_true(cluster: Cluster, replica: NodeId, position: Size) {
-  require replica < cluster.nodes.size
+  require replica < cluster.nodes.size, position < cluster.nodes[replica].tracker.outcomes.size
 
-  spec outcomes = cluster.nodes[replica].tracker.outcomes
-
-  require position < outcomes.size
-  decreases position
-
-  claim if outcomes[position].verdict is :reject(:depends_on(cause, need)) {
-    (any lost in outcomes[..position] {
-      meaning.as_loss(lost) == cause and match need {
-        some(work) => meaning.would_supply(lost.command.steps, work)
-        none => outcomes[position].command.after.has(lost.command.id)
-      }
-    })
-      and any root in outcomes[..position] {
-        root.command.id == cause.quarantined and root.verdict is :quarantine(_)
+  spec outcome = cluster.nodes[replica].tracker.outcomes[position]
+  spec history = cluster.nodes[replica].tracker.outcomes[..position]
+  claim if outcome.verdict is :reject(:depends_on(cause, need)) {
+    cause.quarantined <= cause.id < outcome.command.id
+      and meaning.loss_of(history, cause.id) == cause
+      and meaning.is_quarantined(history, cause.quarantined)
+      and match need {
+        some(work) => meaning.is_lost_supplier(history, cause.id, work)
+        none => outcome.command.after.has(cause.id)
       }
   }
 
   verdicts_come_from_whole_runs(cluster, replica, position)
-  if outcomes[position].verdict is :reject(:depends_on(cause, _))
-      and outcomes[..position].find_where(lost => meaning.as_loss(lost) == cause) is some(at) {
-    blame_is_true(cluster, replica, at)
-  }
+  reason_names_a_loss(outcome, history, cluster.nodes.size)
+  history_is_sound(cluster, replica)
+  root_is_quarantined(
+    cluster.nodes[replica].docket.entries,
+    cluster.nodes[replica].tracker.outcomes,
+    position,
+  )
+}
+
+// Between entries, no reason that stands blames a line that's no longer quarantined.
+pub proof fn no_reason_outlives_its_quarantine(
+  cluster: Cluster,
+  replica: NodeId,
+  id: CommandId,
+  root: CommandId,
+) {
+  require replica < cluster.nodes.size, cluster.nodes[replica].docket.on_trial is none
+
+  spec outcomes = cluster.nodes[replica].tracker.outcomes
+  claim if meaning.is_waiting(outcomes, id, root) { meaning.is_quarantined(outcomes, root) }
+
+  history_is_sound(cluster, replica)
+  docket_is_in_step(cluster, replica)
+  waits_are_current(cluster.nodes[replica].docket.entries, outcomes, outcomes.size)
 }

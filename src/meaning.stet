@@ -84,16 +84,11 @@ pub spec fn objection_to_step(history: [Outcome], command: Command, at: Int) -> 
   if at < 0 or at >= steps.size { return none }
   name = try job_named_by(steps[at])
   found = job_after(last_applied(history, name), steps, at, name)
-  objection(history, command.id, steps[at], name, found)
+  objection(history, command.id, steps[at], found)
 }
 
-pub spec fn objection(
-  history: [Outcome],
-  line: CommandId,
-  step: Step,
-  name: Text,
-  found: Job?,
-) -> Reason? {
+pub spec fn objection(history: [Outcome], line: CommandId, step: Step, found: Job?) -> Reason? {
+  name = try job_named_by(step)
   if step is :add(_) {
     return if found is none { none } else { :already_exists(name) }
   }
@@ -138,14 +133,15 @@ pub spec fn was_applied(history: [Outcome], id: CommandId) -> Bool {
 // Why a command can't come after those that it lists: the first that was lost, or else the first
 // that wasn't applied. Only the lines above it count as either.
 pub spec fn objection_to_order(history: [Outcome], command: Command) -> Reason? {
-  if command.after.first_where(id => id < command.id and loss_of(history, id) is not none)
-      is some(id) {
+  objection_to_list(history, command.after, command.id)
+}
+
+spec fn objection_to_list(history: [Outcome], after: [CommandId], line: CommandId) -> Reason? {
+  if after.first_where(id => id < line and loss_of(history, id) is not none) is some(id) {
     return :depends_on(try loss_of(history, id), none)
   }
 
-  :not_applied(
-    try command.after.first_where(id => id >= command.id or not was_applied(history, id))
-  )
+  :not_applied(try after.first_where(id => id >= line or not was_applied(history, id)))
 }
 
 // This step needs a job or an owner that neither the records nor the steps before it have.

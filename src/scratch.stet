@@ -59,8 +59,7 @@ fn Scratch.run(edit self, step: Step, line: CommandId, tracker: Tracker, node: N
   claim @steps_done == old @steps_done
   claim if fails { identical(@changed, old @changed) }
   claim if meaning.job_named_by(step) is some(name) {
-    if meaning.objection(history, line, step, name, (old self).view(history, name))
-        is some(expected) {
+    if meaning.objection(history, line, step, (old self).view(history, name)) is some(expected) {
       fails Reason(reason) and reason == expected
     } else {
       succeeds

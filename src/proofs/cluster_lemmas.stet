@@ -27,14 +27,116 @@ spec fn are_earned(history: [Outcome], node_count: Size) -> Bool {
 proof fn histories_agree(cluster: Cluster, a: NodeId, b: NodeId, count: Size) {
   require a < cluster.nodes.size, count <= cluster.nodes[a].tracker.outcomes.size
   require b < cluster.nodes.size, count <= cluster.nodes[b].tracker.outcomes.size
+  decreases count
   claim identical(
     cluster.nodes[a].tracker.outcomes[..count],
     cluster.nodes[b].tracker.outcomes[..count],
   )
 
-  (left, right) = (cluster.nodes[a].tracker.outcomes, cluster.nodes[b].tracker.outcomes)
-  prove every at in 0..count { identical(left[at], right[at]) } by {
-    outcomes_agree(cluster, a, b, at)
+  if count > 0 {
+    (left, right, last) = (cluster.nodes[a], cluster.nodes[b], count - 1)
+    histories_agree(cluster, a, b, last)
+    entries_agree(cluster, a, b)
+    docket_is_in_step(cluster, a)
+    docket_is_in_step(cluster, b)
+    (x, y) = (left.tracker.outcomes[last], right.tracker.outcomes[last])
+    only_one_is_next(
+      left.docket.entries,
+      x.entry,
+      x.command,
+      right.docket.entries,
+      y.entry,
+      y.command,
+      left.tracker.outcomes[..last],
+    )
+    logs_form_groups(cluster)
+    paxos.decisions_agree(cluster.nodes.map(node => node.verdicts), a, b, last)
+    prove identical(x, y)
+  }
+}
+
+// What a node has tried at a position, even with no verdict yet, is what any replica settles there.
+proof fn trials_agree(cluster: Cluster, replica: NodeId, node: NodeId, position: Size) {
+  require replica < cluster.nodes.size, position < cluster.nodes[replica].tracker.outcomes.size
+  require node < cluster.nodes.size, position < cluster.nodes[node].docket.tried.size
+  claim identical(
+    cluster.nodes[node].docket.tried[position],
+    cluster.nodes[replica].tracker.outcomes[position].command,
+  )
+
+  (left, right) = (cluster.nodes[replica], cluster.nodes[node])
+  if position < right.tracker.outcomes.size {
+    outcomes_agree(cluster, replica, node, position)
+  } else if right.docket.on_trial is some(command) {
+    histories_agree(cluster, replica, node, position)
+    entries_agree(cluster, replica, node)
+    docket_is_in_step(cluster, replica)
+    docket_is_in_step(cluster, node)
+    settled = left.tracker.outcomes[position]
+    only_one_is_next(
+      left.docket.entries,
+      settled.entry,
+      settled.command,
+      right.docket.entries,
+      right.docket.taken - 1,
+      command,
+      right.tracker.outcomes,
+    )
+  }
+}
+
+proof fn entries_agree(cluster: Cluster, a: NodeId, b: NodeId) {
+  require a < cluster.nodes.size, b < cluster.nodes.size
+  claim are_compatible(cluster.nodes[a].docket.entries, cluster.nodes[b].docket.entries)
+
+  (left, right) = (cluster.nodes[a].docket.entries, cluster.nodes[b].docket.entries)
+  logs_form_groups(cluster)
+  prove every at in 0..min(left.size, right.size) { identical(left[at], right[at]) } by {
+    paxos.decisions_agree(cluster.nodes.map(node => node.commands), a, b, at)
+  }
+}
+
+proof fn docket_is_in_step(cluster: Cluster, replica: NodeId) {
+  require replica < cluster.nodes.size
+
+  spec docket = cluster.nodes[replica].docket
+  spec history = cluster.nodes[replica].tracker.outcomes
+  claim meaning.follows(docket.entries, history)
+  claim meaning.has_finished(docket.entries, docket.finished(), history)
+  claim if docket.on_trial is some(command) {
+    meaning.is_next(docket.entries, docket.taken - 1, command, history)
+  }
+
+  prove docket.is_in_step(history)
+}
+
+proof fn history_is_sound(cluster: Cluster, replica: NodeId) {
+  require replica < cluster.nodes.size
+  claim is_sound(cluster.nodes[replica].docket.entries, cluster.nodes[replica].tracker.outcomes)
+
+  (entries, history) =
+    (cluster.nodes[replica].docket.entries, cluster.nodes[replica].tracker.outcomes)
+  docket_is_in_step(cluster, replica)
+  prove every later in 0..entries.size {
+    every earlier in 0..later { entries[earlier].id() != entries[later].id() }
+  } by {
+    is_committed_once(cluster, replica, earlier, later)
+  }
+
+  prove every at in 0..history.size { names_a_loss(history[at], history[..at]) } by {
+    verdicts_come_from_whole_runs(cluster, replica, at)
+    reason_names_a_loss(history[at], history[..at], cluster.nodes.size)
+  }
+}
+
+proof fn reason_names_a_loss(outcome: Outcome, history: [Outcome], node_count: Size) {
+  require is_earned(outcome, history, node_count)
+  claim names_a_loss(outcome, history)
+  claim if outcome.verdict is :reject(:depends_on(cause, need)) {
+    match need {
+      some(work) => meaning.is_lost_supplier(history, cause.id, work)
+      none => outcome.command.after.has(cause.id)
+    }
   }
 }
 

@@ -1,0 +1,213 @@
+// What follows, for one history, from its having just the runs that its entries call for.
+part of guarantees
+
+spec fn are_compatible(a: [Entry], b: [Entry]) -> Bool {
+  every at in 0..min(a.size, b.size) { identical(a[at], b[at]) }
+}
+
+spec fn names_a_loss(outcome: Outcome, history: [Outcome]) -> Bool {
+  if outcome.verdict is :reject(:depends_on(cause, _)) {
+    cause.id < outcome.command.id and meaning.loss_of(history, cause.id) == cause
+  }
+}
+
+// All that these lemmas need to know of a replica.
+spec fn is_sound(entries: [Entry], history: [Outcome]) -> Bool {
+  meaning.follows(entries, history)
+    and (every later in 0..entries.size {
+      every earlier in 0..later { entries[earlier].id() != entries[later].id() }
+    })
+    and every at in 0..history.size { names_a_loss(history[at], history[..at]) }
+}
+
+proof fn only_one_is_next(
+  a: [Entry],
+  i: Int,
+  x: Command,
+  b: [Entry],
+  j: Int,
+  y: Command,
+  history: [Outcome],
+) {
+  require are_compatible(a, b), meaning.is_next(a, i, x, history), meaning.is_next(b, j, y, history)
+  claim i == j and identical(x, y)
+}
+
+proof fn entries_never_go_back(entries: [Entry], history: [Outcome], i: Size, j: Size) {
+  require meaning.follows(entries, history), i <= j < history.size
+  decreases j
+  claim history[i].entry <= history[j].entry
+
+  if i < j { entries_never_go_back(entries, history, i, j - 1) }
+}
+
+proof fn command_is_run(entries: [Entry], history: [Outcome], finished: Int, at: Size) {
+  require meaning.follows(entries, history),
+    meaning.has_finished(entries, finished, history),
+    at < finished
+  decreases history.size
+  claim if entries[at] is :command(command) {
+    any outcome in history { outcome.entry == at and outcome.command == command }
+  }
+
+  if history.last() is some(last) and last.entry > at {
+    command_is_run(entries, history[..history.size - 1], last.entry, at)
+  }
+}
+
+// Every run is of a command that was committed by then.
+proof fn run_was_committed(entries: [Entry], history: [Outcome], position: Size) {
+  require meaning.follows(entries, history), position < history.size
+  decreases position
+  claim any at in 0..=history[position].entry {
+    entries.get(at) is some(:command(command)) and command.id == history[position].command.id
+  }
+
+  if history[..position].find_where(other => other.command.id == history[position].command.id)
+      is some(earlier) {
+    run_was_committed(entries, history, earlier)
+    entries_never_go_back(entries, history, earlier, position)
+  }
+}
+
+// The run that a command's own entry calls for is its first.
+proof fn command_is_new(entries: [Entry], history: [Outcome], position: Size) {
+  require is_sound(entries, history), position < history.size
+  require entries.get(history[position].entry) is some(:command(_))
+  claim meaning.outcome_in(history[..position], history[position].command.id) is none
+
+  prove every earlier in 0..position {
+    history[earlier].command.id != history[position].command.id
+  } by {
+    run_was_committed(entries, history, earlier)
+    entries_never_go_back(entries, history, earlier, position - 1)
+  }
+}
+
+// A command waits only for a line above it. That line is in quarantine, unless it's being retried
+// and the retry hasn't got this far down the script.
+spec fn are_current(entries: [Entry], history: [Outcome]) -> Bool {
+  every id: CommandId {
+    every root: CommandId {
+      if meaning.is_waiting(history, id, root) {
+        root < id
+          and (meaning.is_quarantined(history, root)
+            or (history.last() is some(last)
+              and entries.get(last.entry) is some(:retry(retry))
+              and retry.target == root
+              and last.command.id < id))
+      }
+    }
+  }
+}
+
+proof fn waits_are_current(entries: [Entry], history: [Outcome], count: Size) {
+  require is_sound(entries, history), count <= history.size
+  decreases count
+  claim are_current(entries, history[..count])
+
+  if count > 0 {
+    waits_are_current(entries, history, count - 1)
+    last = history[count - 1]
+    if entries.get(last.entry) is some(:command(_)) { command_is_new(entries, history, count - 1) }
+    waits_stay_current(entries, history[..count - 1], last)
+    prove history[..count] == history[..count - 1] + [last]
+  }
+}
+
+proof fn waits_stay_current(entries: [Entry], history: [Outcome], next: Outcome) {
+  require are_current(entries, history), names_a_loss(next, history)
+  require meaning.is_next(entries, next.entry, next.command, history)
+  require entries[next.entry] is :retry(_) or meaning.outcome_in(history, next.command.id) is none
+  claim are_current(entries, history + [next])
+
+  prove every id: CommandId {
+    meaning.outcome_in(history + [next], id)
+      == if id == next.command.id { some(next) } else { meaning.outcome_in(history, id) }
+  }
+
+  prove every id: CommandId {
+    every root: CommandId {
+      if meaning.is_waiting(history, id, root) and not meaning.is_quarantined(history, root) {
+        entries[next.entry] is :retry(retry)
+          and retry.target == root
+          and next.command.id <= id
+          and meaning.is_waiting(history, next.command.id, root)
+      }
+    }
+  } by {
+    overdue_comes_next(entries, history, next.entry, next.command, id, root)
+  }
+}
+
+// While any command waits for a line that's out of quarantine, the first of them is run next.
+proof fn overdue_comes_next(
+  entries: [Entry],
+  history: [Outcome],
+  at: Int,
+  command: Command,
+  id: CommandId,
+  root: CommandId,
+) {
+  require are_current(entries, history), meaning.is_next(entries, at, command, history)
+  require meaning.is_waiting(history, id, root), not meaning.is_quarantined(history, root)
+  claim entries[at] is :retry(retry) and retry.target == root
+  claim command.id <= id and meaning.is_waiting(history, command.id, root)
+
+  prove meaning.first_waiting(history, history.size, root) is some(first) and first <= id
+}
+
+proof fn root_is_quarantined(entries: [Entry], history: [Outcome], position: Size) {
+  require is_sound(entries, history), position < history.size
+  claim if history[position].verdict is :reject(:depends_on(cause, _)) {
+    cause.quarantined <= cause.id and meaning.is_quarantined(history[..position], cause.quarantined)
+  }
+
+  waits_are_current(entries, history, position)
+  (before, outcome) = (history[..position], history[position])
+  if outcome.verdict is :reject(:depends_on(cause, _))
+      and meaning.is_waiting(before, cause.id, cause.quarantined)
+      and not meaning.is_quarantined(before, cause.quarantined) {
+    overdue_comes_next(entries, before, outcome.entry, outcome.command, cause.id, cause.quarantined)
+  }
+}
+
+// The runs for one entry go down the script.
+proof fn reruns_are_in_order(entries: [Entry], history: [Outcome], i: Size, j: Size) {
+  require is_sound(entries, history), i < j < history.size, history[i].entry == history[j].entry
+  decreases j
+  claim history[i].command.id < history[j].command.id
+
+  entries_never_go_back(entries, history, i, j - 1)
+  waits_are_current(entries, history, j)
+  prove history[j - 1].command.id < history[j].command.id
+  if i < j - 1 { reruns_are_in_order(entries, history, i, j - 1) }
+}
+
+proof fn reruns_follow_losses(entries: [Entry], history: [Outcome], i: Size, j: Size) {
+  require is_sound(entries, history), i < j < history.size
+  require history[i].command.id == history[j].command.id
+  decreases j
+  claim meaning.as_loss(history[i]) is not none, history[i].entry < history[j].entry
+  claim entries.get(history[j].entry) is some(:retry(_))
+
+  entries_never_go_back(entries, history, i, j)
+  if history[i].entry == history[j].entry { reruns_are_in_order(entries, history, i, j) }
+  if entries.get(history[j].entry) is some(:command(_)) { command_is_new(entries, history, j) }
+  id = history[j].command.id
+  prove meaning.loss_of(history[..j], id) is not none
+  if history[i + 1..j].find_where(other => other.command.id == id) is some(at) {
+    reruns_follow_losses(entries, history, i, i + 1 + at)
+  } else {
+    latest_is_at(history, i, j)
+  }
+}
+
+proof fn latest_is_at(history: [Outcome], at: Size, count: Size) {
+  require at < count <= history.size
+  require every later in at + 1..count { history[later].command.id != history[at].command.id }
+  decreases count
+  claim meaning.outcome_in(history[..count], history[at].command.id) == history[at]
+
+  if at < count - 1 { latest_is_at(history, at, count - 1) }
+}
