@@ -3,7 +3,7 @@
 part proofs/cluster_lemmas, proofs/retry_lemmas
 
 import ./cluster { Cluster, is_genuine }
-import ./command { Command, CommandId, Entry, Need, NodeId }
+import ./command { Command, CommandId, Entry, Need, NodeId, Retry }
 import ./meaning
 import ./paxos
 import ./simulation { Case, Run, death_count }
@@ -284,6 +284,116 @@ pub proof fn blame_is_true(cluster: Cluster, replica: NodeId, position: Size) {
     cluster.nodes[replica].tracker.outcomes,
     position,
   )
+}
+
+// A finished retry has rerun its command if that was in quarantine. If it ended the quarantine, it
+// has also rerun every command that was waiting for it. It has run no other. `start` is how many
+// verdicts came before the retry.
+pub proof fn a_retry_reruns_just_those_waiting(
+  cluster: Cluster,
+  replica: NodeId,
+  at: Size,
+  start: Size,
+  id: CommandId,
+) {
+  require replica < cluster.nodes.size, at < cluster.nodes[replica].docket.finished()
+
+  spec outcomes = cluster.nodes[replica].tracker.outcomes
+
+  require starts_at(outcomes, at, start)
+
+  claim if cluster.nodes[replica].commands.decisions[at].value is :retry(retry) {
+    was_run_for(outcomes, at, id)
+      == (meaning.is_quarantined(outcomes[..start], retry.target)
+        and (id == retry.target
+          or (meaning.is_waiting(outcomes[..start], id, retry.target)
+            and outcomes.get(start)?.verdict is not some(:quarantine(_)))))
+  }
+
+  history_is_sound(cluster, replica)
+  docket_is_in_step(cluster, replica)
+  docket = cluster.nodes[replica].docket
+  if docket.entries[at] is :retry(retry) {
+    if outcomes.find_where(outcome => outcome.entry == at and outcome.command.id == id)
+        is some(position) {
+      rerun_was_waiting(docket.entries, outcomes, at, retry, start, position)
+    } else if meaning.is_quarantined(outcomes[..start], retry.target) {
+      due_run_is_made(docket.entries, outcomes, docket.finished(), at, start)
+      if meaning.is_waiting(outcomes[..start], id, retry.target)
+          and outcomes[start].verdict is not :quarantine(_) {
+        retry_goes_on(
+          docket.entries,
+          outcomes,
+          docket.finished(),
+          at,
+          retry,
+          start,
+          id,
+          outcomes.size,
+        )
+        due_run_is_made(docket.entries, outcomes, docket.finished(), at, outcomes.size)
+      }
+    }
+  }
+}
+
+pub spec fn starts_at(history: [Outcome], at: Size, start: Size) -> Bool {
+  start <= history.size
+    and every position, outcome in history { (outcome.entry < at) == (position < start) }
+}
+
+pub spec fn was_run_for(history: [Outcome], at: Size, id: CommandId) -> Bool {
+  any outcome in history { outcome.entry == at and outcome.command.id == id }
+}
+
+// One retry's reruns are in script order.
+pub proof fn reruns_are_in_script_order(cluster: Cluster, replica: NodeId, i: Size, j: Size) {
+  require replica < cluster.nodes.size
+
+  spec outcomes = cluster.nodes[replica].tracker.outcomes
+
+  require i < j < outcomes.size
+
+  claim outcomes[i].entry <= outcomes[j].entry
+  claim if outcomes[i].entry == outcomes[j].entry {
+    outcomes[i].command.id < outcomes[j].command.id
+  }
+
+  history_is_sound(cluster, replica)
+  entries_never_go_back(cluster.nodes[replica].docket.entries, outcomes, i, j)
+  if outcomes[i].entry == outcomes[j].entry {
+    reruns_go_down(cluster.nodes[replica].docket.entries, outcomes, i, j)
+  }
+}
+
+// Every run is of a whole committed command. Only its crashes can be left out, and only once a
+// retry has said that it's fixed.
+pub proof fn runs_are_of_committed_commands(cluster: Cluster, replica: NodeId, position: Size) {
+  require replica < cluster.nodes.size, position < cluster.nodes[replica].tracker.outcomes.size
+
+  spec outcome = cluster.nodes[replica].tracker.outcomes[position]
+  claim comes_from(cluster.nodes[replica].docket.entries, outcome.entry, outcome.command)
+
+  docket_is_in_step(cluster, replica)
+  run_was_committed(
+    cluster.nodes[replica].docket.entries,
+    cluster.nodes[replica].tracker.outcomes,
+    position,
+  )
+}
+
+pub spec fn comes_from(entries: [Entry], latest: Size, run: Command) -> Bool {
+  any at in 0..=latest {
+    entries.get(at) is some(:command(command))
+      and (run == command
+        or (run == meaning.without_crashes(command) and was_fixed(entries, latest, command.id)))
+  }
+}
+
+pub spec fn was_fixed(entries: [Entry], latest: Size, id: CommandId) -> Bool {
+  any at in 0..=latest {
+    entries.get(at) is some(:retry(retry)) and retry.target == id and retry.is_fixed
+  }
 }
 
 // Between entries, no reason that stands blames a line that's no longer quarantined.

@@ -55,18 +55,23 @@ proof fn command_is_run(entries: [Entry], history: [Outcome], finished: Int, at:
   }
 }
 
-// Every run is of a command that was committed by then.
 proof fn run_was_committed(entries: [Entry], history: [Outcome], position: Size) {
   require meaning.follows(entries, history), position < history.size
   decreases position
-  claim any at in 0..=history[position].entry {
-    entries.get(at) is some(:command(command)) and command.id == history[position].command.id
-  }
+  claim comes_from(entries, history[position].entry, history[position].command)
 
-  if history[..position].find_where(other => other.command.id == history[position].command.id)
-      is some(earlier) {
+  outcome = history[position]
+  if entries[outcome.entry] is :retry(retry)
+      and meaning.outcome_in(history[..position], outcome.command.id) is some(latest)
+      and history[..position].find_where(other => identical(other, latest)) is some(earlier) {
     run_was_committed(entries, history, earlier)
     entries_never_go_back(entries, history, earlier, position)
+    prove outcome.command == latest.command
+      or (outcome.command == meaning.without_crashes(latest.command)
+        and was_fixed(entries, outcome.entry, outcome.command.id))
+    prove every command: Command {
+      meaning.without_crashes(meaning.without_crashes(command)) == meaning.without_crashes(command)
+    }
   }
 }
 
@@ -173,7 +178,7 @@ proof fn root_is_quarantined(entries: [Entry], history: [Outcome], position: Siz
 }
 
 // The runs for one entry go down the script.
-proof fn reruns_are_in_order(entries: [Entry], history: [Outcome], i: Size, j: Size) {
+proof fn reruns_go_down(entries: [Entry], history: [Outcome], i: Size, j: Size) {
   require is_sound(entries, history), i < j < history.size, history[i].entry == history[j].entry
   decreases j
   claim history[i].command.id < history[j].command.id
@@ -181,7 +186,7 @@ proof fn reruns_are_in_order(entries: [Entry], history: [Outcome], i: Size, j: S
   entries_never_go_back(entries, history, i, j - 1)
   waits_are_current(entries, history, j)
   prove history[j - 1].command.id < history[j].command.id
-  if i < j - 1 { reruns_are_in_order(entries, history, i, j - 1) }
+  if i < j - 1 { reruns_go_down(entries, history, i, j - 1) }
 }
 
 proof fn reruns_follow_losses(entries: [Entry], history: [Outcome], i: Size, j: Size) {
@@ -192,22 +197,110 @@ proof fn reruns_follow_losses(entries: [Entry], history: [Outcome], i: Size, j: 
   claim entries.get(history[j].entry) is some(:retry(_))
 
   entries_never_go_back(entries, history, i, j)
-  if history[i].entry == history[j].entry { reruns_are_in_order(entries, history, i, j) }
+  if history[i].entry == history[j].entry { reruns_go_down(entries, history, i, j) }
   if entries.get(history[j].entry) is some(:command(_)) { command_is_new(entries, history, j) }
   id = history[j].command.id
   prove meaning.loss_of(history[..j], id) is not none
   if history[i + 1..j].find_where(other => other.command.id == id) is some(at) {
     reruns_follow_losses(entries, history, i, i + 1 + at)
   } else {
-    latest_is_at(history, i, j)
+    latest_is_kept(history, id, i + 1, j)
   }
 }
 
-proof fn latest_is_at(history: [Outcome], at: Size, count: Size) {
-  require at < count <= history.size
-  require every later in at + 1..count { history[later].command.id != history[at].command.id }
-  decreases count
-  claim meaning.outcome_in(history[..count], history[at].command.id) == history[at]
+// A command's latest outcome stays as it is until the command is run again.
+proof fn latest_is_kept(history: [Outcome], id: CommandId, from: Size, to: Size) {
+  require from <= to <= history.size, every at in from..to { history[at].command.id != id }
+  decreases to
+  claim meaning.outcome_in(history[..to], id) == meaning.outcome_in(history[..from], id)
 
-  if at < count - 1 { latest_is_at(history, at, count - 1) }
+  if from < to { latest_is_kept(history, id, from, to - 1) }
+}
+
+proof fn rerun_was_waiting(
+  entries: [Entry],
+  history: [Outcome],
+  at: Size,
+  retry: Retry,
+  start: Size,
+  position: Size,
+) {
+  require is_sound(entries, history),
+    starts_at(history, at, start),
+    entries.get(at) == :retry(retry)
+  require position < history.size, history[position].entry == at
+
+  spec id = history[position].command.id
+  claim meaning.is_quarantined(history[..start], retry.target)
+  claim id == retry.target
+    or (meaning.is_waiting(history[..start], id, retry.target)
+      and history[start].verdict is not :quarantine(_))
+
+  prove every earlier in start..=position { history[earlier].entry == at } by {
+    entries_never_go_back(entries, history, earlier, position)
+  }
+
+  prove meaning.is_quarantined(history[..start], retry.target)
+    and history[start].command.id == retry.target
+  if start < position {
+    prove not meaning.is_quarantined(history[..start + 1], retry.target)
+    prove every earlier in start..position { history[earlier].command.id != id } by {
+      reruns_go_down(entries, history, earlier, position)
+    }
+
+    latest_is_kept(history, id, start, position)
+  }
+}
+
+// If a finished entry called for a run at some point, that's the run that was made.
+proof fn due_run_is_made(
+  entries: [Entry],
+  history: [Outcome],
+  finished: Int,
+  at: Size,
+  count: Size,
+) {
+  require meaning.follows(entries, history), meaning.has_finished(entries, finished, history)
+  require at < finished, count <= history.size, count == 0 or history[count - 1].entry <= at
+  require count == history.size or history[count].entry >= at
+  claim if meaning.run_due(entries[at], at, history[..count]) is some(command) {
+    count < history.size and history[count].entry == at and history[count].command == command
+  }
+}
+
+// A retry that has ended a quarantine can't be over while a command that was waiting hasn't been
+// run.
+proof fn retry_goes_on(
+  entries: [Entry],
+  history: [Outcome],
+  finished: Int,
+  at: Size,
+  retry: Retry,
+  start: Size,
+  id: CommandId,
+  count: Size,
+) {
+  require is_sound(entries, history), meaning.has_finished(entries, finished, history)
+  require at < finished,
+    entries[at] == :retry(retry),
+    starts_at(history, at, start),
+    start < count <= history.size
+  require history[start].entry == at,
+    history[start].command.id == retry.target,
+    history[start].verdict is not :quarantine(_)
+  require meaning.is_waiting(history[..start], id, retry.target), not was_run_for(history, at, id)
+  decreases count
+  claim history[count - 1].entry == at, not meaning.is_quarantined(history[..count], retry.target)
+  claim meaning.is_waiting(history[..count], id, retry.target)
+  claim meaning.run_due(entries[at], at, history[..count]) is not none
+
+  if start < count - 1 {
+    retry_goes_on(entries, history, finished, at, retry, start, id, count - 1)
+    due_run_is_made(entries, history, finished, at, count - 1)
+    reruns_go_down(entries, history, start, count - 1)
+    latest_is_kept(history, retry.target, count - 1, count)
+  }
+
+  latest_is_kept(history, id, count - 1, count)
+  prove meaning.first_waiting(history[..count], count, retry.target) is not none
 }
