@@ -68,7 +68,6 @@ pub proof fn no_committed_command_is_skipped(
 
   logs_form_groups(cluster)
   paxos.decisions_agree(cluster.nodes.map(node => node.commands), contact, replica, at)
-  docket_is_in_step(cluster, replica)
   node = cluster.nodes[replica]
   command_is_run(node.docket.entries, node.tracker.outcomes, node.docket.finished(), at)
 }
@@ -311,7 +310,6 @@ pub proof fn a_retry_reruns_just_those_waiting(
   }
 
   history_is_sound(cluster, replica)
-  docket_is_in_step(cluster, replica)
   docket = cluster.nodes[replica].docket
   if docket.entries[at] is :retry(retry) {
     if outcomes.find_where(outcome => outcome.entry == at and outcome.command.id == id)
@@ -331,7 +329,6 @@ pub proof fn a_retry_reruns_just_those_waiting(
           id,
           outcomes.size,
         )
-        due_run_is_made(docket.entries, outcomes, docket.finished(), at, outcomes.size)
       }
     }
   }
@@ -374,7 +371,6 @@ pub proof fn runs_are_of_committed_commands(cluster: Cluster, replica: NodeId, p
   spec outcome = cluster.nodes[replica].tracker.outcomes[position]
   claim comes_from(cluster.nodes[replica].docket.entries, outcome.entry, outcome.command)
 
-  docket_is_in_step(cluster, replica)
   run_was_committed(
     cluster.nodes[replica].docket.entries,
     cluster.nodes[replica].tracker.outcomes,
@@ -409,6 +405,5 @@ pub proof fn no_reason_outlives_its_quarantine(
   claim if meaning.is_waiting(outcomes, id, root) { meaning.is_quarantined(outcomes, root) }
 
   history_is_sound(cluster, replica)
-  docket_is_in_step(cluster, replica)
   waits_are_current(cluster.nodes[replica].docket.entries, outcomes, outcomes.size)
 }

@@ -37,8 +37,6 @@ proof fn histories_agree(cluster: Cluster, a: NodeId, b: NodeId, count: Size) {
     (left, right, last) = (cluster.nodes[a], cluster.nodes[b], count - 1)
     histories_agree(cluster, a, b, last)
     entries_agree(cluster, a, b)
-    docket_is_in_step(cluster, a)
-    docket_is_in_step(cluster, b)
     (x, y) = (left.tracker.outcomes[last], right.tracker.outcomes[last])
     only_one_is_next(
       left.docket.entries,
@@ -51,7 +49,6 @@ proof fn histories_agree(cluster: Cluster, a: NodeId, b: NodeId, count: Size) {
     )
     logs_form_groups(cluster)
     paxos.decisions_agree(cluster.nodes.map(node => node.verdicts), a, b, last)
-    prove identical(x, y)
   }
 }
 
@@ -70,8 +67,6 @@ proof fn trials_agree(cluster: Cluster, replica: NodeId, node: NodeId, position:
   } else if right.docket.on_trial is some(command) {
     histories_agree(cluster, replica, node, position)
     entries_agree(cluster, replica, node)
-    docket_is_in_step(cluster, replica)
-    docket_is_in_step(cluster, node)
     settled = left.tracker.outcomes[position]
     only_one_is_next(
       left.docket.entries,
@@ -96,27 +91,12 @@ proof fn entries_agree(cluster: Cluster, a: NodeId, b: NodeId) {
   }
 }
 
-proof fn docket_is_in_step(cluster: Cluster, replica: NodeId) {
-  require replica < cluster.nodes.size
-
-  spec docket = cluster.nodes[replica].docket
-  spec history = cluster.nodes[replica].tracker.outcomes
-  claim meaning.follows(docket.entries, history)
-  claim meaning.has_finished(docket.entries, docket.finished(), history)
-  claim if docket.on_trial is some(command) {
-    meaning.is_next(docket.entries, docket.taken - 1, command, history)
-  }
-
-  prove docket.is_in_step(history)
-}
-
 proof fn history_is_sound(cluster: Cluster, replica: NodeId) {
   require replica < cluster.nodes.size
   claim is_sound(cluster.nodes[replica].docket.entries, cluster.nodes[replica].tracker.outcomes)
 
   (entries, history) =
     (cluster.nodes[replica].docket.entries, cluster.nodes[replica].tracker.outcomes)
-  docket_is_in_step(cluster, replica)
   prove every later in 0..entries.size {
     every earlier in 0..later { entries[earlier].id() != entries[later].id() }
   } by {

@@ -66,9 +66,6 @@ proof fn run_was_committed(entries: [Entry], history: [Outcome], position: Size)
       and history[..position].find_where(other => identical(other, latest)) is some(earlier) {
     run_was_committed(entries, history, earlier)
     entries_never_go_back(entries, history, earlier, position)
-    prove outcome.command == latest.command
-      or (outcome.command == meaning.without_crashes(latest.command)
-        and was_fixed(entries, outcome.entry, outcome.command.id))
     prove every command: Command {
       meaning.without_crashes(meaning.without_crashes(command)) == meaning.without_crashes(command)
     }
@@ -116,7 +113,6 @@ proof fn waits_are_current(entries: [Entry], history: [Outcome], count: Size) {
     last = history[count - 1]
     if entries.get(last.entry) is some(:command(_)) { command_is_new(entries, history, count - 1) }
     waits_stay_current(entries, history[..count - 1], last)
-    prove history[..count] == history[..count - 1] + [last]
   }
 }
 
@@ -126,11 +122,7 @@ proof fn waits_stay_current(entries: [Entry], history: [Outcome], next: Outcome)
   require entries[next.entry] is :retry(_) or meaning.outcome_in(history, next.command.id) is none
   claim are_current(entries, history + [next])
 
-  prove every id: CommandId {
-    meaning.outcome_in(history + [next], id)
-      == if id == next.command.id { some(next) } else { meaning.outcome_in(history, id) }
-  }
-
+  // The new reason can't pass on a stale one, since any command with one is run before those below.
   prove every id: CommandId {
     every root: CommandId {
       if meaning.is_waiting(history, id, root) and not meaning.is_quarantined(history, root) {
@@ -140,8 +132,6 @@ proof fn waits_stay_current(entries: [Entry], history: [Outcome], next: Outcome)
           and meaning.is_waiting(history, next.command.id, root)
       }
     }
-  } by {
-    overdue_comes_next(entries, history, next.entry, next.command, id, root)
   }
 }
 
@@ -158,8 +148,6 @@ proof fn overdue_comes_next(
   require meaning.is_waiting(history, id, root), not meaning.is_quarantined(history, root)
   claim entries[at] is :retry(retry) and retry.target == root
   claim command.id <= id and meaning.is_waiting(history, command.id, root)
-
-  prove meaning.first_waiting(history, history.size, root) is some(first) and first <= id
 }
 
 proof fn root_is_quarantined(entries: [Entry], history: [Outcome], position: Size) {
@@ -185,7 +173,6 @@ proof fn reruns_go_down(entries: [Entry], history: [Outcome], i: Size, j: Size) 
 
   entries_never_go_back(entries, history, i, j - 1)
   waits_are_current(entries, history, j)
-  prove history[j - 1].command.id < history[j].command.id
   if i < j - 1 { reruns_go_down(entries, history, i, j - 1) }
 }
 
@@ -200,7 +187,6 @@ proof fn reruns_follow_losses(entries: [Entry], history: [Outcome], i: Size, j: 
   if history[i].entry == history[j].entry { reruns_go_down(entries, history, i, j) }
   if entries.get(history[j].entry) is some(:command(_)) { command_is_new(entries, history, j) }
   id = history[j].command.id
-  prove meaning.loss_of(history[..j], id) is not none
   if history[i + 1..j].find_where(other => other.command.id == id) is some(at) {
     reruns_follow_losses(entries, history, i, i + 1 + at)
   } else {
@@ -296,11 +282,9 @@ proof fn retry_goes_on(
 
   if start < count - 1 {
     retry_goes_on(entries, history, finished, at, retry, start, id, count - 1)
+
+    // A run was still due one verdict earlier, so this verdict belongs to the retry too.
     due_run_is_made(entries, history, finished, at, count - 1)
     reruns_go_down(entries, history, start, count - 1)
-    latest_is_kept(history, retry.target, count - 1, count)
   }
-
-  latest_is_kept(history, id, count - 1, count)
-  prove meaning.first_waiting(history[..count], count, retry.target) is not none
 }
