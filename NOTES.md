@@ -28,12 +28,13 @@
   others then copy its changes without running it. If a majority has given up on it too, either
   verdict may win, and every replica follows that one. So `add a; crash on 2 3` is usually applied,
   and the quarantine list doesn't mention it.
-- A command depends on a quarantined one if it says so with `after`, or if it needs a job or an owner
-  that's missing and that the quarantined one would have supplied. Naming the same job isn't enough.
-  So if `assign a bob` is quarantined, `finish a` still goes through, under a's earlier owner.
-- A dependent command gets the first reason that a run meets, so rule 4 is about one that gets as far
-  as its dependency. `add a; log b 1`, where a exists and b was lost, is rejected because of a, and
-  so isn't waiting for a retry. If it crashes first, or power cuts spoil its attempts, it's
+- A command depends on a quarantined one if it says so with `after`, or if it needs a job or an
+  owner that's missing and that the quarantined one would have supplied. Naming the same job isn't
+  enough. So if `assign a bob` is quarantined, `finish a` still goes through, under a's earlier
+  owner.
+- A dependent command gets the first reason that a run meets, so rule 4 is about one that gets as
+  far as its dependency. `add a; log b 1`, where a exists and b was lost, is rejected because of a,
+  and so isn't waiting for a retry. If it crashes first, or power cuts spoil its attempts, it's
   quarantined itself.
 - `after` is checked before any step runs, wherever it's written. Steps then run in order, and the
   first that's refused or crashes decides the attempt.
@@ -49,7 +50,8 @@
 - A node that has run a command to its end remembers the result through power cuts, and never
   testifies against that run.
 - The quarantine list says how many of each node's failures were power cuts.
-- The quarantine list names the nodes whose testimony the verdict carried. Others may have crashed too.
+- The quarantine list names the nodes whose testimony the verdict carried. Others may have crashed
+  too.
 - Job names, people and labels are single words, compared exactly. A label can't have a semicolon.
 - Lines end with LF or CR LF. A script with a lone CR inside a line is refused.
 - A later `isolate` replaces an earlier one for the nodes that it names. A `cut` never shortens an

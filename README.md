@@ -35,12 +35,12 @@ The first run prints this:
 `--brief` leaves out the second line and the "gave up" lines, so that runs with different seeds can
 be compared. `--help` lists the other options.
 
-The exit code is 0 if every command got its verdict on every replica, 1 if the run was called off
-for lack of progress, 2 for bad input, and 3 if the output was lost.
+The exit code is 0 if every replica got every verdict and finished every retry, 1 if the run was
+called off for lack of progress, 2 for bad input, and 3 if the output was lost.
 
 ## Scripts
-A line is a command or a fault, and a word that starts with `#` starts a comment. A command is an
-optional `LABEL:` and then steps, separated by `;`, which take effect together or not at all.
+A line is a command, a retry or a fault, and a word that starts with `#` starts a comment. A command
+is an optional `LABEL:` and then steps, separated by `;`, which take effect together or not at all.
 
 | Step | Meaning |
 |-|-|
@@ -60,52 +60,94 @@ optional `LABEL:` and then steps, separated by `;`, which take effect together o
 Each command is sent once the one before it is committed, without waiting for its verdict. A step
 takes a tick, a packet about two, and a restart 10 to 40.
 
+### Retries
+`retry LABEL` runs an earlier command again, if its latest verdict is quarantine. `retry LABEL
+fixed` also says that its bug is mended, so its `crash` steps do nothing from then on. A retry
+stands alone on its line. It's sent like a command, and the nodes finish it before they go on to a
+later line.
+
+**A rerun works on the records as they are now, so its `assign` replaces a newer owner.**
+
+If the command is quarantined again, the retry ends. Otherwise, even if it's rejected, each command
+that's waiting for it is run again, once, in script order. Those are the rejected ones whose reason
+names it as the quarantined line. Each rerun gets a verdict of its own, with failed attempts counted
+from zero, so it may be quarantined itself, or be left waiting for another command.
+
+The report gives each command once, by its latest verdict, and its "gave up" lines count only that
+run's failures. A section after Rejected lists the reruns. Add `retry import fixed` twice to the end
+of examples/office.txt, where website is finished by then, and it says:
+
+    Retries
+      line 17: retry import fixed
+        line 7 rejected
+        line 10 rejected
+        line 11 rejected
+        line 12 rejected
+      line 18: retry import fixed
+        line 7 isn't in quarantine
+
+If the run is called off, that shows what was settled, and an unfinished retry is listed under "No
+verdict". `--trace` names a rerun by the command's own line.
+
 ## How it works
-1. The nodes agree on the order of commands, by Paxos. That changes no record. A proposer keeps
-   asking until a majority has answered, and the others give it longer with each round.
+1. The nodes agree on the order of commands and retries, by Paxos. That changes no record. A
+   proposer keeps asking until a majority has answered, and the others give it longer with each
+   round.
 2. Each node notes on disk that it's starting an attempt, and runs the command on a scratch copy. If
    it restarts and finds the note, that attempt failed. After `--attempts` failures it gives up, and
    tells the others.
 3. A node that gets to the end proposes to apply the changes or to reject the command. One that
    hears that a majority has given up proposes to quarantine it.
-4. A second Paxos log picks one verdict for each command. Only that changes the records. A verdict
-   to apply carries the changes, so nothing is ever run against the real records.
+4. A second Paxos log picks one verdict for each run. Only that changes the records. A verdict to
+   apply carries the changes, so nothing is ever run against the real records.
+5. Each node works out from the two logs which command to run next. So a retry's reruns need no
+   messages but those for their verdicts.
 
-Start reading at src/node.stet, which has the rules that a node follows. src/simulation.stet is the
-world around the nodes, src/guarantees.stet states the main results, and src/meaning.stet says what
-a command means in them.
+Start reading at src/node.stet, which has the rules that a node follows, and src/docket.stet, which
+picks the next run. src/simulation.stet is the world around the nodes, src/guarantees.stet states
+the main results, and src/meaning.stet says what a command and a retry mean in them.
 
 ## What's proved
 These hold for any number of nodes, commands of any length, and any order of requests, crashes,
-restarts, and lost, repeated or late packets.
+restarts, and lost, repeated or late packets. A run is a command's first turn, or a rerun of it. A
+command is lost if its latest verdict is a quarantine, or a rejection that names one.
 
-- **A command is never applied on one replica and quarantined on another.** Wherever it's settled,
-  it has the same position in the log and the same verdict, so it's never carried out twice either.
-  Replicas that have settled as many commands have the same records.
+- **No run is applied on one replica and quarantined on another.** Every replica makes the same runs
+  in the same order, with the same verdicts, as far as it has got. Replicas that have settled as
+  many runs have the same records.
+- **A command takes effect at most once.** It's run again only if it was lost, only by a retry, and
+  at most once by each.
 - **Quarantine requires repeated failed attempts at that same command on a majority.** Each of a
-  majority of the nodes has counted its limit of failures at it, which is 2 or more. A node counts a
-  failure only when it restarts and finds an attempt unfinished. In a simulated run, the timeline
-  has a crash or a power cut during that command for each one. Power cuts alone are enough, so a
-  harmless command can be quarantined.
+  majority of the nodes has counted its limit of failures in that very run, which is 2 or more. A
+  node counts a failure only when it restarts and finds an attempt unfinished. In a simulation, the
+  timeline has a crash or a power cut during that run for each one. Power cuts alone are enough, so
+  a harmless command can be quarantined.
 - **No command leaves partial changes behind.** A verdict to apply carries the effects of the whole
-  command, run on the records before it. So the records are what all the steps of the applied
-  commands make, with nothing from a quarantined or rejected one.
-- **A command that depends on a quarantined one is never applied.** It depends on one that it names
-  with `after`, or that would have supplied a job or an owner that it finds missing. Unless it's
-  quarantined itself, it's rejected. The reason names a quarantined command that it depends on,
+  command, run on the records before it. So the records are what all the steps of the applied runs
+  make, with nothing from a quarantined or rejected one. A rerun is of the command as it was
+  committed, and lacks its `crash` steps only if a retry has said that it's fixed.
+- **No command is applied while it depends on a lost one.** It depends on a line above it that it
+  names with `after`, or that would have supplied a job or an owner that it finds missing. Unless
+  it's quarantined itself, it's rejected. The reason names a quarantined command that it depends on,
   directly or through others, unless something else has refused it before the step that needs the
   lost work.
 - **A rejection gives the true reason:** the first that a run of the command meets. A command that
-  it calls quarantined really was.
+  it calls quarantined really was at the time, and is above it in the script.
+- **A retry that ends a quarantine reruns every command that was waiting for it, and no other,** in
+  script order. Once it's finished, no command's latest reason blames a line that's out of
+  quarantine. A retry of a command that isn't in quarantine runs nothing.
 - **A committed command is never taken back or skipped.** A replica that has got past its position
   has settled it.
 - **A command crashes only the nodes that its crash was planted for,** and one that would crash them
-  all is never applied. A node that has reached its limit of failures stops trying the command.
+  all is never applied until it's fixed. A node that has reached its limit of failures makes no more
+  attempts in that run.
 
 ### Where the proofs stop
 - What a node writes to disk in one step is taken to be saved whole, before it sends anything. A
-  restart is proved to empty the fields that are marked as being in memory, but there's no real disk.
-- A command is known by its id, and clients are trusted not to give two commands the same one.
+  restart is proved to empty the fields that are marked as being in memory, but there's no real
+  disk.
+- A command is known by its id, which is its line number and says which commands are above it.
+  Clients are trusted not to give two lines the same one.
 - They say what never happens, and not that anything does. Nodes that did nothing would keep them.
 - They start from the commands that the nodes agreed on and end at the replicas' records. They
   don't cover reading the script, writing the report, or a panic.
@@ -116,7 +158,8 @@ unreplicated tracker. That and the example tests cover the rest:
 
 - Work goes on while a majority can talk, whichever majority it is. Every committed command gets its
   verdict, and every replica catches up. That's tested with up to 99 nodes and half of the packets
-  lost.
+  lost. That every retry finishes is tested with up to 5 nodes.
+- A retry with 100,000 waiting commands takes about as long as sending them.
 - The commands that are committed are the ones that were sent, and a script's are in its order.
 - The simulation makes the faults that the script and the options ask for.
 - Scripts are read, and reports are written, correctly.

@@ -72,7 +72,7 @@ pub proof fn no_committed_command_is_skipped(
   command_is_run(node.docket.entries, node.tracker.outcomes, node.docket.finished(), at)
 }
 
-// Two replicas that have settled as many commands hold the same records.
+// Two replicas that have settled as many runs hold the same records.
 pub proof fn records_agree(cluster: Cluster, a: NodeId, b: NodeId, job: Text) {
   require a < cluster.nodes.size, b < cluster.nodes.size
   require cluster.nodes[a].tracker.outcomes.size == cluster.nodes[b].tracker.outcomes.size
@@ -81,7 +81,8 @@ pub proof fn records_agree(cluster: Cluster, a: NodeId, b: NodeId, job: Text) {
   histories_agree(cluster, a, b, cluster.nodes[a].tracker.outcomes.size)
 }
 
-// Quarantine requires repeated failed attempts at that same command on a majority.
+// Quarantine requires repeated failed attempts at that same command on a majority. Failures are
+// counted by position, so a rerun needs fresh ones.
 pub proof fn quarantine_needs_a_majority(cluster: Cluster, replica: NodeId, position: Size) {
   require replica < cluster.nodes.size, position < cluster.nodes[replica].tracker.outcomes.size
   claim if cluster.nodes[replica].tracker.outcomes[position].verdict is :quarantine(witnesses) {
@@ -179,7 +180,7 @@ pub proof fn records_hold_whole_commands(cluster: Cluster, replica: NodeId, job:
   replay_matches(tracker.outcomes, tracker.outcomes.size, cluster.nodes.size, job)
 }
 
-// A command that crashes every node is never applied.
+// A run of a command that still crashes every node is never applied.
 pub proof fn poison_is_never_applied(cluster: Cluster, replica: NodeId, position: Size) {
   require replica < cluster.nodes.size, position < cluster.nodes[replica].tracker.outcomes.size
 

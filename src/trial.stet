@@ -49,7 +49,7 @@ pub type Trial {
   }
 
   // An attempt that reached its end is over. A node that has given up makes no more of them, so a
-  // command costs it at most `limit` deaths, and it never testifies against one that it got
+  // run costs it at most `limit` deaths, and it never testifies against one that it got
   // through.
   claim not (@is_running and @finding is not none)
   claim @is_idle() or not @has_given_up_at(@position)

@@ -37,12 +37,15 @@ printf 'cut %s for 20000\ncrash\nadd a\n' "$(seq -s ' ' 51 99)" > lossy
 awk '/node 1 applies line 3/ && $1 < 20000 { ok = 1 } END { exit !ok }' out ||
   { echo "expected the majority to apply line 3 by itself"; exit 1; }
 
-# A retry with 100,000 waiting commands takes about as long as sending them. They would all supply
-# the same things, and each rerun looks for a supplier among them, so a search of a list would show.
+# A retry with 100,000 waiting commands takes about as long as sending them. Half of them would
+# supply an owner for a, and look for one among the others, so a search of a list would show.
 awk 'BEGIN {
   print "add a"
   print "bug: add b; crash"
-  for (i = 1; i <= 100000; i++) print "log b 1; " (i % 2 ? "assign b ann" : "finish a; assign a bob")
+  for (i = 1; i <= 50000; i++) {
+    print "log b 1; assign b ann"
+    print "log b 1; finish a; assign a bob"
+  }
 }' > waiting
 started=$(date +%s)
 "$PROGRAM" waiting > out
