@@ -61,8 +61,8 @@ Each command is sent once the one before it is committed, without waiting for it
 takes a tick, a packet about two, and a restart 10 to 40.
 
 ### Retries
-`retry LABEL` runs an earlier command again, if its latest verdict is quarantine. `retry LABEL
-fixed` also says that its bug is mended, so its `crash` steps do nothing from then on. A retry
+`retry LABEL` runs an earlier command again, if its latest verdict is quarantine. If its bug has
+been mended, write `retry LABEL fixed`, and its `crash` steps do nothing from then on. A retry
 stands alone on its line. It's sent like a command, and the nodes finish it before they go on to a
 later line.
 

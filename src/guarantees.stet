@@ -393,18 +393,34 @@ pub spec fn was_fixed(entries: [Entry], latest: Size, id: CommandId) -> Bool {
   }
 }
 
-// Between entries, no reason that stands blames a line that's no longer quarantined.
+// After any number of finished entries, no reason that stands blames a line that's no longer
+// quarantined. `start` is how many verdicts those entries had.
 pub proof fn no_reason_outlives_its_quarantine(
   cluster: Cluster,
   replica: NodeId,
+  at: Size,
+  start: Size,
   id: CommandId,
   root: CommandId,
 ) {
-  require replica < cluster.nodes.size, cluster.nodes[replica].docket.on_trial is none
+  require replica < cluster.nodes.size, at <= cluster.nodes[replica].docket.finished()
 
   spec outcomes = cluster.nodes[replica].tracker.outcomes
-  claim if meaning.is_waiting(outcomes, id, root) { meaning.is_quarantined(outcomes, root) }
+
+  require starts_at(outcomes, at, start)
+
+  claim if meaning.is_waiting(outcomes[..start], id, root) {
+    meaning.is_quarantined(outcomes[..start], root)
+  }
 
   history_is_sound(cluster, replica)
-  waits_are_current(cluster.nodes[replica].docket.entries, outcomes, outcomes.size)
+  docket = cluster.nodes[replica].docket
+  waits_are_current(docket.entries, outcomes, start)
+  if start > 0 and start < outcomes.size {
+    entries_never_go_back(docket.entries, outcomes, start - 1, start)
+  }
+
+  if start > 0 {
+    due_run_is_made(docket.entries, outcomes, docket.finished(), outcomes[start - 1].entry, start)
+  }
 }
