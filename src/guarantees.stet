@@ -416,9 +416,6 @@ pub proof fn no_reason_outlives_its_quarantine(
   history_is_sound(cluster, replica)
   docket = cluster.nodes[replica].docket
   waits_are_current(docket.entries, outcomes, start)
-  if start > 0 and start < outcomes.size {
-    entries_never_go_back(docket.entries, outcomes, start - 1, start)
-  }
 
   if start > 0 {
     due_run_is_made(docket.entries, outcomes, docket.finished(), outcomes[start - 1].entry, start)
