@@ -1,9 +1,11 @@
 # Notes
 
 ## Open questions about the spec
-- **Should a command with no label be retriable?** `retry` takes only a label, so one without any
-  stays in quarantine for good, with all that waits for it. That includes a dependent whose rerun is
-  quarantined. The alternative is to accept a line number too.
+- **Should a `maybe` step be skipped when what it lacks was lost to a quarantine?** The request for
+  `maybe` says that a refused step is skipped, but rule 4 says that such a command is rejected, and
+  that rule is kept. So if `add site` is quarantined, `log shop 5; maybe log site 3` is rejected and
+  waits, and a retry can bring back all 8 hours. Skipping would log shop's 5 at once, but lose
+  site's 3 for good, since an applied command is never rerun. Rules 4 and 8 would have to change.
 
 ## Rules that must always hold
 1. A command is never applied on one replica and quarantined on another. Each run of it has one
@@ -19,6 +21,9 @@
 7. Every replica reruns the same commands in the same order, with the same verdicts.
 8. A retry that ends a quarantine reruns every command that was waiting for it, and no other.
    Afterward, no listed reason blames a line that's no longer quarantined.
+9. A skipped step changes nothing, and the command's other steps take effect together or not at all.
+10. Every step that an applied command skipped is listed, and every replica skips the same ones.
+11. A script with no `maybe` step gives the same output as it did before there were any.
 
 ## Other rules that a user would notice
 - Power cuts alone can get a harmless command quarantined, since a node that restarts can't tell why
@@ -37,12 +42,18 @@
   and so isn't waiting for a retry. If it crashes first, or power cuts spoil its attempts, it's
   quarantined itself.
 - `after` is checked before any step runs, wherever it's written. Steps then run in order, and the
-  first that's refused or crashes decides the attempt.
+  first that crashes, or is refused and not skipped, decides the attempt.
+- A refused `maybe` step is skipped, unless it lacks a job or an owner that a lost command above it
+  would have supplied. Then it rejects its command, as any step would (rule 4).
+- A lost command's `maybe add` or `maybe assign` counts as something that it would have supplied.
+- A `maybe` step takes a tick, even if it's skipped. `maybe maybe` is bad input.
 - If `after` lists several commands that weren't applied, the reason names the first that was lost
   to a quarantine, or else the first of them.
 - A job or an owner that was lost to a quarantine can be supplied again by a later command. If
   several lost commands would have supplied it, the reason names the last one above this command in
   the script. Only a command's latest verdict counts, there and for `after`.
+- `retry` takes only a label, never a line number, since any command can be given one. A command
+  without one stays in quarantine, with all that waits for it.
 - A waiting command is rerun only by a retry of the line that its reason names as quarantined, even
   if another command has since supplied what it lacked.
 - `fixed` lasts for all of that command's later reruns, and its `crash` steps no longer take a tick.
