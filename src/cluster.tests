@@ -4,8 +4,8 @@ import ./command { Casualty, Command, Job, Retry, Verdict }
 import ./scratch { Crash }
 import ./trial { Testimony }
 
-const add_roof = Command { id: 1, steps: [:add("roof")] }
-const poison = Command { id: 2, steps: [:log("roof", 5), :add("door"), :crash([])] }
+const add_roof = Command { id: 1, steps: [:must(:add("roof"))] }
+const poison = Command { id: 2, steps: [:must(:log("roof", 5)), :must(:add("door")), :crash([])] }
 
 // Delivers every packet between these nodes, and loses the others.
 fn Cluster.flush(edit self, among: [NodeId]) {
@@ -44,8 +44,13 @@ fn Cluster.verdicts_on(self, node: NodeId) -> List<Verdict> {
 
 test "a crashing command is quarantined, and those committed behind it still get verdicts" {
   var cluster = Cluster(3, 2)
-  needs_door = Command { id: 3, steps: [:log("door", 1)] }
-  for command in [add_roof, poison, needs_door, Command { id: 4, steps: [:log("roof", 1)] }] {
+  needs_door = Command { id: 3, steps: [:must(:log("door", 1))] }
+  for command in [
+    add_roof,
+    poison,
+    needs_door,
+    Command { id: 4, steps: [:must(:log("roof", 1))] },
+  ] {
     cluster.commit(command, [0, 1, 2])
   }
 
@@ -72,7 +77,7 @@ test "a minority can't quarantine, and a node that was away never has to crash" 
 
 test "a node that ran the command to its end drops the effects if the others quarantined it" {
   var cluster = Cluster(3, 2)
-  cluster.commit(Command { id: 1, steps: [:add("roof"), :crash([1, 2])] }, [0, 1, 2])
+  cluster.commit(Command { id: 1, steps: [:must(:add("roof")), :crash([1, 2])] }, [0, 1, 2])
   cluster.run([0])
   expect cluster.nodes[0].trial.verdict() == :apply([Job { name: "roof" }])
   cluster.run([1, 2])
@@ -82,7 +87,7 @@ test "a node that ran the command to its end drops the effects if the others qua
 
 test "a node that gave up on a command applies it without running it if another got through" {
   var cluster = Cluster(3, 2)
-  cluster.commit(Command { id: 1, steps: [:add("roof"), :crash([1, 2])] }, [0, 1, 2])
+  cluster.commit(Command { id: 1, steps: [:must(:add("roof")), :crash([1, 2])] }, [0, 1, 2])
   cluster.run([1])
   cluster.run([2])
   cluster.run([0, 1])
@@ -153,7 +158,7 @@ test "quarantining a rerun takes fresh failures, and old testimony doesn't count
 
 test "a node that has a retry's verdicts before the retry itself settles them all at once" {
   var cluster = Cluster(3, 2)
-  for command in [add_roof, poison, Command { id: 3, steps: [:log("door", 1)] }] {
+  for command in [add_roof, poison, Command { id: 3, steps: [:must(:log("door", 1))] }] {
     cluster.commit(command, [0, 1, 2])
   }
 
@@ -248,7 +253,7 @@ test "any bare majority finishes all that was committed, and takes new commands"
 
   for command in [
     Command { id: 20, steps: [:crash([])] },
-    Command { id: 21, steps: [:add("new")] },
+    Command { id: 21, steps: [:must(:add("new"))] },
   ] {
     for _ in 0..3 { cluster.commit(command, survivors) }
   }

@@ -8,12 +8,22 @@ pub type CommandId = Int
 
 pub type Hours = Int where it >= 1
 
-pub type Step =
+pub type Update =
   | add(job: Text)
   | assign(job: Text, owner: Text)
   | log(job: Text, hours: Hours)
   | finish(job: Text)
+
+pub type Step =
+  | must(Update)                  // If it's refused, so is the whole command.
   | crash(only_on: List<NodeId>)  // A planted bug. An empty list means every node.
+
+pub fn Step.update(self) -> read Update? {
+  match self {
+    :must(update) => update
+    :crash(_) => none
+  }
+}
 
 // A command's steps take effect together or not at all.
 pub data Command {

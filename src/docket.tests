@@ -37,9 +37,9 @@ fn Tracker.ids(self) -> List<CommandId> { @outcomes.map(outcome => outcome.comma
 
 test "a retry reruns the waiting commands only once it has ended the quarantine" {
   tracker = settle_all([
-    line(1, [:add("a"), :crash([])]),
-    line(2, [:log("a", 1)]),
-    line(3, [:log("b", 1)]),
+    line(1, [:must(:add("a")), :crash([])]),
+    line(2, [:must(:log("a", 1))]),
+    line(3, [:must(:log("b", 1))]),
     retry(4, 1, false),
     retry(5, 1, true),
     retry(6, 1, true),
@@ -52,10 +52,10 @@ test "a retry reruns the waiting commands only once it has ended the quarantine"
 
 test "waiting commands are rerun in script order, whenever they began to wait" {
   tracker = settle_all([
-    line(1, [:add("a"), :crash([])]),
-    line(2, [:add("b"), :crash([])]),
-    line(3, [:log("a", 1), :log("b", 1)]),
-    line(4, [:log("b", 1)]),
+    line(1, [:must(:add("a")), :crash([])]),
+    line(2, [:must(:add("b")), :crash([])]),
+    line(3, [:must(:log("a", 1)), :must(:log("b", 1))]),
+    line(4, [:must(:log("b", 1))]),
     retry(5, 1, true),
     retry(6, 2, true),
   ])
@@ -64,7 +64,7 @@ test "waiting commands are rerun in script order, whenever they began to wait" {
 }
 
 test "a command stays fixed, even if power cuts spoil that rerun" {
-  entries = [line(1, [:add("a"), :crash([])]), retry(2, 1, true), retry(3, 1, false)]
+  entries = [line(1, [:must(:add("a")), :crash([])]), retry(2, 1, true), retry(3, 1, false)]
   expect settle_all(entries, spoiled: [1]).outcomes[2].verdict is :apply(_)
 }
 

@@ -1,6 +1,8 @@
 // What a command means, given the outcomes before it. Only claims use this. It shares nothing but
 // types with the code that it judges, and has none of that code's indexes or scratch copies.
-import ./command { Casualty, Command, CommandId, Entry, Job, Need, NodeId, Reason, Step, Verdict }
+import ./command {
+  Casualty, Command, CommandId, Entry, Job, Need, NodeId, Reason, Step, Update, Verdict,
+}
 import ./tracker { Outcome, after_changes, last_applied }
 
 // This is the verdict that the node would reach by running the whole command, in one go, on the
@@ -50,24 +52,31 @@ pub spec fn kills(step: Step, node: NodeId) -> Bool {
 pub spec fn job_after(before: Job?, steps: [Step], count: Int, name: Text) -> Job? {
   if count <= 0 or count > steps.size { return before }
   job = job_after(before, steps, count - 1, name)
-  if job_named_by(steps[count - 1]) == name { changed_by(steps[count - 1], job) } else { job }
+  update = update_in(steps[count - 1]) else return job
+  if job_named_by(update) == name { changed_by(update, job) } else { job }
 }
 
-pub spec fn job_named_by(step: Step) -> Text? {
+pub spec fn update_in(step: Step) -> Update? {
   match step {
-    :add(name) | :assign(name, _) | :log(name, _) | :finish(name) => name
+    :must(update) => update
     :crash(_) => none
   }
 }
 
-// What a step that isn't refused makes of the job that it names.
-pub spec fn changed_by(step: Step, job: Job?) -> Job? {
-  if step is :add(name) {
+pub spec fn job_named_by(update: Update) -> Text {
+  match update {
+    :add(name) | :assign(name, _) | :log(name, _) | :finish(name) => name
+  }
+}
+
+// What an update that isn't refused makes of the job that it names.
+pub spec fn changed_by(update: Update, job: Job?) -> Job? {
+  if update is :add(name) {
     return Job { name, owner: none, hours: 0, is_finished: false }
   }
 
   was = try job
-  match step {
+  match update {
     :assign(_, owner) => Job { ..was, owner }
     :log(_, hours) if was.hours + hours <= Int.max_value() => Job {
       ..was,
@@ -82,20 +91,21 @@ pub spec fn changed_by(step: Step, job: Job?) -> Job? {
 pub spec fn objection_to_step(history: [Outcome], command: Command, at: Int) -> Reason? {
   steps = command.steps
   if at < 0 or at >= steps.size { return none }
-  name = try job_named_by(steps[at])
+  update = try update_in(steps[at])
+  name = job_named_by(update)
   found = job_after(last_applied(history, name), steps, at, name)
-  objection(history, command.id, steps[at], found)
+  objection(history, command.id, update, found)
 }
 
-pub spec fn objection(history: [Outcome], line: CommandId, step: Step, found: Job?) -> Reason? {
-  name = try job_named_by(step)
-  if step is :add(_) {
+pub spec fn objection(history: [Outcome], line: CommandId, update: Update, found: Job?) -> Reason? {
+  name = job_named_by(update)
+  if update is :add(_) {
     return if found is none { none } else { :already_exists(name) }
   }
 
   job = found else return reason_for_lack(history, :job(name), line)
   if job.is_finished { return :already_finished(name) }
-  match step {
+  match update {
     :log(_, hours) if job.hours + hours > Int.max_value() => :too_many_hours(name)
     :finish(_) if job.owner is none => reason_for_lack(history, :owner(name), line)
     else => none
@@ -147,11 +157,12 @@ spec fn objection_to_list(history: [Outcome], after: [CommandId], line: CommandI
 // This step needs a job or an owner that neither the records nor the steps before it have.
 pub spec fn lacks(history: [Outcome], steps: [Step], at: Size, need: Need) -> Bool {
   step = steps.get(at) else return false
+  update = update_in(step) else return false
   match need {
-    :job(name) => job_named_by(step) == name
-      and step is not :add(_)
+    :job(name) => job_named_by(update) == name
+      and update is not :add(_)
       and job_after(last_applied(history, name), steps, at, name) is none
-    :owner(name) => step == :finish(name)
+    :owner(name) => update == :finish(name)
       and job_after(last_applied(history, name), steps, at, name) is some(job)
       and job.owner is none
       and not job.is_finished
@@ -161,8 +172,8 @@ pub spec fn lacks(history: [Outcome], steps: [Step], at: Size, need: Need) -> Bo
 pub spec fn would_supply(steps: [Step], need: Need) -> Bool {
   any step in steps {
     match need {
-      :job(name) => step is :add(job) and job == name
-      :owner(name) => step is :assign(job, _) and job == name
+      :job(name) => update_in(step) is some(:add(job)) and job == name
+      :owner(name) => update_in(step) is some(:assign(job, _)) and job == name
     }
   }
 }

@@ -1,7 +1,9 @@
 // A plain, unreplicated job tracker to compare the real one with, and random commands to give both.
 // It shares only types with the real code.
 import random
-import ./command { Casualty, Command, CommandId, Entry, Job, Need, NodeId, Reason, Retry, Step }
+import ./command {
+  Casualty, Command, CommandId, Entry, Job, Need, NodeId, Reason, Retry, Step, Update,
+}
 import ./tracker { Outcome, Tracker }
 
 // Few names, so that commands often depend on each other.
@@ -15,8 +17,8 @@ pub fn random_commands(edit rng: random.Rng, count: Size, node_count: Size) -> L
 
     // Random steps are soon refused, so a long command starts with some that can't be.
     if rng.chance(0.3) {
-      command.steps.push(:add("own{id}"))
-      for _ in 0..rng.below(10) { command.steps.push(:log("own{id}", 1)) }
+      command.steps.push(:must(:add("own{id}")))
+      for _ in 0..rng.below(10) { command.steps.push(:must(:log("own{id}", 1))) }
     }
 
     for _ in 0..rng.between(1, 3) { command.steps.push(random_step(edit rng, id, node_count)) }
@@ -59,10 +61,10 @@ pub fn random_script(edit rng: random.Rng, count: Size, node_count: Size) -> Lis
 fn random_step(edit rng: random.Rng, id: Size, node_count: Size) -> Step {
   job = "job{rng.below(4)}"
   match rng.below(12) {
-    0..=3 => :add(job)
-    4 | 5 => :assign(job, "person{id}")
-    6..=8 => :log(job, id + 1)
-    9 => :finish(job)
+    0..=3 => :must(:add(job))
+    4 | 5 => :must(:assign(job, "person{id}"))
+    6..=8 => :must(:log(job, id + 1))
+    9 => :must(:finish(job))
     10 => :crash([])
     else => :crash(List.filled_by(node_count, node => NodeId(node)).filter(_ => rng.chance(0.6)))
   }
@@ -148,22 +150,28 @@ fn carry_out(edit jobs: List<Job>, command: Command, earlier: [Outcome]) -> Reas
   }
 
   for step in command.steps {
-    match step {
-      :add(name) => {
-        if jobs.any(job => job.name == name) { return :already_exists(name) }
-        jobs.push(Job { name })
+    :must(update) = step else continue
+    if make_update(edit jobs, update, above) is some(reason) { return reason }
+  }
+
+  none
+}
+
+fn make_update(edit jobs: List<Job>, update: Update, above: [Outcome]) -> Reason? {
+  match update {
+    :add(name) => {
+      if jobs.any(job => job.name == name) { return :already_exists(name) }
+      jobs.push(Job { name })
+    }
+    :assign(name, _) | :log(name, _) | :finish(name) => {
+      at = jobs.find_where(job => job.name == name) else return blame(:job(name), above)
+      if jobs[at].is_finished { return :already_finished(name) }
+      if update is :assign(_, owner) { jobs[at].owner = owner }
+      if update is :log(_, hours) { jobs[at].hours += hours }
+      if update is :finish(_) {
+        if jobs[at].owner is none { return blame(:owner(name), above) }
+        jobs[at].is_finished = true
       }
-      :assign(name, _) | :log(name, _) | :finish(name) => {
-        at = jobs.find_where(job => job.name == name) else return blame(:job(name), above)
-        if jobs[at].is_finished { return :already_finished(name) }
-        if step is :assign(_, owner) { jobs[at].owner = owner }
-        if step is :log(_, hours) { jobs[at].hours += hours }
-        if step is :finish(_) {
-          if jobs[at].owner is none { return blame(:owner(name), above) }
-          jobs[at].is_finished = true
-        }
-      }
-      :crash(_) => {}
     }
   }
 
@@ -179,8 +187,8 @@ fn latest_above(line: CommandId, outcomes: [Outcome]) -> List<Outcome> {
 fn blame(need: Need, above: [Outcome]) -> Reason {
   for outcome in reverse above {
     would_have_met = outcome.command.steps.any(step => match need {
-      :job(name) => step == :add(name)
-      :owner(name) => step is :assign(job, _) and job == name
+      :job(name) => step == :must(:add(name))
+      :owner(name) => step is :must(:assign(job, _)) and job == name
     })
 
     if would_have_met and as_casualty(outcome) is some(casualty) {

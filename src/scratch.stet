@@ -1,6 +1,6 @@
 // Runs a command on a scratch copy of the records, one step at a time, so that a node can die
 // between any two steps.
-import ./command { Command, CommandId, Job, NodeId, Reason, Step, Verdict }
+import ./command { Command, CommandId, Job, NodeId, Reason, Update, Verdict }
 import ./meaning
 import ./tracker { Outcome, Tracker, after_changes, last_applied }
 
@@ -49,31 +49,30 @@ pub fn Scratch.advance(edit self, command: Command, tracker: Tracker, node: Node
   if @steps_done == 0 and tracker.refusal_after(command) is some(reason) { return :reject(reason) }
 
   step = command.steps.get(@steps_done) else return :apply(@changed.values())
-  @run(step, command.id, tracker, node) catch Reason(reason) { return :reject(reason) }
+  match step {
+    :must(update) => @run(update, command.id, tracker) catch reason { return :reject(reason) }
+    :crash(only_on) => if only_on.is_empty() or only_on.has(node) { fail Crash {} }
+  }
+
   @steps_done += 1
   none
 }
 
-fn Scratch.run(edit self, step: Step, line: CommandId, tracker: Tracker, node: NodeId) {
+fn Scratch.run(edit self, update: Update, line: CommandId, tracker: Tracker) {
   spec history = tracker.outcomes
+  spec named = meaning.job_named_by(update)
+  spec found = (old self).view(history, named)
   claim @steps_done == old @steps_done
   claim if fails { identical(@changed, old @changed) }
-  claim if meaning.job_named_by(step) is some(name) {
-    if meaning.objection(history, line, step, (old self).view(history, name)) is some(expected) {
-      fails Reason(reason) and reason == expected
-    } else {
-      succeeds
-        and @view(history, name) == meaning.changed_by(step, (old self).view(history, name))
-        and every other: Text {
-          other == name or @changed.get(other) == (old @changed).get(other)
-        }
-    }
+  claim if meaning.objection(history, line, update, found) is some(expected) {
+    fails Reason(reason) and reason == expected
   } else {
-    identical(@changed, old @changed)
-      and if meaning.kills(step, node) { fails Crash(_) } else { succeeds }
+    succeeds and @view(history, named) == meaning.changed_by(update, found) and every other: Text {
+      other == named or @changed.get(other) == (old @changed).get(other)
+    }
   }
 
-  match step {
+  match update {
     :add(name) => {
       if @changed.has(name) or tracker.jobs.has(name) { fail Reason.already_exists(name) }
       @changed[name] = Job { name }
@@ -89,7 +88,6 @@ fn Scratch.run(edit self, step: Step, line: CommandId, tracker: Tracker, node: N
       if job.owner is none { fail tracker.why_missing(:owner(name), line) }
       @changed[name] = Job { ..job, is_finished: true }
     }
-    :crash(only_on) => if only_on.is_empty() or only_on.has(node) { fail Crash {} }
   }
 }
 

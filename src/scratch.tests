@@ -1,6 +1,6 @@
 import random
 import ./model
-import ./command { Casualty }
+import ./command { Casualty, Step }
 import ./tracker { Outcome }
 
 // Runs the command to its end on node 0.
@@ -25,34 +25,48 @@ fn submit(edit tracker: Tracker, steps: List<Step>, after: List<Int> = []) -> Ve
 
 test "a command's steps see each other's changes" {
   var tracker = Tracker()
-  _ = submit(edit tracker, [:add("roof"), :log("roof", 2)])
-  _ = submit(edit tracker, [:assign("roof", "ann"), :log("roof", 3), :finish("roof")])
+  _ = submit(edit tracker, [:must(:add("roof")), :must(:log("roof", 2))])
+  _ = submit(edit tracker, [
+    :must(:assign("roof", "ann")),
+    :must(:log("roof", 3)),
+    :must(:finish("roof")),
+  ])
   expect tracker.jobs.values() == [Job { name: "roof", owner: "ann", hours: 5, is_finished: true }]
 }
 
 test "a step that makes no sense rejects its whole command" {
   var tracker = Tracker()
-  _ = submit(edit tracker, [:add("roof"), :add("door"), :assign("door", "bo"), :finish("door")])
+  _ = submit(edit tracker, [
+    :must(:add("roof")),
+    :must(:add("door")),
+    :must(:assign("door", "bo")),
+    :must(:finish("door")),
+  ])
   before = copy tracker.jobs
   cases: List<(Step, Reason)> = [
-    (:add("roof"), :already_exists("roof")),
-    (:add("wall"), :already_exists("wall")),
-    (:assign("gate", "ann"), :missing(:job("gate"))),
-    (:finish("roof"), :missing(:owner("roof"))),
-    (:log("door", 1), :already_finished("door")),
-    (:log("roof", Int.max_value()), :too_many_hours("roof")),
+    (:must(:add("roof")), :already_exists("roof")),
+    (:must(:add("wall")), :already_exists("wall")),
+    (:must(:assign("gate", "ann")), :missing(:job("gate"))),
+    (:must(:finish("roof")), :missing(:owner("roof"))),
+    (:must(:log("door", 1)), :already_finished("door")),
+    (:must(:log("roof", Int.max_value())), :too_many_hours("roof")),
   ]
 
   for (step, reason) in cases {
-    expect submit(edit tracker, [:add("wall"), :log("roof", 1), step]) == :reject(reason)
+    expect submit(edit tracker, [:must(:add("wall")), :must(:log("roof", 1)), step])
+      == :reject(reason)
     expect tracker.jobs == before
   }
 }
 
 test "a crash leaves nothing behind, wherever it comes" {
   var tracker = Tracker()
-  _ = submit(edit tracker, [:add("roof")])
-  var steps: List<Step> = [:log("roof", 4), :add("door"), :assign("roof", "ann")]
+  _ = submit(edit tracker, [:must(:add("roof"))])
+  var steps: List<Step> = [
+    :must(:log("roof", 4)),
+    :must(:add("door")),
+    :must(:assign("roof", "ann")),
+  ]
   steps.insert(each(0..=3), :crash([]))
   expect submit(edit tracker, steps) is :quarantine(_)
   expect tracker.jobs.values() == [Job { name: "roof" }]
@@ -66,10 +80,10 @@ test "a crash can be planted on some nodes only" {
 
 test "a command that needs a quarantined one's work is rejected, and so on down the chain" {
   var tracker = Tracker()
-  _ = submit(edit tracker, [:crash([]), :add("roof")])
-  expect submit(edit tracker, [:add("gutter"), :log("roof", 1)])
+  _ = submit(edit tracker, [:crash([]), :must(:add("roof"))])
+  expect submit(edit tracker, [:must(:add("gutter")), :must(:log("roof", 1))])
     == :reject(:depends_on(Casualty { id: 1, quarantined: 1 }, :job("roof")))
-  expect submit(edit tracker, [:assign("gutter", "bo")])
+  expect submit(edit tracker, [:must(:assign("gutter", "bo"))])
     == :reject(:depends_on(Casualty { id: 2, quarantined: 1 }, :job("gutter")))
   expect submit(edit tracker, [], after: [3])
     == :reject(:depends_on(Casualty { id: 3, quarantined: 1 }, none))
@@ -78,18 +92,18 @@ test "a command that needs a quarantined one's work is rejected, and so on down 
 
 test "a job that a quarantined command touched can still be worked on" {
   var tracker = Tracker()
-  _ = submit(edit tracker, [:add("roof")])
-  _ = submit(edit tracker, [:assign("roof", "ann"), :crash([])])
-  expect submit(edit tracker, [:log("roof", 1)]) is :apply(_)
-  expect submit(edit tracker, [:finish("roof")])
+  _ = submit(edit tracker, [:must(:add("roof"))])
+  _ = submit(edit tracker, [:must(:assign("roof", "ann")), :crash([])])
+  expect submit(edit tracker, [:must(:log("roof", 1))]) is :apply(_)
+  expect submit(edit tracker, [:must(:finish("roof"))])
     == :reject(:depends_on(Casualty { id: 2, quarantined: 2 }, :owner("roof")))
-  expect submit(edit tracker, [:assign("roof", "bo"), :finish("roof")]) is :apply(_)
+  expect submit(edit tracker, [:must(:assign("roof", "bo")), :must(:finish("roof"))]) is :apply(_)
 }
 
 test "after needs the other command to have been applied" {
   var tracker = Tracker()
-  _ = submit(edit tracker, [:add("roof")])
-  _ = submit(edit tracker, [:add("roof")])
+  _ = submit(edit tracker, [:must(:add("roof"))])
+  _ = submit(edit tracker, [:must(:add("roof"))])
   _ = submit(edit tracker, [:crash([])])
   expect submit(edit tracker, [], after: [1]) == :apply([])
   expect submit(edit tracker, [], after: [1, 2]) == :reject(:not_applied(2))
@@ -102,8 +116,8 @@ test "after needs the other command to have been applied" {
 
 test "after names the quarantined command, whatever else is listed before it" {
   var tracker = Tracker()
-  _ = submit(edit tracker, [:add("roof")])
-  _ = submit(edit tracker, [:add("roof")])
+  _ = submit(edit tracker, [:must(:add("roof"))])
+  _ = submit(edit tracker, [:must(:add("roof"))])
   _ = submit(edit tracker, [:crash([])])
   applied_rejected_or_unknown = each(1, 2, 99)
   expect submit(edit tracker, [], after: [applied_rejected_or_unknown, 3])
@@ -112,35 +126,39 @@ test "after names the quarantined command, whatever else is listed before it" {
 
 test "only a command's latest verdict counts, for after and for reasons" {
   var tracker = Tracker()
-  _ = submit(edit tracker, [:add("roof"), :crash([])])
-  _ = submit(edit tracker, [:add("roof"), :crash([])])
+  _ = submit(edit tracker, [:must(:add("roof")), :crash([])])
+  _ = submit(edit tracker, [:must(:add("roof")), :crash([])])
   _ = submit(edit tracker, [:crash([])])
-  _ = settle(edit tracker, Command { id: 2, steps: [:add("roof"), :add("roof")] })
+  _ = settle(edit tracker, Command { id: 2, steps: [:must(:add("roof")), :must(:add("roof"))] })
   _ = settle(edit tracker, Command { id: 3, steps: [] })
   expect submit(edit tracker, [], after: [2]) == :reject(:not_applied(2))
   expect submit(edit tracker, [], after: [3]) == :apply([])
-  expect submit(edit tracker, [:log("roof", 1)])
+  expect submit(edit tracker, [:must(:log("roof", 1))])
     == :reject(:depends_on(Casualty { id: 1, quarantined: 1 }, :job("roof")))
 }
 
 test "a command never depends on itself or on a later line" {
   var tracker = Tracker()
   for id in [2, 4, 6] {
-    _ = settle(edit tracker, Command { id, steps: [:add("roof"), :crash([])] })
+    _ = settle(edit tracker, Command { id, steps: [:must(:add("roof")), :crash([])] })
   }
 
-  expect settle(edit tracker, Command { id: 1, steps: [:log("roof", 1)] })
+  expect settle(edit tracker, Command { id: 1, steps: [:must(:log("roof", 1))] })
     == :reject(:missing(:job("roof")))
-  expect settle(edit tracker, Command { id: 4, steps: [:log("roof", 1), :add("roof")] })
-    == :reject(:depends_on(Casualty { id: 2, quarantined: 2 }, :job("roof")))
+  expect settle(edit tracker, Command {
+    id: 4,
+    steps: [:must(:log("roof", 1)), :must(:add("roof"))],
+  }) == :reject(:depends_on(Casualty { id: 2, quarantined: 2 }, :job("roof")))
+
   expect settle(edit tracker, Command { id: 5, after: [6], steps: [] }) == :reject(:not_applied(6))
 }
 
 test "a command takes effect whole or not at all, however long it is" {
   length = each(0, 1, 2, 3, 4, 17, 300)
-  var tracker = Tracker(), steps: List<Step> = [:add("roof")]
-  steps.grow_by(length, :log("roof", 1))
-  expect submit(edit tracker, steps + [Step.finish("roof")]) == :reject(:missing(:owner("roof")))
+  var tracker = Tracker(), steps: List<Step> = [:must(:add("roof"))]
+  steps.grow_by(length, :must(:log("roof", 1)))
+  expect submit(edit tracker, steps + [Step.must(:finish("roof"))])
+    == :reject(:missing(:owner("roof")))
   expect submit(edit tracker, steps + [Step.crash([])]) is :quarantine(_)
   expect tracker.jobs.is_empty()
   expect submit(edit tracker, steps) == :apply([Job { name: "roof", hours: length }])

@@ -1,5 +1,5 @@
 // Reads a script, which has a command, a retry or a fault on each line. README.md has the format.
-import ./command { Command, CommandId, Entry, Hours, NodeId, Retry, Step }
+import ./command { Command, CommandId, Entry, Hours, NodeId, Retry, Step, Update }
 
 // Every tick is simulated, so a much longer span would look like a hang.
 pub type Ticks = Int where 1 <= it <= 1_000_000
@@ -108,12 +108,18 @@ fn Parser.command(edit self, source: Str) -> Command {
 
 fn Parser.step(self, words: [Str]) -> Step {
   match words {
+    ["crash"] => :crash([])
+    ["crash", "on", _, ..] => :crash(@nodes(words[2..]))
+    else => :must(@update(words))
+  }
+}
+
+fn Parser.update(self, words: [Str]) -> Update {
+  match words {
     ["add", job] => :add(job)
     ["assign", job, owner] => :assign(job, owner)
     ["log", job, hours] => :log(job, @hours(hours))
     ["finish", job] => :finish(job)
-    ["crash"] => :crash([])
-    ["crash", "on", _, ..] => :crash(@nodes(words[2..]))
     [verb, ..] => fail @error("expected {usage(verb)}")
     [] => fail @error("a step is empty")
   }

@@ -13,12 +13,15 @@ test "reads every kind of line" {
 
   script = parse(text, 3)
   expect script.actions == [
-    :submit(:command(Command { id: 3, steps: [:add("bug#7"), :assign("bug#7", "zoë")] })),
+    :submit(:command(Command {
+      id: 3,
+      steps: [:must(:add("bug#7")), :must(:assign("bug#7", "zoë"))],
+    })),
     :cut(Outage { nodes: [0, 2], ticks: 50 }),
     :submit(:command(Command {
       id: 5,
       after: [3],
-      steps: [:log("bug#7", 2), :crash([1, 2]), :finish("bug#7"), :crash([])],
+      steps: [:must(:log("bug#7", 2)), :crash([1, 2]), :must(:finish("bug#7")), :crash([])],
     })),
     :isolate(Outage { nodes: [1], ticks: 1_000_000 }),
     :wait(1),
@@ -30,7 +33,7 @@ test "reads every kind of line" {
 test "a command comes after every label that it lists" {
   script = parse("a: add a\nb: add b\nc: add c\nafter c a; add d; after b", 1)
   expect script.actions[3]
-    == :submit(:command(Command { id: 4, after: [3, 1, 2], steps: [:add("d")] }))
+    == :submit(:command(Command { id: 4, after: [3, 1, 2], steps: [:must(:add("d"))] }))
 }
 
 fn complaint(text: Str) -> Text {

@@ -179,9 +179,9 @@ fn forget_loss(edit lost: Index<Need>, command: Command) {
 }
 
 fn need_met_by(step: Step) -> Need? {
-  match step {
+  match try step.update() {
     :add(job) => :job(job)
     :assign(job, _) => :owner(job)
-    :log(_, _) | :finish(_) | :crash(_) => none
+    :log(_, _) | :finish(_) => none
   }
 }

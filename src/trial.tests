@@ -1,8 +1,8 @@
 import ./command { Job }
 import ./scratch { Crash }
 
-const harmless = Command { id: 1, steps: [:add("roof"), :log("roof", 2)] }
-const poison = Command { id: 2, steps: [:add("door"), :crash([])] }
+const harmless = Command { id: 1, steps: [:must(:add("roof")), :must(:log("roof", 2))] }
+const poison = Command { id: 2, steps: [:must(:add("door")), :crash([])] }
 
 // Works for this many turns, restarting after each crash. Returns how often it crashed.
 fn Trial.work_for(edit self, turns: Int, command: Command) -> Int {
