@@ -79,7 +79,7 @@ test "a node that ran the command to its end drops the effects if the others qua
   var cluster = Cluster(3, 2)
   cluster.commit(Command { id: 1, steps: [:must(:add("roof")), :crash([1, 2])] }, [0, 1, 2])
   cluster.run([0])
-  expect cluster.nodes[0].trial.verdict() == :apply([Job { name: "roof" }])
+  expect cluster.nodes[0].trial.verdict() == :apply([Job { name: "roof" }], [])
   cluster.run([1, 2])
   cluster.run([0, 1, 2])
   expect cluster.verdicts_on(0) is [:quarantine(_)] and cluster.nodes[0].tracker.jobs.is_empty()
@@ -94,6 +94,15 @@ test "a node that gave up on a command applies it without running it if another 
   cluster.run([1, 2])
   for node in cluster.nodes { expect node.tracker.jobs.values() == [Job { name: "roof" }] }
   expect cluster.nodes[2].trial.failures_at(0) == 2
+}
+
+test "a node that never got as far as a maybe step learns that it was skipped" {
+  var cluster = Cluster(3, 2)
+  cluster.commit(Command { id: 1, steps: [:crash([2]), :maybe(:finish("roof"))] }, [0, 1, 2])
+  cluster.run([0, 1, 2])
+  for node in 0..3 {
+    expect cluster.verdicts_on(node) == [:apply([], [:missing(:job("roof"))])]
+  }
 }
 
 test "power cuts quarantine a harmless command only if they spoil every attempt on a majority" {
@@ -122,7 +131,7 @@ test "the others finish a committed command if the only node that knew of it dis
   cluster.flush([])
   expect not cluster.nodes[1].has_committed(1) and not cluster.nodes[2].has_committed(1)
   cluster.run([1, 2])
-  expect cluster.verdicts_on(1) is [:apply(_)]
+  expect cluster.verdicts_on(1) is [:apply(_, _)]
 }
 
 test "a command that's sent again, to a node that missed it, is committed once" {
@@ -260,7 +269,7 @@ test "any bare majority finishes all that was committed, and takes new commands"
 
   cluster.run(survivors)
   for node in survivors {
-    expect cluster.verdicts_on(node).last_items(2) is [:quarantine(_), :apply([_])]
+    expect cluster.verdicts_on(node).last_items(2) is [:quarantine(_), :apply([_], [])]
     model.expect_follows_entries(cluster.nodes[node].tracker, cluster.log_of(node))
   }
 }

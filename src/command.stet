@@ -16,11 +16,12 @@ pub type Update =
 
 pub type Step =
   | must(Update)                  // If it's refused, so is the whole command.
+  | maybe(Update)                 // The command can do without it.
   | crash(only_on: List<NodeId>)  // A planted bug. An empty list means every node.
 
 pub fn Step.update(self) -> read Update? {
   match self {
-    :must(update) => update
+    :must(update) | :maybe(update) => update
     :crash(_) => none
   }
 }
@@ -65,8 +66,8 @@ pub type Reason =
 
 pub type Verdict =
   // This holds every job that the command changed, so that a replica never has to run the command
-  // against its real records.
-  | apply(changes: List<Job>)
+  // against its real records, and the reason for each step that it skipped, in order.
+  | apply(changes: List<Job>, skipped: List<Reason>)
   | reject(Reason)
   // The witnesses are the nodes that gave up on the command.
   | quarantine(witnesses: List<NodeId>)

@@ -65,7 +65,7 @@ test "waiting commands are rerun in script order, whenever they began to wait" {
 
 test "a command stays fixed, even if power cuts spoil that rerun" {
   entries = [line(1, [:must(:add("a")), :crash([])]), retry(2, 1, true), retry(3, 1, false)]
-  expect settle_all(entries, spoiled: [1]).outcomes[2].verdict is :apply(_)
+  expect settle_all(entries, spoiled: [1]).outcomes[2].verdict is :apply(_, _)
 }
 
 test "a retry of a line that isn't a settled command changes nothing" {

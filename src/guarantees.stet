@@ -185,7 +185,7 @@ pub proof fn poison_is_never_applied(cluster: Cluster, replica: NodeId, position
   require replica < cluster.nodes.size, position < cluster.nodes[replica].tracker.outcomes.size
 
   spec outcome = cluster.nodes[replica].tracker.outcomes[position]
-  claim if outcome.verdict is :apply(_) {
+  claim if outcome.verdict is :apply(_, _) {
     any node in 0..cluster.nodes.size {
       every step in outcome.command.steps { not meaning.kills(step, node) }
     }
@@ -243,7 +243,7 @@ pub proof fn users_of_lost_work_are_rejected(
   require step < user.command.steps.size, meaning.lacks(history, user.command.steps, step, need)
 
   claim match user.verdict {
-    :apply(_) => false
+    :apply(_, _) => false
     :quarantine(_) => true
     :reject(reason) => (reason is :depends_on(cause, some(named))
         and named == need

@@ -17,10 +17,12 @@ pub spec fn is_result_of_run(
   if objection_to_order(history, command) is some(reason) { return verdict == :reject(reason) }
 
   match verdict {
-    :apply(changes) => gets_through(history, command, steps.size, node) and every name: Text {
-      after_changes(last_applied(history, name), changes, name)
-        == job_after(last_applied(history, name), steps, steps.size, name)
-    }
+    :apply(changes, skipped) => gets_through(history, command, steps.size, node)
+      and skipped == skips(history, command, steps.size)
+      and every name: Text {
+        after_changes(last_applied(history, name), changes, name)
+          == job_after(last_applied(history, name), steps, steps.size, name)
+      }
     :reject(reason) => any at in 0..steps.size {
       gets_through(history, command, at, node) and objection_to_step(history, command, at) == reason
     }
@@ -34,10 +36,10 @@ pub spec fn replayed(history: [Outcome], name: Text) -> Job? {
   last = history.last() else return none
   before = replayed(history[..history.size - 1], name)
   steps = last.command.steps
-  if last.verdict is :apply(_) { job_after(before, steps, steps.size, name) } else { before }
+  if last.verdict is :apply(_, _) { job_after(before, steps, steps.size, name) } else { before }
 }
 
-// None of the first `count` steps is refused, or crashes this node.
+// None of the first `count` steps rejects the command, or crashes this node.
 pub spec fn gets_through(history: [Outcome], command: Command, count: Int, node: NodeId) -> Bool {
   count <= command.steps.size and every at in 0..count {
     objection_to_step(history, command, at) is none and not kills(command.steps[at], node)
@@ -53,12 +55,13 @@ pub spec fn job_after(before: Job?, steps: [Step], count: Int, name: Text) -> Jo
   if count <= 0 or count > steps.size { return before }
   job = job_after(before, steps, count - 1, name)
   update = update_in(steps[count - 1]) else return job
-  if job_named_by(update) == name { changed_by(update, job) } else { job }
+  is_skipped = steps[count - 1] is :maybe(_) and fault_in(update, job) is not none
+  if job_named_by(update) == name and not is_skipped { changed_by(update, job) } else { job }
 }
 
 pub spec fn update_in(step: Step) -> Update? {
   match step {
-    :must(update) => update
+    :must(update) | :maybe(update) => update
     :crash(_) => none
   }
 }
@@ -87,8 +90,31 @@ pub spec fn changed_by(update: Update, job: Job?) -> Job? {
   }
 }
 
-// Why this step is refused, once those before it have run.
+// Why this step rejects the command, once those before it have run. A `maybe` step does so only for
+// lack of lost work.
 pub spec fn objection_to_step(history: [Outcome], command: Command, at: Int) -> Reason? {
+  reason = try refusal_of_step(history, command, at)
+  if command.steps.get(at) is some(:maybe(_)) and reason is not :depends_on(_, _) {
+    none
+  } else {
+    reason
+  }
+}
+
+// The reason for each of the first `count` steps that's refused, in order. If the command gets
+// through them, those are the ones that it skips.
+pub spec fn skips(history: [Outcome], command: Command, count: Int) -> [Reason] {
+  if count <= 0 { return [] }
+  before = skips(history, command, count - 1)
+  if refusal_of_step(history, command, count - 1) is some(reason) {
+    before + [reason]
+  } else {
+    before
+  }
+}
+
+// Why this step is refused, once those before it have run. It makes no difference how it's marked.
+pub spec fn refusal_of_step(history: [Outcome], command: Command, at: Int) -> Reason? {
   steps = command.steps
   if at < 0 or at >= steps.size { return none }
   update = try update_in(steps[at])
@@ -98,16 +124,22 @@ pub spec fn objection_to_step(history: [Outcome], command: Command, at: Int) -> 
 }
 
 pub spec fn objection(history: [Outcome], line: CommandId, update: Update, found: Job?) -> Reason? {
+  fault = try fault_in(update, found)
+  if fault is :missing(need) { reason_for_lack(history, need, line) } else { fault }
+}
+
+// Why the update can't be made to this job, without asking what became of anything that's missing.
+pub spec fn fault_in(update: Update, found: Job?) -> Reason? {
   name = job_named_by(update)
   if update is :add(_) {
     return if found is none { none } else { :already_exists(name) }
   }
 
-  job = found else return reason_for_lack(history, :job(name), line)
+  job = found else return :missing(:job(name))
   if job.is_finished { return :already_finished(name) }
   match update {
     :log(_, hours) if job.hours + hours > Int.max_value() => :too_many_hours(name)
-    :finish(_) if job.owner is none => reason_for_lack(history, :owner(name), line)
+    :finish(_) if job.owner is none => :missing(:owner(name))
     else => none
   }
 }
@@ -137,7 +169,7 @@ pub spec fn loss_of(history: [Outcome], id: CommandId) -> Casualty? {
 }
 
 pub spec fn was_applied(history: [Outcome], id: CommandId) -> Bool {
-  outcome_in(history, id) is some(outcome) and outcome.verdict is :apply(_)
+  outcome_in(history, id) is some(outcome) and outcome.verdict is :apply(_, _)
 }
 
 // Why a command can't come after those that it lists: the first that was lost, or else the first

@@ -6,9 +6,10 @@ import ./command {
 }
 import ./tracker { Outcome, Tracker }
 
-// Few names, so that commands often depend on each other.
+// Few names, so that commands often depend on each other. Half of these lists have `maybe` steps.
 pub fn random_commands(edit rng: random.Rng, count: Size, node_count: Size) -> List<Command> {
   var commands = List<Command>()
+  has_maybes = rng.chance(0.5)
   for id in 0..count {
     var command = Command { id, steps: [] }
     if id > 0 and rng.chance(0.2) {
@@ -22,6 +23,10 @@ pub fn random_commands(edit rng: random.Rng, count: Size, node_count: Size) -> L
     }
 
     for _ in 0..rng.between(1, 3) { command.steps.push(random_step(edit rng, id, node_count)) }
+    for edit step in command.steps {
+      if has_maybes and step is :must(update) and rng.chance(0.5) { step = :maybe(update) }
+    }
+
     commands.push(command)
   }
 
@@ -104,13 +109,17 @@ pub fn expect_follows_entries(tracker: Tracker, entries: [Entry]) {
   expect_matches_model(tracker)
 
   // Nothing took effect twice, and every reason that stands is still true.
-  applied = outcomes.filter(outcome => outcome.verdict is :apply(_))
+  applied = outcomes.filter(outcome => outcome.verdict is :apply(_, _))
   expect Set.of(applied.map(outcome => outcome.command.id)).size == applied.size
   standing = latest_above(Int.max_value(), outcomes)
   losses = standing.filter_map(outcome => as_casualty(outcome))
   for outcome in standing {
     if outcome.verdict is :reject(:depends_on(cause, _)) {
       expect losses.has(cause) and losses.has(Casualty { ..cause, id: cause.quarantined })
+    }
+
+    if outcome.verdict is :apply(_, skipped) {
+      expect not skipped.any(reason => reason is :depends_on(_, _))
     }
   }
 }
@@ -121,12 +130,13 @@ pub fn expect_matches_model(tracker: Tracker) {
   var jobs = List<Job>()
   for at, outcome in tracker.outcomes {
     if outcome.verdict is :quarantine(_) { continue }
-    var draft = copy jobs
-    reason = carry_out(edit draft, outcome.command, tracker.outcomes[..at])
+    var draft = copy jobs, skipped = List<Reason>()
+    reason = carry_out(edit draft, edit skipped, outcome.command, tracker.outcomes[..at])
     if reason is some(expected) {
       expect outcome.verdict == :reject(expected)
     } else {
-      expect outcome.verdict is :apply(changes)
+      expect outcome.verdict is :apply(changes, listed)
+        and listed == skipped
         and changes.all(job => draft.has(job))
         and draft.all(job => jobs.has(job) or changes.has(job))
       expect not outcome.command.steps.has(:crash([]))
@@ -137,7 +147,12 @@ pub fn expect_matches_model(tracker: Tracker) {
   expect tracker.jobs.values().sorted_by(job => job.name) == jobs.sorted_by(job => job.name)
 }
 
-fn carry_out(edit jobs: List<Job>, command: Command, earlier: [Outcome]) -> Reason? {
+fn carry_out(
+  edit jobs: List<Job>,
+  edit skipped: List<Reason>,
+  command: Command,
+  earlier: [Outcome],
+) -> Reason? {
   above = latest_above(command.id, earlier)
   for id in command.after {
     other = above.first_where(outcome => outcome.command.id == id) else continue
@@ -146,12 +161,22 @@ fn carry_out(edit jobs: List<Job>, command: Command, earlier: [Outcome]) -> Reas
 
   for id in command.after {
     other = above.first_where(outcome => outcome.command.id == id) else return :not_applied(id)
-    if other.verdict is not :apply(_) { return :not_applied(id) }
+    if other.verdict is not :apply(_, _) { return :not_applied(id) }
   }
 
   for step in command.steps {
-    :must(update) = step else continue
-    if make_update(edit jobs, update, above) is some(reason) { return reason }
+    match step {
+      :must(update) => if make_update(edit jobs, update, above) is some(reason) { return reason }
+      :maybe(update) => {
+        var draft = copy jobs
+        match make_update(edit draft, update, above) {
+          none => jobs = draft
+          some(:depends_on(cause, need)) => return :depends_on(cause, need)
+          some(reason) => skipped.push(reason)
+        }
+      }
+      :crash(_) => {}
+    }
   }
 
   none
@@ -187,8 +212,8 @@ fn latest_above(line: CommandId, outcomes: [Outcome]) -> List<Outcome> {
 fn blame(need: Need, above: [Outcome]) -> Reason {
   for outcome in reverse above {
     would_have_met = outcome.command.steps.any(step => match need {
-      :job(name) => step == :must(:add(name))
-      :owner(name) => step is :must(:assign(job, _)) and job == name
+      :job(name) => step == :must(:add(name)) or step == :maybe(:add(name))
+      :owner(name) => step is :must(:assign(job, _)) | :maybe(:assign(job, _)) and job == name
     })
 
     if would_have_met and as_casualty(outcome) is some(casualty) {

@@ -22,7 +22,7 @@ pub fn summary(run: Run, script: Script, is_brief: Bool = false) -> Text {
     position = tracker.position_of(id) else continue
     heading = "line {id}: {source}"
     match tracker.outcomes[position].verdict {
-      :apply(_) => applied += 1
+      :apply(_, _) => applied += 1
       :reject(reason) => rejected.push("{heading}\n    {explain(reason)}")
       :quarantine(_) if is_brief => quarantined.push(heading)
       :quarantine(witnesses) => {
@@ -75,7 +75,7 @@ fn retries(node: Node, script: Script) -> List<Text> {
 }
 
 table name_verdict(verdict: Verdict) -> Str {
-  :apply(_)      => "applied"
+  :apply(_, _)   => "applied"
   :reject(_)     => "rejected"
   :quarantine(_) => "quarantined"
 }
@@ -101,7 +101,7 @@ pub fn describe(event: Event, run: Run) -> Text {
 
 fn name_outcome(outcome: Outcome) -> Text {
   match outcome.verdict {
-    :apply(_) => "applies line {outcome.command.id}"
+    :apply(_, _) => "applies line {outcome.command.id}"
     :reject(_) => "rejects line {outcome.command.id}"
     :quarantine(_) => "QUARANTINES line {outcome.command.id}"
   }

@@ -9,15 +9,22 @@ pub data Crash {}
 
 // A copy-on-write view of the records. It holds the jobs that the command has changed so far, and
 // reads the others from the tracker.
-pub type Scratch { changed: Map<Text, Job> = Map(), steps_done: Size = 0 }
+pub type Scratch {
+  changed: Map<Text, Job> = Map(),
+  skipped: List<Reason> = [],
+  steps_done: Size = 0,
+}
   claim every name, job in @changed { job.name == name }
 
-pub spec fn Scratch.is_blank(self) -> Bool { @changed.size == 0 and @steps_done == 0 }
+pub spec fn Scratch.is_blank(self) -> Bool {
+  @changed.size == 0 and @skipped.size == 0 and @steps_done == 0
+}
 
 // It holds exactly what the command's steps so far make of the records that the history left.
 pub spec fn Scratch.is_partway(self, command: Command, history: [Outcome], node: NodeId) -> Bool {
   (@steps_done == 0 or meaning.objection_to_order(history, command) is none)
     and meaning.gets_through(history, command, @steps_done, node)
+    and @skipped == meaning.skips(history, command, @steps_done)
     and every name: Text {
       @view(history, name)
         == meaning.job_after(last_applied(history, name), command.steps, @steps_done, name)
@@ -48,9 +55,14 @@ pub fn Scratch.advance(edit self, command: Command, tracker: Tracker, node: Node
 
   if @steps_done == 0 and tracker.refusal_after(command) is some(reason) { return :reject(reason) }
 
-  step = command.steps.get(@steps_done) else return :apply(@changed.values())
+  step = command.steps.get(@steps_done) else return :apply(@changed.values(), @skipped)
   match step {
     :must(update) => @run(update, command.id, tracker) catch reason { return :reject(reason) }
+    :maybe(update) => @run(update, command.id, tracker) catch reason {
+      // A retry can bring lost work back, but never reruns a command that was applied without it.
+      if reason is :depends_on(_, _) { return :reject(reason) }
+      @skipped.push(reason)
+    }
     :crash(only_on) => if only_on.is_empty() or only_on.has(node) { fail Crash {} }
   }
 
@@ -62,7 +74,7 @@ fn Scratch.run(edit self, update: Update, line: CommandId, tracker: Tracker) {
   spec history = tracker.outcomes
   spec named = meaning.job_named_by(update)
   spec found = (old self).view(history, named)
-  claim @steps_done == old @steps_done
+  claim @steps_done == old @steps_done, identical(@skipped, old @skipped)
   claim if fails { identical(@changed, old @changed) }
   claim if meaning.objection(history, line, update, found) is some(expected) {
     fails Reason(reason) and reason == expected

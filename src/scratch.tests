@@ -74,7 +74,7 @@ test "a crash leaves nothing behind, wherever it comes" {
 
 test "a crash can be planted on some nodes only" {
   var tracker = Tracker()
-  expect submit(edit tracker, [:crash([1, 2])]) == :apply([])
+  expect submit(edit tracker, [:crash([1, 2])]) == :apply([], [])
   expect submit(edit tracker, [:crash([2, 0])]) is :quarantine(_)
 }
 
@@ -94,10 +94,11 @@ test "a job that a quarantined command touched can still be worked on" {
   var tracker = Tracker()
   _ = submit(edit tracker, [:must(:add("roof"))])
   _ = submit(edit tracker, [:must(:assign("roof", "ann")), :crash([])])
-  expect submit(edit tracker, [:must(:log("roof", 1))]) is :apply(_)
+  expect submit(edit tracker, [:must(:log("roof", 1))]) is :apply(_, _)
   expect submit(edit tracker, [:must(:finish("roof"))])
     == :reject(:depends_on(Casualty { id: 2, quarantined: 2 }, :owner("roof")))
-  expect submit(edit tracker, [:must(:assign("roof", "bo")), :must(:finish("roof"))]) is :apply(_)
+  expect submit(edit tracker, [:must(:assign("roof", "bo")), :must(:finish("roof"))])
+    is :apply(_, _)
 }
 
 test "after needs the other command to have been applied" {
@@ -105,7 +106,7 @@ test "after needs the other command to have been applied" {
   _ = submit(edit tracker, [:must(:add("roof"))])
   _ = submit(edit tracker, [:must(:add("roof"))])
   _ = submit(edit tracker, [:crash([])])
-  expect submit(edit tracker, [], after: [1]) == :apply([])
+  expect submit(edit tracker, [], after: [1]) == :apply([], [])
   expect submit(edit tracker, [], after: [1, 2]) == :reject(:not_applied(2))
   expect submit(edit tracker, [], after: [99]) == :reject(:not_applied(99))
 
@@ -132,7 +133,7 @@ test "only a command's latest verdict counts, for after and for reasons" {
   _ = settle(edit tracker, Command { id: 2, steps: [:must(:add("roof")), :must(:add("roof"))] })
   _ = settle(edit tracker, Command { id: 3, steps: [] })
   expect submit(edit tracker, [], after: [2]) == :reject(:not_applied(2))
-  expect submit(edit tracker, [], after: [3]) == :apply([])
+  expect submit(edit tracker, [], after: [3]) == :apply([], [])
   expect submit(edit tracker, [:must(:log("roof", 1))])
     == :reject(:depends_on(Casualty { id: 1, quarantined: 1 }, :job("roof")))
 }
@@ -161,7 +162,42 @@ test "a command takes effect whole or not at all, however long it is" {
     == :reject(:missing(:owner("roof")))
   expect submit(edit tracker, steps + [Step.crash([])]) is :quarantine(_)
   expect tracker.jobs.is_empty()
-  expect submit(edit tracker, steps) == :apply([Job { name: "roof", hours: length }])
+  expect submit(edit tracker, steps) == :apply([Job { name: "roof", hours: length }], [])
+}
+
+test "a maybe step that's refused is skipped, and changes nothing" {
+  var tracker = Tracker()
+  _ = submit(edit tracker, [:must(:add("roof")), :must(:add("door"))])
+  _ = submit(edit tracker, [:must(:assign("door", "bo")), :must(:finish("door"))])
+  cases: List<(Update, Reason)> = [
+    (:add("roof"), :already_exists("roof")),
+    (:add("door"), :already_exists("door")),
+    (:assign("gate", "ann"), :missing(:job("gate"))),
+    (:finish("roof"), :missing(:owner("roof"))),
+    (:log("door", 1), :already_finished("door")),
+    (:log("roof", Int.max_value()), :too_many_hours("roof")),
+  ]
+
+  for at, (update, reason) in cases {
+    steps: List<Step> = [:must(:log("roof", 1)), :maybe(update), :maybe(:log("roof", 2))]
+    expect submit(edit tracker, steps)
+      == :apply([Job { name: "roof", hours: 3 * (at + 1) }], [reason])
+  }
+
+  expect submit(edit tracker, cases.map(case => Step.maybe(case.0)))
+    == :apply([], cases.map(case => case.1))
+}
+
+test "a maybe step that lacks a lost command's work rejects its command, like any other" {
+  var tracker = Tracker()
+  _ = submit(edit tracker, [:must(:add("roof"))])
+  _ = submit(edit tracker, [:maybe(:add("door")), :maybe(:assign("roof", "ann")), :crash([])])
+  lost = Casualty { id: 2, quarantined: 2 }
+  expect submit(edit tracker, [:must(:log("roof", 5)), :maybe(:log("door", 3))])
+    == :reject(:depends_on(lost, :job("door")))
+  expect submit(edit tracker, [:maybe(:log("gate", 1)), :maybe(:finish("roof"))])
+    == :reject(:depends_on(lost, :owner("roof")))
+  expect tracker.jobs.values() == [Job { name: "roof" }]
 }
 
 test "one node's verdicts on random commands match the plain model" (seed: Int) {

@@ -45,7 +45,7 @@ pub spec fn last_applied(outcomes: [Outcome], name: Text) -> Job? {
 
   last = outcomes.last() else return none
   before = last_applied(outcomes[..outcomes.size - 1], name)
-  if last.verdict is :apply(changes) { after_changes(before, changes, name) } else { before }
+  if last.verdict is :apply(changes, _) { after_changes(before, changes, name) } else { before }
 }
 
 pub spec fn after_changes(before: Job?, changes: [Job], name: Text) -> Job? {
@@ -65,9 +65,9 @@ pub fn Tracker.settle(edit self, take outcome: Outcome) {
   claim @outcomes == old @outcomes + [old outcome]
 
   // A quarantined or rejected command leaves no partial changes behind.
-  claim if (old outcome).verdict is not :apply(_) { identical(@jobs, old @jobs) }
+  claim if (old outcome).verdict is not :apply(_, _) { identical(@jobs, old @jobs) }
 
-  if outcome.verdict is :apply(changes) {
+  if outcome.verdict is :apply(changes, _) {
     for at, job in changes {
       invariant every name: Text {
         @jobs.get(name) == after_changes(last_applied(@outcomes, name), changes[..at], name)
@@ -121,7 +121,7 @@ pub fn Tracker.refusal_after(self, command: Command) -> Reason? {
   }
 
   for id in command.after {
-    if id >= command.id or @outcome_of(id)?.verdict is not some(:apply(_)) {
+    if id >= command.id or @outcome_of(id)?.verdict is not some(:apply(_, _)) {
       return :not_applied(id)
     }
   }
@@ -141,7 +141,7 @@ fn Outcome.casualty(self) -> Casualty? {
   match @verdict {
     :quarantine(_) => Casualty { id: @command.id, quarantined: @command.id }
     :reject(:depends_on(cause, _)) => Casualty { id: @command.id, quarantined: cause.quarantined }
-    :reject(_) | :apply(_) => none
+    :reject(_) | :apply(_, _) => none
   }
 }
 

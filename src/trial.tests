@@ -35,7 +35,7 @@ test "a power cut counts only during an attempt, and the next attempt starts afr
   _ = trial.work_for(4, harmless)
   trial.restart()
   expect trial.failures_at(0) == 1 and trial.testimony() is none
-  expect trial.verdict() == :apply([Job { name: "roof", hours: 2 }])
+  expect trial.verdict() == :apply([Job { name: "roof", hours: 2 }], [])
 }
 
 test "failures at different commands don't add up" {
@@ -67,5 +67,14 @@ test "an attempt that a verdict overtakes isn't a failure, and leaks nothing int
   _ = trial.work_for(4, harmless)
   trial.restart()
   expect trial.failures_at(0) == 0 and trial.failures_at(1) == 0
-  expect trial.verdict() == :apply([Job { name: "roof", hours: 2 }])
+  expect trial.verdict() == :apply([Job { name: "roof", hours: 2 }], [])
+}
+
+test "an attempt that's cut short leaves no skips for the next" {
+  command = Command { id: 1, steps: [:maybe(:finish("roof")), :must(:add("door"))] }
+  var trial = Trial(0, 3, 2)
+  _ = trial.work_for(2, command)
+  if each(true, false) { trial.restart() } else { trial.move_on() }
+  _ = trial.work_for(4, command)
+  expect trial.verdict() == :apply([Job { name: "door" }], [:missing(:job("roof"))])
 }
