@@ -110,6 +110,7 @@ fn Parser.step(self, words: [Str]) -> Step {
   match words {
     ["crash"] => :crash([])
     ["crash", "on", _, ..] => :crash(@nodes(words[2..]))
+    ["maybe", "add" | "assign" | "log" | "finish", ..] => :maybe(@update(words[1..]))
     else => :must(@update(words))
   }
 }
@@ -130,6 +131,7 @@ table usage(verb: Str) -> Str {
   "assign" => "assign JOB PERSON"
   "log"    => "log JOB HOURS"
   "finish" => "finish JOB"
+  "maybe"  => "add, assign, log or finish after maybe"
   "crash"  => "crash, or crash on NODE..."
   "after"  => "after LABEL..."
   "retry"  => "retry LABEL or retry LABEL fixed, alone on its line"

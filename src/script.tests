@@ -126,3 +126,49 @@ test "a retry can't name a label that's unknown or comes later" {
   expect complaint("retry x\nx: add a") == "1: no earlier command is labeled x"
   expect complaint("x: add a\nretry x;crash") == "2: no earlier command is labeled x;crash"
 }
+
+test "maybe marks one step, and is still allowed as a job, a person or a label" {
+  text = """
+    maybe: maybe add maybe; assign maybe maybe;maybe  assign maybe maybe
+    after maybe; maybe log maybe 1; maybe finish maybe; finish maybe
+    retry maybe
+    """
+
+  assign = Update.assign("maybe", "maybe")
+  expect parse(text, 1).actions == [
+    :submit(:command(Command {
+      id: 1,
+      steps: [:maybe(:add("maybe")), :must(assign), :maybe(assign)],
+    })),
+    :submit(:command(Command {
+      id: 2,
+      after: [1],
+      steps: [:maybe(:log("maybe", 1)), :maybe(:finish("maybe")), :must(:finish("maybe"))],
+    })),
+    :submit(:retry(Retry { id: 3, target: 1 })),
+  ]
+}
+
+test "maybe can't stand alone, or before anything but an update" {
+  start = each("", "y: ", "add b; ")
+  rest = each(
+    "",
+    "; add c",
+    " crash",
+    " crash on 1",
+    " after x",
+    " maybe add c",
+    " retry x",
+    " wait 1",
+    " cut 1 for 5",
+    " z: add c",
+    " fly",
+  )
+  expect complaint("x: add a\n{start}maybe{rest}")
+    == "2: expected add, assign, log or finish after maybe"
+}
+
+test "a mistake in how a maybe step is written is still bad input" {
+  step = each("add", "assign a", "log a 0", "log a many", "finish a b")
+  expect complaint("maybe {step}") == complaint(step) and complaint(step) != "accepted"
+}
