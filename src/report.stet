@@ -9,20 +9,26 @@ import ./tracker { Outcome, Tracker }
 // Why a node's attempts at a command failed.
 data Deaths { crashes: Int = 0, power_cuts: Int = 0 }
 
-// The quarantine list, the rejections, the retries and the final records. If the run was called
-// off, they come from the replica that got furthest. A brief one doesn't count the faults.
+// The quarantine list, the rejections, the skipped steps, the retries and the final records. If the
+// run was called off, they come from the replica that got furthest. A brief one doesn't count the
+// faults.
 pub fn summary(run: Run, script: Script, is_brief: Bool = false) -> Text {
   furthest = run.cluster.nodes.max_by(node => (node.tracker.outcomes.size, node.docket.finished()))
     else panic("no nodes")
   tracker = furthest.tracker
   deaths = count_deaths(run.events)
-  var quarantined = List<Text>(), rejected = List<Text>()
+  var quarantined = List<Text>(), rejected = List<Text>(), skipped = List<Text>()
   var applied = 0
   for id, source in script.sources {
     position = tracker.position_of(id) else continue
     heading = "line {id}: {source}"
     match tracker.outcomes[position].verdict {
-      :apply(_, _) => applied += 1
+      :apply(_, reasons) => {
+        applied += 1
+        if not reasons.is_empty() {
+          skipped.push(heading + reasons.map(reason => "\n    {explain(reason)}").join(""))
+        }
+      }
       :reject(reason) => rejected.push("{heading}\n    {explain(reason)}")
       :quarantine(_) if is_brief => quarantined.push(heading)
       :quarantine(witnesses) => {
@@ -46,6 +52,7 @@ pub fn summary(run: Run, script: Script, is_brief: Bool = false) -> Text {
   if not is_brief { text += fault_counts(run) }
   text += section("Quarantined", quarantined)
   text += section("Rejected", rejected)
+  if not skipped.is_empty() { text += section("Skipped", skipped) }
   if retry_count > 0 { text += section("Retries", retries(furthest, script)) }
   if not unsettled.is_empty() {
     text += section("No verdict", unsettled.map((id, source) => "line {id}: {source}"))
