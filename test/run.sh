@@ -61,6 +61,21 @@ grep -qE '^  b +ann +50000  open$' out
 [ "$retrying" -le $((3 * sending + 5)) ] ||
   { echo "sending took $sending s, and retrying $retrying s"; exit 1; }
 
+# Every skipped step is listed, in 100,000 commands and in one command that has as many.
+awk 'BEGIN {
+  print "add a"
+  for (i = 1; i <= 100000; i++) print "maybe log a 1; maybe log typo 1"
+  printf "log a 1"
+  for (i = 1; i <= 100000; i++) printf "; maybe log a 1; maybe add a"
+  print ""
+}' > skipping
+"$PROGRAM" skipping --power-cuts 0 > out
+expect_line '100,002 commands: 100,002 applied, 0 quarantined, 0 rejected.'
+expect_line 'Records (held by 3 of 3 replicas)'
+grep -qE '^  a +- +200001  open$' out
+[ "$(grep -cxF "    there's no job typo" out)" = 100000 ]
+[ "$(grep -cxF "    there's already a job a" out)" = 100000 ]
+
 # A report that can't be written isn't a success.
 if [ -w /dev/full ]; then
   code=0
