@@ -168,8 +168,8 @@ pub spec fn is_earned(outcome: Outcome, history: [Outcome], node_count: Size) ->
   }
 }
 
-// No command leaves partial changes behind. The records are what all the steps of the applied
-// commands make, in order, with nothing from any other command.
+// No command leaves partial changes behind. The records are what the applied commands make, in
+// order, with all the steps that they didn't skip, and with nothing from any other command.
 pub proof fn records_hold_whole_commands(cluster: Cluster, replica: NodeId, job: Text) {
   require replica < cluster.nodes.size
 
@@ -178,6 +178,78 @@ pub proof fn records_hold_whole_commands(cluster: Cluster, replica: NodeId, job:
 
   history_is_earned(cluster, replica)
   replay_matches(tracker.outcomes, tracker.outcomes.size, cluster.nodes.size, job)
+}
+
+// No step of an applied command goes missing in silence. Either it took effect, or it's a `maybe`
+// step that was refused, changed nothing and has its reason listed.
+pub proof fn a_step_takes_effect_or_is_listed(
+  cluster: Cluster,
+  replica: NodeId,
+  position: Size,
+  at: Size,
+  job: Text,
+) {
+  require replica < cluster.nodes.size, position < cluster.nodes[replica].tracker.outcomes.size
+
+  spec outcome = cluster.nodes[replica].tracker.outcomes[position]
+  spec history = cluster.nodes[replica].tracker.outcomes[..position]
+  spec steps = outcome.command.steps
+
+  require at < steps.size
+
+  spec found = meaning.job_after(last_applied(history, job), steps, at, job)
+  spec left = meaning.job_after(last_applied(history, job), steps, at + 1, job)
+  claim if outcome.verdict is :apply(_, skipped) and meaning.update_in(steps[at]) is some(update) {
+    if meaning.refusal_of_step(history, outcome.command, at) is some(reason) {
+      steps[at] is :maybe(_) and left == found and skipped.has(reason)
+    } else {
+      left
+        == if meaning.job_named_by(update) == job {
+          meaning.changed_by(update, found)
+        } else {
+          found
+        }
+    }
+  }
+
+  verdicts_come_from_whole_runs(cluster, replica, position)
+}
+
+// The list has one reason for each refused step, in order. None of them is for lack of lost work,
+// which a retry might yet bring back, and a command with no `maybe` step lists nothing.
+pub proof fn skips_are_listed_exactly(cluster: Cluster, replica: NodeId, position: Size) {
+  require replica < cluster.nodes.size, position < cluster.nodes[replica].tracker.outcomes.size
+
+  spec outcome = cluster.nodes[replica].tracker.outcomes[position]
+  spec history = cluster.nodes[replica].tracker.outcomes[..position]
+  spec steps = outcome.command.steps
+  claim if outcome.verdict is :apply(_, skipped) {
+    skipped == meaning.skips(history, outcome.command, steps.size) and every reason in skipped {
+      reason is not :depends_on(_, _) and any at in 0..steps.size {
+        steps[at] is :maybe(_) and meaning.refusal_of_step(history, outcome.command, at) == reason
+      }
+    }
+  }
+
+  verdicts_come_from_whole_runs(cluster, replica, position)
+}
+
+// A mistyped name or a finished job in a `maybe` step never costs the whole command. A rejection
+// comes from `after`, from a step that isn't marked, or from a dependency on a lost command.
+pub proof fn maybe_rejects_only_for_lost_work(cluster: Cluster, replica: NodeId, position: Size) {
+  require replica < cluster.nodes.size, position < cluster.nodes[replica].tracker.outcomes.size
+
+  spec outcome = cluster.nodes[replica].tracker.outcomes[position]
+  spec history = cluster.nodes[replica].tracker.outcomes[..position]
+  claim if outcome.verdict is :reject(reason) {
+    reason is :depends_on(_, _)
+      or meaning.objection_to_order(history, outcome.command) == reason
+      or any at, step in outcome.command.steps {
+        step is :must(_) and meaning.refusal_of_step(history, outcome.command, at) == reason
+      }
+  }
+
+  verdicts_come_from_whole_runs(cluster, replica, position)
 }
 
 // A run of a command that still crashes every node is never applied.
@@ -221,7 +293,7 @@ pub proof fn followers_are_rejected(
 
 // A command with a step that lacks what a lost one above it would have supplied is never applied.
 // It's rejected for that, unless it's quarantined itself or has been refused before it gets that
-// far.
+// far. That goes for a `maybe` step too.
 pub proof fn users_of_lost_work_are_rejected(
   cluster: Cluster,
   replica: NodeId,

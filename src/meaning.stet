@@ -104,6 +104,14 @@ pub spec fn objection_to_step(history: [Outcome], command: Command, at: Int) -> 
 // The reason for each of the first `count` steps that's refused, in order. If the command gets
 // through them, those are the ones that it skips.
 pub spec fn skips(history: [Outcome], command: Command, count: Int) -> [Reason] {
+  claim every at in 0..count {
+    if refusal_of_step(history, command, at) is some(reason) { result.has(reason) }
+  }
+
+  claim every reason in result {
+    any at in 0..count { refusal_of_step(history, command, at) == reason }
+  }
+
   if count <= 0 { return [] }
   before = skips(history, command, count - 1)
   if refusal_of_step(history, command, count - 1) is some(reason) {
