@@ -48,6 +48,7 @@ is an optional `LABEL:` and then steps, separated by `;`, which take effect toge
 | `assign JOB PERSON` | Gives it an owner. |
 | `log JOB HOURS` | Adds to its hours. |
 | `finish JOB` | Closes it for good. It needs an owner. |
+| `maybe STEP` | Skips that `add`, `assign`, `log` or `finish` if it's refused. |
 | `after LABEL...` | Rejects this command unless those earlier ones were applied. |
 | `crash`, `crash on NODE...` | Kills any node that gets this far, or only the ones listed. |
 
@@ -59,6 +60,20 @@ is an optional `LABEL:` and then steps, separated by `;`, which take effect toge
 
 Each command is sent once the one before it is committed, without waiting for its verdict. A step
 takes a tick, a packet about two, and a restart 10 to 40.
+
+### Steps that a command can do without
+If a `maybe` step is refused, as for a mistyped name or a finished job, it's skipped, and the
+command goes on. The command counts as applied even if it skips every step, so `after` accepts it. A
+rerun decides afresh what to skip. If any applied command skipped a step, a section after Rejected
+gives the reason for each, in order:
+
+    Skipped
+      line 4: log shop 5; maybe log site 3
+        site is already finished
+
+**A `maybe` step that lacks a quarantined command's work isn't skipped.** Its command depends on
+that one, so it's rejected and waits for a retry, like any other. An applied command is never rerun,
+so a skip would lose the step for good.
 
 ### Retries
 `retry LABEL` runs an earlier command again, if its latest verdict is quarantine. If its bug has
@@ -74,8 +89,8 @@ names it as the quarantined line. Each rerun gets a verdict of its own, with fai
 from zero, so it may be quarantined itself, or be left waiting for another command.
 
 The report gives each command once, by its latest verdict, and its "gave up" lines count only that
-run's failures. A section after Rejected lists the reruns. Add `retry import fixed` twice to the end
-of examples/office.txt, where website is finished by then, and it says:
+run's failures. A section before the records lists the reruns. Add `retry import fixed` twice to the
+end of examples/office.txt, where website is finished by then, and it says:
 
     Retries
       line 17: retry import fixed
@@ -99,7 +114,8 @@ verdict". `--trace` names a rerun by the command's own line.
 3. A node that gets to the end proposes to apply the changes or to reject the command. One that
    hears that a majority has given up proposes to quarantine it.
 4. A second Paxos log picks one verdict for each run. Only that changes the records. A verdict to
-   apply carries the changes, so nothing is ever run against the real records.
+   apply carries the changes and the reasons for any skips, so nothing is ever run against the real
+   records.
 5. Each node works out from the two logs which command to run next. So a retry's reruns need no
    messages but those for their verdicts.
 
@@ -123,16 +139,21 @@ command is lost if its latest verdict is a quarantine, or a rejection that names
   timeline has a crash or a power cut during that run for each one. Power cuts alone are enough, so
   a harmless command can be quarantined.
 - **No command leaves partial changes behind.** A verdict to apply carries the effects of the whole
-  command, run on the records before it. So the records are what all the steps of the applied runs
-  make, with nothing from a quarantined or rejected one. A rerun is of the command as it was
-  committed, and lacks its `crash` steps only if a retry has said that it's fixed.
+  command, run on the records before it. So the records are what the applied runs make, with all the
+  steps that they didn't skip, and with nothing from a quarantined or rejected one. A rerun is of
+  the command as it was committed, and lacks its `crash` steps only if a retry has said that it's
+  fixed.
+- **A skipped step changes nothing, and every replica skips the same ones.** A step is skipped only
+  if it's marked `maybe` and was refused. The verdict has one reason for each, in order, and no
+  others. Printing them is only tested.
+- **A refused `maybe` step rejects its command only if it lacks a lost command's work.**
 - **No command is applied while it depends on a lost one.** It depends on a line above it that it
-  names with `after`, or that would have supplied a job or an owner that it finds missing. Unless
-  it's quarantined itself, it's rejected. The reason names a quarantined command that it depends on,
-  directly or through others, unless something else has refused it before the step that needs the
-  lost work.
-- **A rejection gives the true reason:** the first that a run of the command meets. A command that
-  it calls quarantined really was at the time, and is above it in the script.
+  names with `after`, or that would have supplied a job or an owner that it finds missing, even in
+  a `maybe` step. Unless it's quarantined itself, it's rejected. The reason names a quarantined
+  command that it depends on, directly or through others, unless something else has rejected it
+  before the step that needs the lost work.
+- **A rejection gives the true reason:** the first that a run of the command meets and doesn't skip.
+  A command that it calls quarantined really was at the time, and is above it in the script.
 - **A retry that ends a quarantine reruns every command that was waiting for it, and no other,** in
   script order. Once it's finished, no command's latest reason blames a line that's out of
   quarantine. A retry of a command that isn't in quarantine runs nothing.
@@ -162,7 +183,8 @@ unreplicated tracker. That and the example tests cover the rest:
 - A retry with 100,000 waiting commands takes about as long as sending them.
 - The commands that are committed are the ones that were sent, and a script's are in its order.
 - The simulation makes the faults that the script and the options ask for.
-- Scripts are read, and reports are written, correctly.
+- Scripts are read, and reports are written, correctly. One with no `maybe` step gives the output
+  that it always did.
 
 ## What's checked as it runs
 The report's "held by 3 of 3 replicas" is checked on every run, by comparing them.
