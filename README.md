@@ -125,43 +125,41 @@ the main results, and src/meaning.stet says what a command and a retry mean in t
 
 ## What's proved
 These hold for any number of nodes, commands of any length, and any order of requests, crashes,
-restarts, and lost, repeated or late packets. A run is a command's first turn, or a rerun of it. A
-command is lost if its latest verdict is a quarantine, or a rejection that names one.
+restarts, and lost, repeated or late packets. A *run* is a command's first turn, or a rerun of it. A
+command is *lost* if it's in quarantine, or is rejected and waiting for one that is.
 
 - **No run is applied on one replica and quarantined on another.** Every replica makes the same runs
-  in the same order, with the same verdicts, as far as it has got. Replicas that have settled as
-  many runs have the same records.
+  in the same order, with the same verdicts, as far as it has got. Replicas that have got equally
+  far have the same records.
 - **A command takes effect at most once.** It's run again only if it was lost, only by a retry, and
   at most once by each.
-- **Quarantine requires repeated failed attempts at that same command on a majority.** Each of a
-  majority of the nodes has counted its limit of failures in that very run, which is 2 or more. A
-  node counts a failure only when it restarts and finds an attempt unfinished. In a simulation, the
-  timeline has a crash or a power cut during that run for each one. Power cuts alone are enough, so
-  a harmless command can be quarantined.
-- **No command leaves partial changes behind.** A verdict to apply carries the effects of the whole
-  command, run on the records before it. So the records are what the applied runs make, with all the
-  steps that they didn't skip, and with nothing from a quarantined or rejected one. A rerun is of
-  the command as it was committed, and lacks its `crash` steps only if a retry has said that it's
-  fixed.
+- **Quarantine requires repeated failed attempts at that same command on a majority.** Each of those
+  nodes has failed `--attempts` times in that very run, which is at least twice. Each failure is a
+  crash or a power cut during an attempt. Power cuts alone are enough, so a harmless command can be
+  quarantined.
+- **No command leaves partial changes behind.** The records hold every step that an applied run
+  didn't skip, and nothing from a quarantined or rejected run. A rerun has the command's original
+  steps, and leaves out its `crash` steps only once a retry has said `fixed`.
 - **A skipped step changes nothing, and every replica skips the same ones.** A step is skipped only
   if it's marked `maybe` and was refused. The verdict has one reason for each, in order, and no
-  others. Printing them is only tested.
+  others.
 - **A refused `maybe` step rejects its command only if it lacks a lost command's work.**
-- **No command is applied while it depends on a lost one.** It depends on a line above it that it
-  names with `after`, or that would have supplied a job or an owner that it finds missing, even in
-  a `maybe` step. Unless it's quarantined itself, it's rejected. The reason names a quarantined
-  command that it depends on, directly or through others, unless something else has rejected it
-  before the step that needs the lost work.
-- **A rejection gives the true reason:** the first that a run of the command meets and doesn't skip.
-  A command that it calls quarantined really was at the time, and is above it in the script.
+- **No command is applied while it depends on a lost one.** It depends on a line above it if it
+  names that line with `after`, or if any step, even a `maybe`, lacks a job or an owner that the
+  line would have supplied. Naming the same job isn't enough, so a job can be finished while hours
+  for it are in quarantine.
+- **A rejection gives the true reason:** the first that the run met and didn't skip. If that's a
+  dependency, it names the quarantined line behind it. The reason was true at the time of the run,
+  so a job that it calls missing may have been added since.
 - **A retry that ends a quarantine reruns every command that was waiting for it, and no other,** in
   script order. Once it's finished, no command's latest reason blames a line that's out of
   quarantine. A retry of a command that isn't in quarantine runs nothing.
-- **A committed command is never taken back or skipped.** A replica that has got past its position
-  has settled it.
-- **A command crashes only the nodes that its crash was planted for,** and one that would crash them
-  all is never applied until it's fixed. A node that has reached its limit of failures makes no more
-  attempts in that run.
+- **A committed command is never taken back or passed over.** Each replica has its verdict before it
+  goes on to the next.
+- **A command crashes only the nodes that its crash was planted for,** and a node that has given up
+  on a run doesn't attempt it again.
+- **A command that would crash every node is never applied until it's fixed.** One that spares even
+  a single node may be applied on them all.
 
 ### Where the proofs stop
 - What a node writes to disk in one step is taken to be saved whole, before it sends anything. A
