@@ -279,3 +279,10 @@ test "any majority gets through lost packets, however large the cluster is" (see
   expect ran.is_complete
   expect nodes[..present].all(node => ran.first_tick(node, :settled(1)) < away.ticks)
 }
+
+test "a node that comes back doesn't crash on a command that was quarantined meanwhile" {
+  settings = Settings { ..calm, loss: 2, power_cuts: 5, seed: 7 }
+  ran = run_script("cut 3 for 2000\nadd a; crash", settings)
+  expect ran.is_complete and ran.first_tick(0, :settled(0)) < 2000
+  expect ran.deaths(2, Case { id: 2, position: 0 }) == 0
+}

@@ -37,6 +37,18 @@ printf 'cut %s for 20000\ncrash\nadd a\n' "$(seq -s ' ' 51 99)" > lossy
 awk '/node 1 applies line 3/ && $1 < 20000 { ok = 1 } END { exit !ok }' out ||
   { echo "expected the majority to apply line 3 by itself"; exit 1; }
 
+# A node that missed 1,000 quarantines never crashes, and catches up at a few ticks for each.
+awk 'BEGIN {
+  print "cut 3 for 300000"
+  for (i = 1; i <= 1000; i++) print "add a" i "; crash"
+}' > missed
+"$PROGRAM" missed --trace > out
+expect_line '1,000 commands: 0 applied, 1,000 quarantined, 0 rejected.'
+crashes=$(grep -c 'node 3 CRASHES' out || true)
+[ "$crashes" = 0 ] || { echo "node 3 came back and crashed $crashes times"; exit 1; }
+awk '/node 3 QUARANTINES line 1001/ && $1 < 306000 { ok = 1 } END { exit !ok }' out ||
+  { echo "expected node 3 to catch up within 6,000 ticks"; exit 1; }
+
 # A retry with 100,000 waiting commands takes about as long as sending them. Half of them would
 # supply an owner for a, and look for one among the others, so a search of a list would show.
 awk 'BEGIN {
