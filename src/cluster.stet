@@ -26,9 +26,7 @@ pub type Cluster { pub readonly nodes: List<Node>, pub readonly packets: List<Pa
   }
 
   // No node ever takes back what it has committed or decided.
-  claim every method {
-    @nodes.size == old @nodes.size and every id, node in @nodes { node.continues((old @nodes)[id]) }
-  }
+  claim every method { @continues(old self) }
 
   // A failure is counted only by a node that restarts, and only `work` starts an attempt.
   claim every method except [restart] {
@@ -37,6 +35,12 @@ pub type Cluster { pub readonly nodes: List<Node>, pub readonly packets: List<Pa
   claim every method except [work] {
     every id, node in @nodes { node.trial.has_started_nothing_since((old @nodes)[id].trial) }
   }
+
+// The same cluster at a later time.
+pub spec fn Cluster.continues(self, earlier: Cluster) -> Bool {
+  @nodes.size == earlier.nodes.size
+    and every id, node in @nodes { node.continues(earlier.nodes[id]) }
+}
 
 pub spec fn is_genuine(nodes: [Node], payload: Payload) -> Bool {
   match payload {

@@ -139,6 +139,26 @@ pub proof fn witnesses_really_died(ran: Run, replica: NodeId, position: Size, wi
   failures_are_at_the_same_command(ran.cluster, replica, witness, position)
 }
 
+// Once all the others have settled a run that a node hasn't got to, it never attempts that run. It
+// makes no difference why it's behind, or which packets are still on their way.
+pub proof fn a_missed_run_is_never_attempted(
+  earlier: Cluster,
+  later: Cluster,
+  node: NodeId,
+  position: Size,
+) {
+  require later.continues(earlier), earlier.nodes.size >= 2, node < earlier.nodes.size
+  require earlier.nodes[node].docket.tried.size <= position
+  require every id, other in earlier.nodes { id == node or position < other.tracker.outcomes.size }
+  claim not later.nodes[node].trial.is_attempting(position)
+}
+
+// Each event leaves a cluster that continues the one before, so any number of them do.
+pub proof fn events_add_up(first: Cluster, second: Cluster, third: Cluster) {
+  require second.continues(first), third.continues(second)
+  claim third.continues(first)
+}
+
 // A verdict to apply carries the effects of the whole command, run on the records before it, and a
 // verdict to reject gives the reason that such a run meets first. Some node made that run.
 pub proof fn verdicts_come_from_whole_runs(cluster: Cluster, replica: NodeId, position: Size) {

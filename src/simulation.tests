@@ -286,3 +286,57 @@ test "a node that comes back doesn't crash on a command that was quarantined mea
   expect ran.is_complete and ran.first_tick(0, :settled(0)) < 2000
   expect ran.deaths(2, Case { id: 2, position: 0 }) == 0
 }
+
+// The position of each run that the node was seen to attempt after this tick.
+fn Run.attempts_after(self, node: NodeId, tick: Int) -> Set<Int> {
+  var attempted = Set<Int>(), position = 0
+  for event in @events {
+    if event.node != node { continue }
+    if event.what is :settled(_) { position += 1 }
+    if event.tick > tick
+        and event.what is :finished_attempt(_) | :crashed(_) | :lost_power(some(_)) {
+      attempted.add(position)
+    }
+  }
+
+  attempted
+}
+
+fn Run.settled_by(self, node: NodeId, tick: Int) -> Int {
+  @events.count(event => event.node == node and event.tick <= tick and event.what is :settled(_))
+}
+
+test "nodes that come back take the verdicts that they missed, under any faults" (seed: Int) {
+  set_time_limit(120s)
+  var rng = random.new(seed)
+  node_count = rng.between(3, 7)
+  settings = Settings { ..calm, node_count, loss: rng.below(50), power_cuts: rng.below(40), seed }
+  var nodes = List.filled_by(node_count, node => NodeId(node))
+  rng.shuffle(edit nodes)
+  away = Outage {
+    nodes: nodes[..rng.between(1, (node_count - 1) / 2)],
+    ticks: rng.between(1, 4000),
+  }
+
+  var actions = model.random_entries(edit rng, 20, node_count).map(entry => Action.submit(entry))
+  leaves_at = rng.below(5)
+  actions.insert(leaves_at, if rng.chance(0.5) { :cut(away) } else { :isolate(away) })
+
+  ran = run(actions, settings)
+  expect ran.is_complete
+  for event in ran.events {
+    if event.what is not :restarted | :rejoined or not away.nodes.has(event.node) { continue }
+    (node, tick) = (event.node, event.tick)
+    settled = nodes.filter(other => other != node).map(other => ran.settled_by(other, tick))
+    attempted = ran.attempts_after(node, tick)
+
+    // It may have been on its next run already, unless it left before there were any.
+    was_on = if leaves_at == 0 and tick <= away.ticks + 1 { -1 } else { ran.settled_by(node, tick) }
+    expect attempted.all(position => position == was_on or settled.any(count => count <= position))
+
+    // Others that came back with it may lack those verdicts too, but that costs it only one more.
+    expect attempted.count(
+      position => position != was_on and settled.any(count => position < count)
+    ) <= 1
+  }
+}

@@ -83,6 +83,10 @@ pub spec fn Trial.is_about(self, command: Command, history: [Outcome]) -> Bool {
     and if @finding is some(verdict) { meaning.is_result_of_run(verdict, command, history, @me) }
 }
 
+pub spec fn Trial.is_attempting(self, position: Size) -> Bool {
+  @is_running and @position == position
+}
+
 pub spec fn Trial.is_idle(self) -> Bool { not @is_running and @finding is none }
 
 pub spec fn Trial.has_nothing_in_memory(self) -> Bool {
