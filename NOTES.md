@@ -17,13 +17,16 @@
    never depends on a later line.
 5. No committed command is lost, and all replicas end with the same records. However often it's
    retried, and whatever fails meanwhile, a command takes effect at most once, and never in part.
-6. A crashing command doesn't stop the tracker: while a majority can talk, later commands get done.
+6. A crashing command doesn't stop the tracker: while a majority can talk, later commands get done,
+   whichever nodes are away.
 7. Every replica reruns the same commands in the same order, with the same verdicts.
 8. A retry that ends a quarantine reruns every command that was waiting for it, and no other.
    Afterward, no listed reason blames a line that's no longer quarantined.
 9. A skipped step changes nothing, and the command's other steps take effect together or not at all.
 10. Every step that an applied command skipped is listed, and every replica skips the same ones.
-11. A script with no `maybe` step gives the same output as it did before there were any.
+11. A node that comes back never attempts a run that all the others had settled by then, except one
+    that it was already on. If several come back together, the number of such runs that each
+    attempts doesn't grow with how many it missed.
 
 ## Other rules that a user would notice
 - Power cuts alone can get a harmless command quarantined, since a node that restarts can't tell why
@@ -58,6 +61,10 @@
   if another command has since supplied what it lacked.
 - `fixed` lasts for all of that command's later reruns, and its `crash` steps no longer take a tick.
   On a command that isn't in quarantine, it's forgotten.
+- A node is *on* a run once it has the command and every earlier verdict. It needs to hear from a
+  majority before its first attempt, so one that's cut off before then makes none. Once it has
+  begun, it carries on through restarts and isolation until it finishes, gives up or gets the
+  verdict.
 - A node that has run a command to its end remembers the result through power cuts, and never
   testifies against that run.
 - The quarantine list says how many of each node's failures were power cuts.

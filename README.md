@@ -12,7 +12,7 @@ quarantine list and the final records.
 The first run prints this:
 
     8 commands: 4 applied, 1 quarantined, 3 rejected.
-    8 crashes and 1 power cut in 285 ticks.
+    8 crashes and 2 power cuts in 295 ticks.
 
     Quarantined
       line 7: import: add payroll; log website 40; crash; assign payroll bob
@@ -108,16 +108,19 @@ verdict". `--trace` names a rerun by the command's own line.
 1. The nodes agree on the order of commands and retries, by Paxos. That changes no record. A
    proposer keeps asking until a majority has answered, and the others give it longer with each
    round.
-2. Each node notes on disk that it's starting an attempt, and runs the command on a scratch copy. If
+2. Before a node first attempts a run, it asks the others about it, and waits until a majority,
+   counting itself, has said that they have no verdict. So a node that has been away takes the
+   verdicts that it missed, without running those commands.
+3. Each node notes on disk that it's starting an attempt, and runs the command on a scratch copy. If
    it restarts and finds the note, that attempt failed. After `--attempts` failures it gives up, and
    tells the others.
-3. A node that gets to the end proposes to apply the changes or to reject the command. One that
+4. A node that gets to the end proposes to apply the changes or to reject the command. One that
    hears that a majority has given up proposes to quarantine it.
-4. A second Paxos log picks one verdict for each run. Only that changes the records. A verdict to
+5. A second Paxos log picks one verdict for each run. Only that changes the records. A verdict to
    apply carries the changes and the reasons for any skips, so nothing is ever run against the real
    records.
-5. Each node works out from the two logs which command to run next. So a retry's reruns need no
-   messages but those for their verdicts.
+6. Each node works out from the two logs which command to run next. So the nodes don't have to agree
+   on a retry's reruns, but only on their verdicts.
 
 Start reading at src/node.stet, which has the rules that a node follows, and src/docket.stet, which
 picks the next run. src/simulation.stet is the world around the nodes, src/guarantees.stet states
@@ -158,6 +161,8 @@ command is *lost* if it's in quarantine, or is rejected and waiting for one that
   goes on to the next.
 - **A command crashes only the nodes that its crash was planted for,** and a node that has given up
   on a run doesn't attempt it again.
+- **A node that comes back never attempts a run that all the others had settled by then,** unless it
+  was already on that run, which means that it had the command and every earlier verdict.
 - **A command that would crash every node is never applied until it's fixed.** One that spares even
   a single node may be applied on them all.
 
@@ -181,8 +186,7 @@ unreplicated tracker. That and the example tests cover the rest:
 - A retry with 100,000 waiting commands takes about as long as sending them.
 - The commands that are committed are the ones that were sent, and a script's are in its order.
 - The simulation makes the faults that the script and the options ask for.
-- Scripts are read, and reports are written, correctly. One with no `maybe` step gives the output
-  that it always did.
+- Scripts are read, and reports are written, correctly.
 
 ## What's checked as it runs
 The report's "held by 3 of 3 replicas" is checked on every run, by comparing them.

@@ -3,4 +3,5 @@
 add website
 wait 100
 log website 8; add launch; crash on 2 3
+wait 6
 isolate 1 for 400

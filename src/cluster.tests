@@ -27,6 +27,12 @@ fn Cluster.log_of(self, node: NodeId) -> List<Entry> {
   @nodes[node].commands.decisions.map(decision => decision.value)
 }
 
+// Has each of these nodes ask the others about its run, so that it's ready to begin.
+fn Cluster.get_go_aheads(edit self, among: [NodeId]) {
+  for node in among { @work(node) }
+  @flush(among)
+}
+
 // Lets these nodes run for long enough to do all that they can. A node that crashes restarts.
 fn Cluster.run(edit self, among: [NodeId]) {
   for _ in 0..100 {
@@ -66,7 +72,9 @@ test "a crashing command is quarantined, and those committed behind it still get
 test "a minority can't quarantine, and a node that was away never has to crash" {
   var cluster = Cluster(5, 2)
   cluster.commit(Command { id: 1, steps: [:crash([])] }, [0, 1, 2])
+  cluster.get_go_aheads([0, 1, 2])
   cluster.run([0, 1])
+  expect cluster.nodes[..2].all(node => node.trial.has_given_up_at(0))
   expect cluster.verdicts_on(0) == [] and cluster.verdicts_on(1) == []
   cluster.run([0, 1, 2])
   cluster.fire_timer(4)
@@ -78,6 +86,7 @@ test "a minority can't quarantine, and a node that was away never has to crash" 
 test "a node that ran the command to its end drops the effects if the others quarantined it" {
   var cluster = Cluster(3, 2)
   cluster.commit(Command { id: 1, steps: [:must(:add("roof")), :crash([1, 2])] }, [0, 1, 2])
+  cluster.get_go_aheads([0, 1, 2])
   cluster.run([0])
   expect cluster.nodes[0].trial.verdict() == :apply([Job { name: "roof" }], [])
   cluster.run([1, 2])
@@ -88,6 +97,7 @@ test "a node that ran the command to its end drops the effects if the others qua
 test "a node that gave up on a command applies it without running it if another got through" {
   var cluster = Cluster(3, 2)
   cluster.commit(Command { id: 1, steps: [:must(:add("roof")), :crash([1, 2])] }, [0, 1, 2])
+  cluster.get_go_aheads([0, 1, 2])
   cluster.run([1])
   cluster.run([2])
   cluster.run([0, 1])
@@ -109,6 +119,7 @@ test "power cuts quarantine a harmless command only if they spoil every attempt 
   var cluster = Cluster(3, 3)
   cuts = each(2, 3)
   cluster.commit(add_roof, [0, 1, 2])
+  cluster.get_go_aheads([0, 1])
   for node in [0, 1] {
     for _ in 0..cuts {
       cluster.work(node)
@@ -158,8 +169,9 @@ test "quarantining a rerun takes fresh failures, and old testimony doesn't count
     _ = cluster.nodes[0].on_payload(:testimony(Testimony { witness, position: 0 }))
   }
 
+  cluster.get_go_aheads([0, 1])
   cluster.run([0])
-  expect cluster.nodes[0].trial.verdict() is none
+  expect cluster.nodes[0].trial.has_given_up_at(1) and cluster.nodes[0].trial.verdict() is none
   cluster.run([0, 1])
   expect cluster.verdicts_on(0) is [:quarantine(_), :quarantine(_)]
   expect [0, 1, 2].map(node => cluster.nodes[node].trial.failures_at(1)) == [2, 2, 0]
@@ -188,6 +200,33 @@ test "a node that has a retry's verdicts before the retry itself settles them al
   cluster.flush([0, 2])
   expect cluster.nodes[2].tracker.jobs.values()
     == [Job { name: "roof", hours: 5 }, Job { name: "door", hours: 1 }]
+}
+
+test "nodes that have a missed command but not its verdict wait for that, and don't try it" {
+  away: List<NodeId> = each([4], [3, 4])
+  var cluster = Cluster(5, 2)
+  cluster.commit(Command { id: 1, steps: [:crash([])] }, [0, 1, 2])
+  present = List.filled_by(5 - away.size, node => NodeId(node))
+  cluster.run(present)
+
+  // They come back, and every packet about verdicts is lost.
+  for _ in 0..10 {
+    for node in away {
+      cluster.fire_timer(node)
+      cluster.work(node)
+    }
+
+    while cluster.packets.last() is some(packet) {
+      at = cluster.packets.size - 1
+      if packet.payload is not :verdicts(_) { cluster.deliver(at) }
+      cluster.discard(at)
+    }
+  }
+
+  for node in away {
+    expect cluster.nodes[node].docket.on_trial is not none
+    expect not cluster.nodes[node].trial.is_running
+  }
 }
 
 // There's no clock here. Anything may happen next, so a packet can arrive very late.

@@ -8,6 +8,7 @@ import ./meaning
 import ./paxos
 import ./simulation { Case, Run, death_count }
 import ./tracker { Outcome, last_applied }
+import ./trial { GoAhead, Inquiry }
 
 // A command gets a second verdict, on any replica, only from a later retry, and only if it was
 // lost. So once it's applied it never runs again, and no retry runs it twice.
@@ -151,6 +152,10 @@ pub proof fn a_missed_run_is_never_attempted(
   require earlier.nodes[node].docket.tried.size <= position
   require every id, other in earlier.nodes { id == node or position < other.tracker.outcomes.size }
   claim not later.nodes[node].trial.is_attempting(position)
+
+  if later.nodes[node].trial.is_attempting(position) {
+    backer_lacked_the_verdict(earlier, later, node, later.nodes[node].trial.first_backers[0])
+  }
 }
 
 // Each event leaves a cluster that continues the one before, so any number of them do.

@@ -16,7 +16,7 @@ fn with_tool(scene: fn()) {
 test "the example prints its quarantine list, its rejections and its records" with scenarios {
   expected = """
     8 commands: 4 applied, 1 quarantined, 3 rejected.
-    8 crashes and 1 power cut in 285 ticks.
+    8 crashes and 2 power cuts in 295 ticks.
 
     Quarantined
       line 7: import: add payroll; log website 40; crash; assign payroll bob
@@ -97,7 +97,7 @@ test "the quarantine list tells crashes from power cuts" with scenarios {
 }
 
 test "the quarantine list gives each witness its own failures" with scenarios {
-  input = "add a; log a 1; crash\nwait 1\ncut 1 for 5"
+  input = "add a; log a 1; crash\nwait 6\ncut 1 for 5"
   with_tool(() => {
     output = run_command("--nodes 2 --attempts 5 --power-cuts 0 --loss 0", input: input).stdout
     expect output.contains("node 1 gave up after 4 crashes and 1 power cut\n")

@@ -9,9 +9,15 @@ import ./docket { Docket }
 import ./meaning
 import ./paxos { Audience, Log, Message, Outgoing }
 import ./tracker { Tracker }
-import ./trial { AttemptLimit, Testimony, Trial }
+import ./trial { AttemptLimit, GoAhead, Inquiry, Testimony, Trial }
 
-pub type Payload = commands(Message<Entry>) | verdicts(Message<Verdict>) | testimony(Testimony)
+pub type Payload =
+  | commands(Message<Entry>)
+  | verdicts(Message<Verdict>)
+  | inquiry(Inquiry)
+  | go_ahead(GoAhead)
+  | testimony(Testimony)
+
 pub data Send { to: Audience, payload: Payload }
 
 pub type Node {
@@ -23,6 +29,9 @@ pub type Node {
   pub readonly tracker: Tracker = Tracker(),
   pub readonly docket: Docket = Docket(),
   committed: Set<CommandId> = Set(),
+
+  // Every inquiry that it has given a go-ahead for, for proofs.
+  pub readonly answered: ProofOnly<List<Inquiry>> = proof_only([]),
 }
   // Each run is the one that the entries call for, and is settled as the other log says.
   claim @docket.taken <= @commands.decisions.size
@@ -78,12 +87,16 @@ pub type Node {
   }
   claim every method except [on_payload] { @has_heard_nothing_since(old self) }
 
-// The same node at a later time.
+// The same node at a later time, which has given no go-ahead for a run whose verdict it had.
 pub spec fn Node.continues(self, earlier: Node) -> Bool {
   @commands.continues(earlier.commands)
     and @verdicts.continues(earlier.verdicts)
     and @trial.continues(earlier.trial)
     and earlier.docket.tried.is_prefix_of(@docket.tried)
+    and earlier.answered.is_prefix_of(@answered)
+    and every inquiry in @answered {
+      earlier.answered.has(inquiry) or inquiry.position >= earlier.verdicts.decisions.size
+    }
 }
 
 // It has taken up every entry that it can, and settled every run whose verdict it knows.
@@ -104,6 +117,8 @@ pub spec fn Node.has_heard(self, payload: Payload) -> Bool {
   match payload {
     :commands(message) => @commands.heard.has(message)
     :verdicts(message) => @verdicts.heard.has(message)
+    :inquiry(inquiry) => @answered.has(inquiry)
+    :go_ahead(go_ahead) => @trial.go_aheads.has(go_ahead)
     :testimony(testimony) => @trial.heard.has(testimony)
   }
 }
@@ -113,6 +128,8 @@ pub spec fn Node.may_send(self, payload: Payload) -> Bool {
   match payload {
     :commands(message) => @commands.knows(message)
     :verdicts(message) => @verdicts.knows(message)
+    :inquiry(inquiry) => inquiry.asker == @trial.me and inquiry.position < @docket.tried.size
+    :go_ahead(go_ahead) => go_ahead.author == @trial.me and @answered.has(go_ahead.inquiry)
     :testimony(testimony) =>
       testimony.witness == @trial.me and @trial.has_given_up_at(testimony.position)
   }
@@ -122,6 +139,8 @@ pub spec fn Node.has_heard_nothing_since(self, earlier: Node) -> Bool {
   identical(@commands.heard, earlier.commands.heard)
     and identical(@verdicts.heard, earlier.verdicts.heard)
     and identical(@trial.heard, earlier.trial.heard)
+    and identical(@trial.go_aheads, earlier.trial.go_aheads)
+    and identical(@answered, earlier.answered)
 }
 
 pub fn Node.new(me: NodeId, node_count: Size, limit: AttemptLimit) -> Node {
@@ -172,6 +191,12 @@ pub fn Node.on_payload(edit self, payload: Payload) -> Send? {
     :verdicts(message) => {
       if @verdicts.receive(message) is some(outgoing) { reply = about_verdicts(outgoing) }
     }
+    // If this node has the verdict, the asker gets it by asking for news.
+    :inquiry(inquiry) => if inquiry.position >= @verdicts.decisions.size {
+      @answered = proof_only(@answered + [inquiry])
+      reply = Send { to: :sender, payload: :go_ahead(GoAhead { author: @trial.me, inquiry }) }
+    }
+    :go_ahead(go_ahead) => @trial.hear_go_ahead(go_ahead)
     :testimony(testimony) => @trial.hear(testimony)
   }
 
@@ -190,8 +215,13 @@ pub fn Node.work(edit self) -> Send? {
     trial.position == old @trial.position and old @docket.on_trial == command
   }
 
+  command = try @docket.on_trial
+  if @trial.ask_once() is some(inquiry) {
+    return Send { to: :everyone, payload: :inquiry(inquiry) }
+  }
+
   is_my_turn = @commands.decisions.get(@docket.finished())?.announcer == @trial.me
-  has_finished = @trial.work(try @docket.on_trial, @tracker)
+  has_finished = @trial.work(command, @tracker)
 
   // Everyone finishes at about the same time, so the others leave it to their timers.
   if not (has_finished and is_my_turn) { return none }
@@ -207,6 +237,10 @@ pub fn Node.on_timer(edit self) -> List<Send> {
     about_commands(@commands.ask_for_news()),
     about_verdicts(@verdicts.ask_for_news()),
   ]
+
+  if @docket.on_trial is not none and @trial.inquiry() is some(inquiry) {
+    sends.push(Send { to: :everyone, payload: :inquiry(inquiry) })
+  }
 
   if @trial.testimony() is some(testimony) {
     sends.push(Send { to: :everyone, payload: :testimony(testimony) })

@@ -4,6 +4,9 @@
 // A node that dies can't write down why. So it notes on disk that an attempt is running before it
 // starts, and counts a failure if it finds that note when it restarts. A power cut during an
 // attempt looks just like a crash.
+//
+// Nor can a node tell that it has been cut off, so any run may be one that the others settled long
+// ago. It only begins on one once a majority has said that they have no verdict for it.
 import ./command { Command, NodeId, Verdict }
 import ./meaning
 import ./paxos { is_majority }
@@ -15,6 +18,13 @@ pub type AttemptLimit = Int where it >= 2
 
 // A node's word that it has given up on the run whose verdict goes at this position.
 pub data Testimony { witness: NodeId, position: Size }
+
+// Asks who has no verdict yet at this position. A node only asks about the run that it has on
+// trial, so however late an answer arrives, it was given after the node got there.
+pub data Inquiry { asker: NodeId, position: Size }
+
+// A node's word that it had no such verdict when the inquiry reached it.
+pub data GoAhead { author: NodeId, inquiry: Inquiry }
 
 pub type Trial {
   pub readonly me: NodeId,
@@ -30,15 +40,28 @@ pub type Trial {
   // In memory.
   scratch: Scratch = Scratch(),
   witnesses: List<NodeId> = [],
+  has_asked: Bool = false,
+  backers: List<NodeId> = [],  // the other nodes that have given it a go-ahead
 
-  // All the testimony that ever reached this node, for proofs.
+  // For proofs: all the testimony and go-aheads that ever reached this node, and the backers of its
+  // first attempt at this run.
   pub readonly heard: ProofOnly<List<Testimony>> = proof_only([]),
+  pub readonly go_aheads: ProofOnly<List<GoAhead>> = proof_only([]),
+  pub readonly first_backers: ProofOnly<List<NodeId>> = proof_only([]),
 }
   claim @finding is not some(:quarantine(_))
   claim @witnesses.all_distinct(node => node)
   claim every witness in @witnesses { @heard.has(Testimony { witness, position: @position }) }
   claim every method { @continues(old self) }
   claim every method except [hear] { identical(@heard, old @heard) }
+
+  // It only attempts a run that a majority, counting itself, had no verdict for.
+  claim @is_backed_by(@backers)
+  claim if @is_running or @failures_at(@position) > 0 {
+    @is_backed_by(@first_backers) and 2 * (@first_backers.size + 1) > @node_count
+  }
+  claim every position: Size { position <= @position or @failures_at(position) == 0 }
+  claim every method except [hear_go_ahead] { identical(@go_aheads, old @go_aheads) }
 
   // An attempt always starts on a blank scratch copy.
   claim @is_running or @finding is not none or @scratch.is_blank()
@@ -77,6 +100,14 @@ pub spec fn Trial.has_grounds(self, position: Size, verdict: Verdict) -> Bool {
   }
 }
 
+// Each of these other nodes has given it a go-ahead for the run that it's on.
+pub spec fn Trial.is_backed_by(self, backers: [NodeId]) -> Bool {
+  inquiry = Inquiry { asker: @me, position: @position }
+  backers.all_distinct(node => node) and every author in backers {
+    author != @me and @go_aheads.has(GoAhead { author, inquiry })
+  }
+}
+
 // Whatever the attempts have made so far, they made from this command, after this history.
 pub spec fn Trial.is_about(self, command: Command, history: [Outcome]) -> Bool {
   @scratch.is_partway(command, history, @me)
@@ -90,7 +121,7 @@ pub spec fn Trial.is_attempting(self, position: Size) -> Bool {
 pub spec fn Trial.is_idle(self) -> Bool { not @is_running and @finding is none }
 
 pub spec fn Trial.has_nothing_in_memory(self) -> Bool {
-  @scratch.is_blank() and @witnesses.size == 0
+  @scratch.is_blank() and @witnesses.size == 0 and not @has_asked and @backers.size == 0
 }
 
 pub spec fn Trial.has_same_failures(self, earlier: Trial) -> Bool {
@@ -133,6 +164,8 @@ pub fn Trial.work(edit self, command: Command, tracker: Tracker) -> Bool {
 
   if @finding is not none or @has_given_up_at(@position) { return false }
   if not @is_running {
+    if @needs_go_ahead() { return false }
+    if @failures_at(@position) == 0 { @first_backers = proof_only(@backers) }
     @is_running = true
     return false
   }
@@ -149,6 +182,33 @@ pub fn Trial.restart(edit self) {
   @is_running = false
   @scratch = Scratch()
   @witnesses = []
+  (@has_asked, @backers) = (false, [])
+}
+
+// A node that has begun on a run carries on after a restart without asking again. If the command
+// crashes them all, the others are seldom up to answer.
+fn Trial.needs_go_ahead(self) -> Bool {
+  has_begun = @finding is not none or @failures_at(@position) > 0
+  not has_begun and not is_majority(@backers.size + 1, @node_count)
+}
+
+// What this node has to ask the others before it can begin.
+pub fn Trial.inquiry(self) -> Inquiry? {
+  if @needs_go_ahead() { Inquiry { asker: @me, position: @position } } else { none }
+}
+
+// The same, but only the first time.
+pub fn Trial.ask_once(edit self) -> Inquiry? {
+  if replace(edit @has_asked, true) { none } else { @inquiry() }
+}
+
+pub fn Trial.hear_go_ahead(edit self, go_ahead: GoAhead) {
+  claim identical(@go_aheads, old @go_aheads + [go_ahead])
+
+  @go_aheads = proof_only(@go_aheads + [go_ahead])
+  if go_ahead.inquiry == @inquiry() and go_ahead.author != @me {
+    @backers.push_unique(go_ahead.author)
+  }
 }
 
 // What this node has to tell the others, and itself.
@@ -180,4 +240,5 @@ pub fn Trial.move_on(edit self) {
   @finding = none
   @scratch = Scratch()
   @witnesses = []
+  (@has_asked, @backers) = (false, [])
 }

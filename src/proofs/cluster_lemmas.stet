@@ -154,3 +154,20 @@ proof fn logs_form_groups(cluster: Cluster) {
     every m in node.verdicts.heard { is_genuine(cluster.nodes, :verdicts(m)) }
   }
 }
+
+// The node asked after it had got to this run, so the answer was given since `earlier`.
+proof fn backer_lacked_the_verdict(earlier: Cluster, later: Cluster, node: NodeId, backer: NodeId) {
+  require later.continues(earlier), node < earlier.nodes.size
+
+  spec trial = later.nodes[node].trial
+
+  require trial.is_running, trial.first_backers.has(backer)
+  require earlier.nodes[node].docket.tried.size <= trial.position
+
+  claim backer != node and backer < earlier.nodes.size
+  claim earlier.nodes[backer].verdicts.decisions.size <= trial.position
+
+  inquiry = Inquiry { asker: node, position: trial.position }
+  prove is_genuine(later.nodes, :go_ahead(GoAhead { author: backer, inquiry }))
+  prove not earlier.nodes[backer].has_heard(:inquiry(inquiry))
+}
