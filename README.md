@@ -162,7 +162,8 @@ command is *lost* if it's in quarantine, or is rejected and waiting for one that
 - **A command crashes only the nodes that its crash was planted for,** and a node that has given up
   on a run doesn't attempt it again.
 - **A node that comes back never attempts a run that all the others had settled by then,** unless it
-  was already on that run, which means that it had the command and every earlier verdict.
+  was already on that run, which means that it had the command and every earlier verdict. If
+  several come back together, each attempts at most one more of the runs that anyone had settled.
 - **A command that would crash every node is never applied until it's fixed.** One that spares even
   a single node may be applied on them all.
 

@@ -158,6 +158,34 @@ pub proof fn a_missed_run_is_never_attempted(
   }
 }
 
+// However many nodes are behind, and however far, each can attempt only the newest of the runs that
+// any replica has settled, and the one that it was already on.
+pub proof fn only_the_newest_missed_run_is_attempted(
+  earlier: Cluster,
+  later: Cluster,
+  node: NodeId,
+  replica: NodeId,
+  position: Size,
+) {
+  require later.continues(earlier), node < earlier.nodes.size, replica < earlier.nodes.size
+  require earlier.nodes[node].docket.tried.size <= position
+  require position + 1 < earlier.nodes[replica].tracker.outcomes.size
+  claim not later.nodes[node].trial.is_attempting(position)
+
+  trial = later.nodes[node].trial
+  if trial.is_attempting(position) {
+    logs = earlier.nodes.map(other => other.verdicts)
+    prove every backer in trial.first_backers {
+      backer < logs.size and logs[backer].decisions.size <= position
+    } by {
+      backer_lacked_the_verdict(earlier, later, node, backer)
+    }
+
+    logs_form_groups(earlier)
+    paxos.a_majority_took_part(logs, replica, position + 1, trial.first_backers + [node])
+  }
+}
+
 // Each event leaves a cluster that continues the one before, so any number of them do.
 pub proof fn events_add_up(first: Cluster, second: Cluster, third: Cluster) {
   require second.continues(first), third.continues(second)

@@ -54,6 +54,26 @@ pub proof fn decision_was_wished<V>(logs: [Log<V>], node: NodeId, slot: Size) {
   }
 }
 
+// Once a slot is decided, every majority has a node that knows all the slots before it.
+pub proof fn a_majority_took_part<V>(logs: [Log<V>], node: NodeId, slot: Int, majority: [NodeId]) {
+  require is_group(logs), node < logs.size, 0 <= slot < logs[node].decisions.size
+  require majority.all_distinct(member => member), 2 * majority.size > logs.size
+  require every member in majority { member < logs.size }
+  claim any member in majority { logs[member].decisions.size >= slot }
+
+  decision = logs[node].decisions[slot]
+  prove every s in logs[decision.announcer].said {
+    if identical(s.message, announcement_of(decision, slot)) {
+      any member in majority { logs[member].decisions.size >= slot }
+    }
+  } by {
+    if s.campaign is some(campaign) {
+      prove is_backed(campaign, slot, logs[decision.announcer].heard)
+      majorities_overlap(campaign.voters, majority, logs.size)
+    }
+  }
+}
+
 pub spec fn is_anyones_wish<V>(logs: [Log<V>], slot: Size, value: V) -> Bool {
   any log in logs { has_wished(log.wishes, slot, value) }
 }
