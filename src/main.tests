@@ -771,3 +771,37 @@ test "a maybe step waits for lost work, and is skipped only once that can't come
 
   expect_brief_report("", input, expected)
 }
+
+test "a node that missed quarantines and retries ends with the same records" with scenarios {
+  input = """
+    cut 3 for 2000
+    x: add a; crash
+    log a 2
+    add b; crash
+    retry x
+    retry x fixed
+    """
+
+  expected = """
+    3 commands: 2 applied, 1 quarantined, 0 rejected.
+
+    Quarantined
+      line 4: add b; crash
+
+    Rejected
+      none
+
+    Retries
+      line 5: retry x
+        line 2 quarantined
+      line 6: retry x fixed
+        line 2 applied
+        line 3 applied
+
+    Records (held by 3 of 3 replicas)
+      JOB  OWNER  HOURS  STATUS
+      a    -          2  open
+    """
+
+  expect_brief_report("", input, expected)
+}
