@@ -805,3 +805,140 @@ test "a node that missed quarantines and retries ends with the same records" wit
 
   expect_brief_report("", input, expected)
 }
+
+test "retrying in script order loses no hours" with scenarios {
+  input = """
+    x: add a; crash
+    y: add b; crash
+    log a 5; log b 1
+    assign a ann; finish a
+    retry x fixed
+    retry y fixed
+    """
+
+  expected = """
+    4 commands: 4 applied, 0 quarantined, 0 rejected.
+
+    Quarantined
+      none
+
+    Rejected
+      none
+
+    Retries
+      line 5: retry x fixed
+        line 1 applied
+        line 3 rejected
+        line 4 rejected
+      line 6: retry y fixed
+        line 2 applied
+        line 3 applied
+        line 4 applied
+
+    Records (held by 3 of 3 replicas)
+      JOB  OWNER  HOURS  STATUS
+      a    ann        5  finished
+      b    -          1  open
+    """
+
+  expect_brief_report("", input, expected)
+}
+
+test "a rerun's finish waits for hours that are waiting" with scenarios {
+  input = """
+    x: add a; crash
+    y: add b; crash
+    log a 5; log b 1
+    assign a ann; finish a
+    retry x fixed
+    """
+
+  expected = """
+    4 commands: 1 applied, 1 quarantined, 2 rejected.
+
+    Quarantined
+      line 2: y: add b; crash
+
+    Rejected
+      line 3: log a 5; log b 1
+        needs the job b from line 2, which was quarantined
+      line 4: assign a ann; finish a
+        needs the work on a from line 3, which depended on quarantined line 2
+
+    Retries
+      line 5: retry x fixed
+        line 1 applied
+        line 3 rejected
+        line 4 rejected
+
+    Records (held by 3 of 3 replicas)
+      JOB  OWNER  HOURS  STATUS
+      a    -          0  open
+    """
+
+  expect_brief_report("", input, expected)
+}
+
+test "a rerun's maybe finish waits too, for the last lost work above it" with scenarios {
+  input = """
+    add a; assign a ann
+    x: log a 40; crash
+    y: maybe assign a bob; crash
+    z: maybe finish a; crash
+    log a 2; crash
+    retry z fixed
+    """
+
+  expected = """
+    5 commands: 1 applied, 3 quarantined, 1 rejected.
+
+    Quarantined
+      line 2: x: log a 40; crash
+      line 3: y: maybe assign a bob; crash
+      line 5: log a 2; crash
+
+    Rejected
+      line 4: z: maybe finish a; crash
+        needs the work on a from line 3, which was quarantined
+
+    Retries
+      line 6: retry z fixed
+        line 4 rejected
+
+    Records (held by 3 of 3 replicas)
+      JOB  OWNER  HOURS  STATUS
+      a    ann        0  open
+    """
+
+  expect_brief_report("", input, expected)
+}
+
+test "a first run can still finish a job whose hours are in quarantine" with scenarios {
+  input = """
+    add a; assign a ann
+    x: log a 40; crash
+    finish a
+    retry x fixed
+    """
+
+  expected = """
+    3 commands: 2 applied, 0 quarantined, 1 rejected.
+
+    Quarantined
+      none
+
+    Rejected
+      line 2: x: log a 40; crash
+        a is already finished
+
+    Retries
+      line 4: retry x fixed
+        line 2 rejected
+
+    Records (held by 3 of 3 replicas)
+      JOB  OWNER  HOURS  STATUS
+      a    ann        0  finished
+    """
+
+  expect_brief_report("", input, expected)
+}
