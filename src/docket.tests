@@ -80,3 +80,10 @@ test "random commands and retries match the plain model" (seed: Int) {
   spoiled = List.filled_by(rng.below(15), _ => rng.below(70))
   model.expect_follows_entries(settle_all(entries, spoiled), entries)
 }
+
+test "a backlog of lost work matches the plain model, in whatever order it's retried" (seed: Int) {
+  var rng = random.new(seed)
+  entries = model.random_backlog(edit rng)
+  spoiled = List.filled_by(rng.below(4), _ => rng.between(4, 30))
+  model.expect_follows_entries(settle_all(entries, spoiled), entries)
+}

@@ -3,7 +3,7 @@
 part proofs/cluster_lemmas, proofs/retry_lemmas
 
 import ./cluster { Cluster, is_genuine }
-import ./command { Command, CommandId, Entry, Need, NodeId, Retry }
+import ./command { Command, CommandId, Entry, Job, Need, NodeId, Retry }
 import ./meaning
 import ./paxos
 import ./simulation { Case, Run, death_count }
@@ -383,6 +383,42 @@ pub proof fn users_of_lost_work_are_rejected(
   prove meaning.last_supplier(history, history.size, need, user.command.id) is some(id)
     and id >= earlier
 }
+
+// A retry never finishes a job while a command above has work on it that's quarantined or waiting.
+pub proof fn a_retry_never_finishes_a_job_with_lost_work(
+  cluster: Cluster,
+  replica: NodeId,
+  position: Size,
+  earlier: CommandId,
+  job: Text,
+) {
+  require replica < cluster.nodes.size
+
+  spec outcomes = cluster.nodes[replica].tracker.outcomes
+
+  require position < outcomes.size
+
+  spec rerun = outcomes[position]
+
+  require cluster.nodes[replica].docket.entries.get(rerun.entry) is some(:retry(_))
+  require earlier < rerun.command.id, has_lost_work(outcomes[..position], earlier, job)
+
+  claim is_finished(last_applied(outcomes[..position + 1], job))
+    == is_finished(last_applied(outcomes[..position], job))
+
+  verdicts_come_from_whole_runs(cluster, replica, position)
+}
+
+// By its latest verdict, the command is lost, and it logs hours for the job or assigns it.
+pub spec fn has_lost_work(history: [Outcome], id: CommandId, job: Text) -> Bool {
+  meaning.outcome_in(history, id) is some(outcome)
+    and meaning.as_loss(outcome) is not none
+    and any step in outcome.command.steps {
+      meaning.update_in(step) is some(:log(name, _) | :assign(name, _)) and name == job
+    }
+}
+
+pub spec fn is_finished(job: Job?) -> Bool { job is some(found) and found.is_finished }
 
 // A reason never blames the wrong command. It names a line above this one that was lost at the
 // time, and that this one came after or needed, and a line that was in quarantine.

@@ -63,6 +63,37 @@ pub fn random_script(edit rng: random.Rng, count: Size, node_count: Size) -> Lis
   random_commands(edit rng, count, node_count).map(command => Entry.command(command))
 }
 
+// Work on two jobs that's often lost, or waits for one of three lost jobs, and then retries in any
+// order. `random_entries` seldom gets as far as a rerun that could finish a job.
+pub fn random_backlog(edit rng: random.Rng) -> List<Entry> {
+  var lines: List<List<Step>> = [[:must(:add("a")), :must(:add("b")), :must(:assign("a", "ann"))]]
+  for at in 0..3 { lines.push([:must(:add("lost{at}")), :crash([])]) }
+  for _ in 0..8 {
+    var steps = List.filled_by(rng.between(1, 2), _ => {
+      job = if rng.chance(0.5) { "a" } else { "b" }
+      update: Update = match rng.below(3) {
+        0 => :log(job, 1)
+        1 => :assign(job, "person{lines.size}")
+        else => :finish(job)
+      }
+
+      if rng.chance(0.3) { Step.maybe(update) } else { Step.must(update) }
+    })
+
+    snag: Step = if rng.chance(0.4) { :crash([]) } else { :must(:log("lost{rng.below(3)}", 1)) }
+    if rng.chance(0.9) { steps.insert(rng.below(steps.size + 1), snag) }
+    lines.push(steps)
+  }
+
+  var entries = List<Entry>()
+  for id, steps in lines { entries.push(:command(Command { id, steps })) }
+  for id in lines.size..lines.size + 30 {
+    entries.push(:retry(Retry { id, target: rng.below(lines.size), is_fixed: rng.chance(0.8) }))
+  }
+
+  entries
+}
+
 fn random_step(edit rng: random.Rng, id: Size, node_count: Size) -> Step {
   job = "job{rng.below(4)}"
   match rng.below(12) {
@@ -107,6 +138,17 @@ pub fn expect_follows_entries(tracker: Tracker, entries: [Entry]) {
 
   expect outcomes.map(outcome => (Int(outcome.entry), outcome.command)) == runs
   expect_matches_model(tracker)
+
+  // No retry finished a job while earlier work on it was lost.
+  for at, outcome in outcomes {
+    if entries[outcome.entry] is :retry(_) and outcome.verdict is :apply(changes, _) {
+      above = latest_above(outcome.command.id, outcomes[..at])
+      lost = above.filter(other => as_casualty(other) is not none)
+      for job in changes {
+        expect not (job.is_finished and lost.any(other => works_on(other.command, job.name)))
+      }
+    }
+  }
 
   // Nothing took effect twice, and every reason that stands is still true.
   applied = outcomes.filter(outcome => outcome.verdict is :apply(_, _))
@@ -229,4 +271,12 @@ fn as_casualty(outcome: Outcome) -> Casualty? {
   if outcome.verdict is :quarantine(_) { return Casualty { id, quarantined: id } }
   :reject(:depends_on(cause, _)) = outcome.verdict else return none
   Casualty { ..cause, id }
+}
+
+fn works_on(command: Command, name: Text) -> Bool {
+  command.steps.any(step => {
+    (step is :must(update) | :maybe(update))
+      and (update is :log(job, _) | :assign(job, _))
+      and job == name
+  })
 }
