@@ -1,11 +1,7 @@
 # Notes
 
 ## Open questions about the spec
-- **Should a `maybe` step be skipped when what it lacks was lost to a quarantine?** The request for
-  `maybe` says that a refused step is skipped, but rule 4 says that such a command is rejected, and
-  that rule is kept. So if `add site` is quarantined, `log shop 5; maybe log site 3` is rejected and
-  waits, and a retry can bring back all 8 hours. Skipping would log shop's 5 at once, but lose
-  site's 3 for good, since an applied command is never rerun. Rules 4 and 8 would have to change.
+None.
 
 ## Rules that must always hold
 1. A command is never applied on one replica and quarantined on another. Each run of it has one
@@ -27,6 +23,7 @@
 11. A node that comes back never attempts a run that all the others had settled by then, except one
     that it was already on. If several come back together, the number of such runs that each
     attempts doesn't grow with how many it missed.
+12. A `maybe` step that lacks lost work isn't skipped. It rejects its command, which waits.
 
 ## Other rules that a user would notice
 - Power cuts alone can get a harmless command quarantined, since a node that restarts can't tell why
@@ -46,8 +43,6 @@
   quarantined itself.
 - `after` is checked before any step runs, wherever it's written. Steps then run in order, and the
   first that crashes, or is refused and not skipped, decides the attempt.
-- A refused `maybe` step is skipped, unless it lacks a job or an owner that a lost command above it
-  would have supplied. Then it rejects its command, as any step would (rule 4).
 - A lost command's `maybe add` or `maybe assign` counts as something that it would have supplied.
 - A `maybe` step takes a tick, even if it's skipped. `maybe maybe` is bad input.
 - If `after` lists several commands that weren't applied, the reason names the first that was lost
