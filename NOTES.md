@@ -24,6 +24,7 @@ None.
     that it was already on. If several come back together, the number of such runs that each
     attempts doesn't grow with how many it missed.
 12. A `maybe` step that lacks lost work isn't skipped. It rejects its command, which waits.
+13. A retry never finishes a job while earlier work on it is quarantined or waiting.
 
 ## Other rules that a user would notice
 - Power cuts alone can get a harmless command quarantined, since a node that restarts can't tell why
@@ -34,9 +35,11 @@ None.
   verdict may win, and every replica follows that one. So `add a; crash on 2 3` is usually applied,
   and the quarantine list doesn't mention it.
 - A command depends on a quarantined one if it says so with `after`, or if it needs a job or an
-  owner that's missing and that the quarantined one would have supplied. Naming the same job isn't
-  enough. So if `assign a bob` is quarantined, `finish a` still goes through, under a's earlier
-  owner.
+  owner that's missing and that the quarantined one would have supplied. In a first run, naming the
+  same job isn't enough. So if `assign a bob` is quarantined, a new `finish a` still goes through,
+  under a's earlier owner.
+- A rerun's `finish` waits for lost work even if that has no label to retry it by, or has since been
+  entered again by hand. A new `finish` closes the job.
 - A dependent command gets the first reason that a run meets, so rule 4 is about one that gets as
   far as its dependency. `add a; log b 1`, where a exists and b was lost, is rejected because of a,
   and so isn't waiting for a retry. If it crashes first, or power cuts spoil its attempts, it's

@@ -88,6 +88,16 @@ that's waiting for it is run again, once, in script order. Those are the rejecte
 names it as the quarantined line. Each rerun gets a verdict of its own, with failed attempts counted
 from zero, so it may be quarantined itself, or be left waiting for another command.
 
+**A rerun doesn't finish a job while earlier work on it is lost.** That's a `log` or an `assign` for
+the job, `maybe` or not, in a command above that's quarantined or waiting. If a `finish` or a `maybe
+finish` would otherwise go through, its command is rejected and waits, and the reason names the last
+such command:
+
+    line 4: assign a ann; finish a
+      needs the work on a from line 3, which depended on quarantined line 2
+
+A command's first run isn't held back like this, so a new `finish` still closes the job.
+
 The report gives each command once, by its latest verdict, and its "gave up" lines count only that
 run's failures. A section before the records lists the reruns. Add `retry import fixed` twice to the
 end of examples/office.txt, where website is finished by then, and it says:
@@ -149,8 +159,9 @@ command is *lost* if it's in quarantine, or is rejected and waiting for one that
 - **A refused `maybe` step rejects its command only if it lacks a lost command's work.**
 - **No command is applied while it depends on a lost one.** It depends on a line above it if it
   names that line with `after`, or if any step, even a `maybe`, lacks a job or an owner that the
-  line would have supplied. Naming the same job isn't enough, so a job can be finished while hours
-  for it are in quarantine.
+  line would have supplied.
+- **A retry never finishes a job while earlier work on it is quarantined or waiting.** Only a rerun
+  waits for that, so a first run can finish a job while hours for it are in quarantine.
 - **A rejection gives the true reason:** the first that the run met and didn't skip. If that's a
   dependency, it names the quarantined line behind it. The reason was true at the time of the run,
   so a job that it calls missing may have been added since.

@@ -49,7 +49,10 @@ pub fn Entry.id(self) -> CommandId {
 pub data Job { name: Text, owner: Text? = none, hours: Int = 0, is_finished: Bool = false }
 
 // Something that a step needs an earlier step to have done.
-pub type Need = job(Text) | owner(job: Text)
+pub type Need =
+  | job(Text)
+  | owner(job: Text)
+  | work(job: Text)  // any `log` or `assign`, which a rerun waits for before it finishes the job
 
 // A command that didn't happen because of a quarantine. It's either the quarantined command itself
 // or one that depended on it.

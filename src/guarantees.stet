@@ -365,7 +365,7 @@ pub proof fn users_of_lost_work_are_rejected(
   spec history = outcomes[..position]
 
   require earlier < user.command.id, meaning.is_lost_supplier(history, earlier, need)
-  require step < user.command.steps.size, meaning.lacks(history, user.command.steps, step, need)
+  require step < user.command.steps.size, meaning.lacks(history, user.command, step, need)
 
   claim match user.verdict {
     :apply(_, _) => false
@@ -407,6 +407,34 @@ pub proof fn a_retry_never_finishes_a_job_with_lost_work(
     == is_finished(last_applied(outcomes[..position], job))
 
   verdicts_come_from_whole_runs(cluster, replica, position)
+  history = outcomes[..position]
+  prove meaning.is_rerun(history, rerun.command.id)
+  prove meaning.is_lost_supplier(history, earlier, :work(job))
+  prove meaning.objection_to_finish(history, job, rerun.command.id) is not none
+  prove every node in 0..cluster.nodes.size {
+    if meaning.gets_through(history, rerun.command, rerun.command.steps.size, node) {
+      keeps_status(history, rerun.command, rerun.command.steps.size, job)
+    }
+  } by {
+    lost_work_holds_a_job_open(history, rerun.command, rerun.command.steps.size, node, job)
+  }
+}
+
+// A command's first run never waits for lost work on a job that it could finish.
+pub proof fn only_a_rerun_waits_to_finish(cluster: Cluster, replica: NodeId, position: Size) {
+  require replica < cluster.nodes.size, position < cluster.nodes[replica].tracker.outcomes.size
+
+  spec entries = cluster.nodes[replica].docket.entries
+  spec outcomes = cluster.nodes[replica].tracker.outcomes
+  claim if outcomes[position].verdict is :reject(:depends_on(_, some(:work(_)))) {
+    entries.get(outcomes[position].entry) is some(:retry(_))
+  }
+
+  verdicts_come_from_whole_runs(cluster, replica, position)
+  history_is_sound(cluster, replica)
+  if entries.get(outcomes[position].entry) is some(:command(_)) {
+    command_is_new(entries, outcomes, position)
+  }
 }
 
 // By its latest verdict, the command is lost, and it logs hours for the job or assigns it.

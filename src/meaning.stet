@@ -132,8 +132,20 @@ pub spec fn refusal_of_step(history: [Outcome], command: Command, at: Int) -> Re
 }
 
 pub spec fn objection(history: [Outcome], line: CommandId, update: Update, found: Job?) -> Reason? {
-  fault = try fault_in(update, found)
-  if fault is :missing(need) { reason_for_lack(history, need, line) } else { fault }
+  if fault_in(update, found) is some(fault) {
+    return if fault is :missing(need) { reason_for_lack(history, need, line) } else { fault }
+  }
+
+  if update is :finish(name) { objection_to_finish(history, name, line) } else { none }
+}
+
+// In a rerun, a `finish` that would otherwise go through depends on any lost work on its job.
+pub spec fn objection_to_finish(history: [Outcome], name: Text, line: CommandId) -> Reason? {
+  if is_rerun(history, line) { dependency_for(history, :work(name), line) } else { none }
+}
+
+pub spec fn is_rerun(history: [Outcome], id: CommandId) -> Bool {
+  outcome_in(history, id) is not none
 }
 
 // Why the update can't be made to this job, without asking what became of anything that's missing.
@@ -194,8 +206,10 @@ spec fn objection_to_list(history: [Outcome], after: [CommandId], line: CommandI
   :not_applied(try after.first_where(id => id >= line or not was_applied(history, id)))
 }
 
-// This step needs a job or an owner that neither the records nor the steps before it have.
-pub spec fn lacks(history: [Outcome], steps: [Step], at: Size, need: Need) -> Bool {
+// This step needs a job or an owner that neither the records nor the steps before it have. Or it
+// would finish a job in a rerun, which needs all the work on that job.
+pub spec fn lacks(history: [Outcome], command: Command, at: Size, need: Need) -> Bool {
+  steps = command.steps
   step = steps.get(at) else return false
   update = update_in(step) else return false
   match need {
@@ -206,6 +220,9 @@ pub spec fn lacks(history: [Outcome], steps: [Step], at: Size, need: Need) -> Bo
       and job_after(last_applied(history, name), steps, at, name) is some(job)
       and job.owner is none
       and not job.is_finished
+    :work(name) => update == :finish(name)
+      and is_rerun(history, command.id)
+      and fault_in(update, job_after(last_applied(history, name), steps, at, name)) is none
   }
 }
 
@@ -214,6 +231,7 @@ pub spec fn would_supply(steps: [Step], need: Need) -> Bool {
     match need {
       :job(name) => update_in(step) is some(:add(job)) and job == name
       :owner(name) => update_in(step) is some(:assign(job, _)) and job == name
+      :work(name) => update_in(step) is some(:log(job, _) | :assign(job, _)) and job == name
     }
   }
 }
@@ -247,9 +265,13 @@ pub spec fn last_supplier(
   if id < line and is_lost_supplier(history, id, need) { max(id, best else id) } else { best }
 }
 
+pub spec fn dependency_for(history: [Outcome], need: Need, line: CommandId) -> Reason? {
+  supplier = try last_supplier(history, history.size, need, line)
+  :depends_on(try loss_of(history, supplier), need)
+}
+
 pub spec fn reason_for_lack(history: [Outcome], need: Need, line: CommandId) -> Reason {
-  supplier = last_supplier(history, history.size, need, line) else return :missing(need)
-  if loss_of(history, supplier) is some(loss) { :depends_on(loss, need) } else { :missing(need) }
+  dependency_for(history, need, line) else :missing(need)
 }
 
 pub spec fn is_quarantined(history: [Outcome], id: CommandId) -> Bool {

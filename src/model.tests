@@ -144,8 +144,9 @@ pub fn expect_follows_entries(tracker: Tracker, entries: [Entry]) {
     if entries[outcome.entry] is :retry(_) and outcome.verdict is :apply(changes, _) {
       above = latest_above(outcome.command.id, outcomes[..at])
       lost = above.filter(other => as_casualty(other) is not none)
+      lost_steps = lost.flat_map(other => other.command.steps)
       for job in changes {
-        expect not (job.is_finished and lost.any(other => works_on(other.command, job.name)))
+        expect not (job.is_finished and lost_steps.any(step => is_work_on(step, job.name)))
       }
     }
   }
@@ -206,12 +207,15 @@ fn carry_out(
     if other.verdict is not :apply(_, _) { return :not_applied(id) }
   }
 
+  is_rerun = earlier.any(outcome => outcome.command.id == command.id)
   for step in command.steps {
     match step {
-      :must(update) => if make_update(edit jobs, update, above) is some(reason) { return reason }
+      :must(update) => if make_update(edit jobs, update, above, is_rerun) is some(reason) {
+        return reason
+      }
       :maybe(update) => {
         var draft = copy jobs
-        match make_update(edit draft, update, above) {
+        match make_update(edit draft, update, above, is_rerun) {
           none => jobs = draft
           some(:depends_on(cause, need)) => return :depends_on(cause, need)
           some(reason) => skipped.push(reason)
@@ -224,7 +228,7 @@ fn carry_out(
   none
 }
 
-fn make_update(edit jobs: List<Job>, update: Update, above: [Outcome]) -> Reason? {
+fn make_update(edit jobs: List<Job>, update: Update, above: [Outcome], is_rerun: Bool) -> Reason? {
   match update {
     :add(name) => {
       if jobs.any(job => job.name == name) { return :already_exists(name) }
@@ -237,6 +241,8 @@ fn make_update(edit jobs: List<Job>, update: Update, above: [Outcome]) -> Reason
       if update is :log(_, hours) { jobs[at].hours += hours }
       if update is :finish(_) {
         if jobs[at].owner is none { return blame(:owner(name), above) }
+        reason = blame(:work(name), above)
+        if is_rerun and reason is :depends_on(_, _) { return reason }
         jobs[at].is_finished = true
       }
     }
@@ -256,6 +262,7 @@ fn blame(need: Need, above: [Outcome]) -> Reason {
     would_have_met = outcome.command.steps.any(step => match need {
       :job(name) => step == :must(:add(name)) or step == :maybe(:add(name))
       :owner(name) => step is :must(:assign(job, _)) | :maybe(:assign(job, _)) and job == name
+      :work(name) => is_work_on(step, name)
     })
 
     if would_have_met and as_casualty(outcome) is some(casualty) {
@@ -273,10 +280,8 @@ fn as_casualty(outcome: Outcome) -> Casualty? {
   Casualty { ..cause, id }
 }
 
-fn works_on(command: Command, name: Text) -> Bool {
-  command.steps.any(step => {
-    (step is :must(update) | :maybe(update))
-      and (update is :log(job, _) | :assign(job, _))
-      and job == name
-  })
+fn is_work_on(step: Step, name: Text) -> Bool {
+  (step is :must(update) | :maybe(update))
+    and (update is :log(job, _) | :assign(job, _))
+    and job == name
 }

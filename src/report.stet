@@ -158,6 +158,7 @@ fn explain(reason: Reason) -> Text {
     :not_applied(id) => "comes after line {id}, which wasn't applied"
     :missing(:job(job)) => "there's no job {job}"
     :missing(:owner(job)) => "{job} has no owner"
+    :missing(:work(_)) => panic("a step only needs work that was lost")
     :already_exists(job) => "there's already a job {job}"
     :already_finished(job) => "{job} is already finished"
     :too_many_hours(job) => "{job} would have more hours than can be counted"
@@ -168,6 +169,7 @@ fn name_need(need: Need) -> Text {
   match need {
     :job(job) => "the job {job}"
     :owner(job) => "an owner for {job}"
+    :work(job) => "the work on {job}"
   }
 }
 

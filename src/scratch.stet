@@ -98,6 +98,7 @@ fn Scratch.run(edit self, update: Update, line: CommandId, tracker: Tracker) {
     :finish(name) => {
       job = @open_job(name, line, tracker)
       if job.owner is none { fail tracker.why_missing(:owner(name), line) }
+      if tracker.refusal_to_finish(name, line) is some(reason) { fail reason }
       @changed[name] = Job { ..job, is_finished: true }
     }
   }

@@ -205,3 +205,21 @@ test "one node's verdicts on random commands match the plain model" (seed: Int) 
   for command in model.random_commands(edit rng, 40, 1) { _ = settle(edit tracker, command) }
   model.expect_matches_model(tracker)
 }
+
+test "a rerun's finish waits only if it would go through, and only for work on that job above it" {
+  var tracker = Tracker()
+  _ = submit(edit tracker, [:must(:add("roof")), :must(:add("door"))])
+  _ = submit(edit tracker, [:crash([]), :must(:log("roof", 1)), :must(:finish("door"))])
+  _ = submit(edit tracker, [:crash([]), :must(:log("door", 1))])
+  _ = submit(edit tracker, [:crash([]), :must(:assign("door", "cy"))])
+
+  // Each of these stands for a rerun of line 3.
+  (assign, finish) = (Step.must(:assign("roof", "ann")), Step.maybe(:finish("roof")))
+  expect run_to_end(Command { id: 3, steps: [assign, finish] }, tracker)
+    == :reject(:depends_on(Casualty { id: 2, quarantined: 2 }, :work("roof")))
+  expect run_to_end(Command { id: 3, steps: [finish] }, tracker)
+    == :apply([], [:missing(:owner("roof"))])
+  steps: List<Step> = [:must(:assign("door", "bo")), :must(:finish("door"))]
+  expect run_to_end(Command { id: 3, steps }, tracker)
+    == :apply([Job { name: "door", owner: "bo", is_finished: true }], [])
+}

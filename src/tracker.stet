@@ -12,8 +12,8 @@ pub type Tracker {
   // One for each settled run, in the order of the verdicts.
   pub readonly outcomes: List<Outcome> = [],
   positions: Map<CommandId, Size> = Map(),  // where each command's latest outcome is
-  // The lost commands that would have met each need. This only explains rejections, and never
-  // causes one, so a later command can still supply what was lost.
+  // The lost commands that would have met each need. For a job or an owner, this only explains why
+  // it's missing, so a later command can still supply it.
   lost: Index<Need> = Index(),
   waiting: Index<CommandId> = Index(),  // by the quarantined command that they're waiting for
 }
@@ -133,7 +133,22 @@ pub fn Tracker.refusal_after(self, command: Command) -> Reason? {
 pub fn Tracker.why_missing(self, need: Need, line: CommandId) -> Reason {
   claim result == meaning.reason_for_lack(@outcomes, need, line)
 
-  supplier = @lost.last_above(need, line) else return :missing(need)
+  @dependency(need, line) else :missing(need)
+}
+
+// Returns why the command on this line has to wait before it finishes the job, or none if it can go
+// ahead. A first run never waits, so that a user can still close a job on purpose.
+pub fn Tracker.refusal_to_finish(self, job: Str, line: CommandId) -> Reason? {
+  claim result == meaning.objection_to_finish(@outcomes, job, line)
+
+  if @positions.has(line) { @dependency(:work(job), line) } else { none }
+}
+
+// Names the last lost command above this line that would have met the need.
+fn Tracker.dependency(self, need: Need, line: CommandId) -> Reason? {
+  claim result == meaning.dependency_for(@outcomes, need, line)
+
+  supplier = try @lost.last_above(need, line)
   :depends_on(@outcome_of(supplier)?.casualty() else panic("the supplier was lost"), need)
 }
 
@@ -160,7 +175,7 @@ fn note_loss(edit lost: Index<Need>, command: Command) {
   }
 
   for step in command.steps {
-    if need_met_by(step) is some(need) { lost.add(need, command.id) }
+    for need in needs_met_by(step) { lost.add(need, command.id) }
   }
 }
 
@@ -174,14 +189,16 @@ fn forget_loss(edit lost: Index<Need>, command: Command) {
   }
 
   for step in command.steps {
-    if need_met_by(step) is some(need) { lost.remove(need, command.id) }
+    for need in needs_met_by(step) { lost.remove(need, command.id) }
   }
 }
 
-fn need_met_by(step: Step) -> Need? {
-  match try step.update() {
-    :add(job) => :job(job)
-    :assign(job, _) => :owner(job)
-    :log(_, _) | :finish(_) => none
+fn needs_met_by(step: Step) -> List<Need> {
+  update = step.update() else return []
+  match update {
+    :add(job) => [:job(job)]
+    :assign(job, _) => [:owner(job), :work(job)]
+    :log(job, _) => [:work(job)]
+    :finish(_) => []
   }
 }

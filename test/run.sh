@@ -73,6 +73,24 @@ grep -qE '^  b +ann +50000  open$' out
 [ "$retrying" -le $((3 * sending + 5)) ] ||
   { echo "sending took $sending s, and retrying $retrying s"; exit 1; }
 
+# 50,000 reruns would finish a job, and each names the last of 50,000 commands with lost work on it.
+awk 'BEGIN {
+  print "add a; assign a ann"
+  print "x: add b; crash"
+  print "y: add c; crash"
+  for (i = 1; i <= 50000; i++) print "log a 1; log c 1"
+  for (i = 1; i <= 50000; i++) print "log b 1; maybe finish a"
+  print "retry x fixed"
+}' > backlog
+"$PROGRAM" backlog --power-cuts 0 > out
+reason='    needs the work on a from line 50003, which depended on quarantined line 3'
+[ "$(grep -cxF "$reason" out)" = 50000 ]
+
+echo 'retry y fixed' >> backlog
+"$PROGRAM" backlog --power-cuts 0 > out
+expect_line '100,003 commands: 100,003 applied, 0 quarantined, 0 rejected.'
+grep -qE '^  a +ann +50000  finished$' out
+
 # Every skipped step is listed, in 100,000 commands and in one command that has as many.
 awk 'BEGIN {
   print "add a"

@@ -288,3 +288,27 @@ proof fn retry_goes_on(
     reruns_go_down(entries, history, start, count - 1)
   }
 }
+
+// The first `count` steps leave the job open if it was open, and finished if it was finished.
+spec fn keeps_status(history: [Outcome], command: Command, count: Int, job: Text) -> Bool {
+  before = last_applied(history, job)
+  is_finished(meaning.job_after(before, command.steps, count, job)) == is_finished(before)
+}
+
+proof fn lost_work_holds_a_job_open(
+  history: [Outcome],
+  command: Command,
+  count: Int,
+  node: NodeId,
+  job: Text,
+) {
+  require meaning.objection_to_finish(history, job, command.id) is some(:depends_on(_, _))
+  require count >= 0, meaning.gets_through(history, command, count, node)
+  decreases count
+  claim keeps_status(history, command, count, job)
+
+  if count > 0 {
+    lost_work_holds_a_job_open(history, command, count - 1, node, job)
+    prove meaning.objection_to_step(history, command, count - 1) is none
+  }
+}
