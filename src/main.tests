@@ -942,3 +942,11 @@ test "a first run can still finish a job whose hours are in quarantine" with sce
 
   expect_brief_report("", input, expected)
 }
+
+test "a comment that would hide a step is bad input" with scenarios {
+  input = "add shop; add site\nlog shop 5 #overtime; log site 3\n"
+  with_tool(() => {
+    expect run_command("--brief --power-cuts 0", input: input)
+      == refusal("line 2: a comment with a semicolon needs its own line, as it could hide a step")
+  })
+}
