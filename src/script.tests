@@ -82,6 +82,33 @@ test "a line that's accepted keeps all of its steps, however it's spaced" (seed:
   }
 }
 
+test "no step is lost to a #, wherever it's put" (seed: Int) {
+  var rng = random.new(seed)
+  steps = ["crash", "crash on 1", "add a", "log a 1", "maybe finish a"]
+  notes = ["", "", "#7", " #", " #note", "\t# a note", " ##"]
+  for _ in 0..20 {
+    clauses = List.filled_by(rng.between(1, 3), _ => {
+      "{steps[rng.below(steps.size)]}{notes[rng.below(notes.size)]}"
+    })
+
+    line = clauses.join([";", "; ", " ;"][rng.below(3)])
+    script = parse(line, 1) catch _ { continue }
+    expect script.actions is [:submit(:command(command))] and command.steps.size == clauses.size
+  }
+}
+
+test "a comment with a semicolon is refused after any kind of line, and allowed by itself" {
+  start = each("", " \t", "add b ", "add b; ", "y: ", "retry x ", "wait 1 ", "cut 1 for 5\t")
+  comment = each("#;", "#note; add c", "# a note ; add c", "# a # b;")
+  expected = if start.is_blank() {
+    "accepted"
+  } else {
+    "2: a comment with a semicolon needs its own line, as it could hide a step"
+  }
+
+  expect complaint("x: add a\n{start}{comment}") == expected
+}
+
 test "a comment doesn't swallow the commands after a lone carriage return" {
   expect complaint("# Monday\radd a\rcrash\r")
     == "1: lines have to end with LF or CR LF, not just CR"
