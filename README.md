@@ -39,8 +39,12 @@ The exit code is 0 if every replica got every verdict and finished every retry, 
 called off for lack of progress, 2 for bad input, and 3 if the output was lost.
 
 ## Scripts
-A line is a command, a retry or a fault, and a word that starts with `#` starts a comment. A command
-is an optional `LABEL:` and then steps, separated by `;`, which take effect together or not at all.
+A line is a command, a retry or a fault. A command is an optional `LABEL:` and then steps, separated
+by `;`, which take effect together or not at all.
+
+A word that starts with `#` starts a comment, which runs to the end of the line. A comment may have
+a semicolon only if it's alone on its line. Otherwise it could hide a step, as in
+`log shop 5 #overtime; log site 3`, so the script is refused.
 
 | Step | Meaning |
 |-|-|

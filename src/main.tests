@@ -950,3 +950,29 @@ test "a comment that would hide a step is bad input" with scenarios {
       == refusal("line 2: a comment with a semicolon needs its own line, as it could hide a step")
   })
 }
+
+test "other comments are fine, and so are 1,000 attempts" with scenarios {
+  input = """
+      # two jobs; one sheet
+    add bug#7; add site  # both new
+    log bug#7 5; log site 3 #overtime
+    crash
+    """
+
+  expected = """
+    3 commands: 2 applied, 1 quarantined, 0 rejected.
+
+    Quarantined
+      line 4: crash
+
+    Rejected
+      none
+
+    Records (held by 3 of 3 replicas)
+      JOB    OWNER  HOURS  STATUS
+      bug#7  -          5  open
+      site   -          3  open
+    """
+
+  expect_brief_report("--attempts 1000", input, expected)
+}

@@ -31,7 +31,7 @@ pub fn parse(text: Str, node_count: Size) -> Script {
       fail parser.error("lines have to end with LF or CR LF, not just CR")
     }
 
-    words = words_before_comment(line)
+    words = parser.words_before_comment(line)
     if words.is_empty() { continue }
     source = words.join(" ")
     if source.char_list().any(char => char.is_unsafe_to_print()) {
@@ -54,9 +54,14 @@ pub fn parse(text: Str, node_count: Size) -> Script {
   script
 }
 
-fn words_before_comment(line: Str) -> List<Str> {
+fn Parser.words_before_comment(self, line: Str) -> List<Str> {
   var words = line.words().list()
-  if words.find_where(word => word.starts_with("#")) is some(at) { words.truncate(at) }
+  at = words.find_where(word => word.starts_with("#")) else return words
+  if at > 0 and words[at..].any(word => word.has(';')) {
+    fail @error("a comment with a semicolon needs its own line, as it could hide a step")
+  }
+
+  words.truncate(at)
   words
 }
 
