@@ -976,3 +976,11 @@ test "other comments are fine, and so are 1,000 attempts" with scenarios {
 
   expect_brief_report("--attempts 1000", input, expected)
 }
+
+test "more than 1,000 attempts is bad input, as --help says" with scenarios {
+  with_tool(() => {
+    expect run_command("--brief --power-cuts 0 --attempts 1001", input: "crash\nadd a\n")
+      == refusal("--attempts must be 2 to 1000 (see --help)")
+    expect run_command("--help").stdout.contains("gives up on a command (2 to 1000)")
+  })
+}
