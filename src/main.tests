@@ -984,3 +984,30 @@ test "more than 1,000 attempts is bad input, as --help says" with scenarios {
     expect run_command("--help").stdout.contains("gives up on a command (2 to 1000)")
   })
 }
+
+// A number with no upper limit would let one option ask for any amount of time or memory.
+test "every number but the seed has a range in --help, and takes just that range" with scenarios {
+  with_tool(() => {
+    help = run_command("--help").stdout
+    options = help.split_text("\n  --")
+      .filter(text => text.contains(" N ") and not text.starts_with("seed"))
+    expect options.size >= 4
+    for text in options {
+      name = text.cut(' ').0
+      range = text.split('(').filter_map(part => {
+        [low, "to", high] = part.cut(')').0.words().list() else return none
+        (try low.to_int(), try high.to_int())
+      })
+
+      [(low, high)] = range else panic("an option has no range")
+      for number in [Int.min_value(), low - 1, low, high, high + 1, 10_000_000, Int.max_value()] {
+        result = run_command("--{name} {number}")
+        if low <= number <= high {
+          expect result.exit_code == 0
+        } else {
+          expect result == refusal("--{name} must be {low} to {high} (see --help)")
+        }
+      }
+    }
+  })
+}
