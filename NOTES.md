@@ -81,4 +81,5 @@ None.
   or power cuts that leave each node up for only a few ticks at a time.
 - If a run is called off, a retry with nothing settled is listed only under "No verdict". Commands
   that an unfinished retry hasn't reached keep their old reasons.
-- The simulation takes up to 99 nodes, and up to 1,000,000 ticks for one wait or fault.
+- The simulation takes up to 99 nodes, 2 to 1,000 attempts, and up to 1,000,000 ticks for one wait
+  or fault.

@@ -174,7 +174,7 @@ fn refusal(message: Str) -> CommandResult {
 test "bad input exits with 2" with scenarios {
   with_tool(() => {
     expect run_command("x") == refusal(`"x": no such file or folder`)
-    expect run_command("--attempts 1") == refusal("--attempts must be at least 2 (see --help)")
+    expect run_command("--attempts 1") == refusal("--attempts must be 2 to 1000 (see --help)")
     expect run_command("--nodes 1 office.txt")
       == refusal("line 4: expected a node from 1 to 1, not 2")
     scenarios.write_file("bytes", [u8(0xff)])

@@ -13,8 +13,9 @@ import ./paxos { is_majority }
 import ./scratch { Scratch }
 import ./tracker { Outcome, Tracker }
 
-// How many attempts at a command must fail before a node gives up. One is never enough.
-pub type AttemptLimit = Int where it >= 2
+// How many attempts at a command must fail before a node gives up. One is never enough, and the
+// simulation keeps a record of each.
+pub type AttemptLimit = Int where 2 <= it <= 1000
 
 // A node's word that it has given up on the run whose verdict goes at this position.
 pub data Testimony { witness: NodeId, position: Size }
