@@ -1011,3 +1011,13 @@ test "every number but the seed has a range in --help, and takes just that range
     }
   })
 }
+
+test "--help gives --power-cuts as a chance, since a node that's down isn't cut again"
+    with scenarios {
+  with_tool(() => {
+    help = run_command("--help").stdout.words().list().join(" ")
+    expect help.contains(
+      "--power-cuts N the chance in 1000, in each tick, that a node is picked at random and loses power if it's up"
+    )
+  })
+}
