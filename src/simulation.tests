@@ -340,3 +340,24 @@ test "nodes that come back take the verdicts that they missed, under any faults"
     ) <= 1
   }
 }
+
+// In each tick, the chance of a cut is the option's, times the share of the nodes that are up.
+test "random power cuts come as often as --help says" (seed: Int) {
+  var rng = random.new(seed)
+  power_cuts = rng.between(0, [10, 100, 1000][rng.below(3)])
+  node_count = rng.between(1, 7)
+  ran = run_script("wait 5000\nwait 1", Settings { ..calm, node_count, power_cuts, seed })
+  var cuts = 0, ticks_up = node_count * ran.ticks
+  for event in ran.events {
+    if event.what is :lost_power(_) {
+      cuts += 1
+      ticks_up -= ran.ticks - event.tick
+    }
+
+    if event.what is :restarted { ticks_up += ran.ticks - event.tick }
+  }
+
+  // Six standard deviations, and a little more for very small counts.
+  expected = F64(power_cuts * ticks_up) / F64(1000 * node_count)
+  expect (F64(cuts) - expected).abs() <= 6.0 * expected.sqrt() + 3.0
+}
