@@ -10,13 +10,14 @@ import ./trial { AttemptLimit }
 // final records. With no SCRIPT, it reads standard input.
 data Options {
   script: cli.File?,
-  nodes: NodeCount = 3,         // how many replicas there are
-  attempts: AttemptLimit = 3,   // failed attempts before a node gives up on a command
-  power_cuts: PerThousand = 5,  // random power cuts in every 1000 ticks, on average
-  loss: Percent = 2,            // the percentage of packets that are lost
-  seed: Int = 1,                // the same seed repeats a run exactly
-  trace: Bool,                  // print a timeline first
-  brief: Bool,                  // leave out the counts of faults, to compare seeds
+  nodes: NodeCount = 3,        // how many replicas there are
+  attempts: AttemptLimit = 3,  // failed attempts before a node gives up on a command
+  // the chance in 1000, in each tick, that a node is picked at random and loses power if it's up
+  power_cuts: PerThousand = 5,
+  loss: Percent = 2,  // the percentage of packets that are lost
+  seed: Int = 1,      // the same seed repeats a run exactly
+  trace: Bool,        // print a timeline first
+  brief: Bool,        // leave out the counts of faults, to compare seeds
 }
 
 Options is cli.Cli { script as "SCRIPT" }

@@ -23,7 +23,7 @@ pub data Settings {
   node_count: NodeCount,
   attempts: AttemptLimit,
   loss: Percent,
-  power_cuts: PerThousand,  // the chance in each tick that some node loses power
+  power_cuts: PerThousand,  // the chance in each tick that a random node loses power, if it's up
   seed: Int,
 }
 
