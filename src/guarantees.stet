@@ -410,7 +410,6 @@ pub proof fn a_retry_never_finishes_a_job_with_lost_work(
   history = outcomes[..position]
   prove meaning.is_rerun(history, rerun.command.id)
   prove meaning.is_lost_supplier(history, earlier, :work(job))
-  prove meaning.objection_to_finish(history, job, rerun.command.id) is not none
   prove every node in 0..cluster.nodes.size {
     if meaning.gets_through(history, rerun.command, rerun.command.steps.size, node) {
       keeps_status(history, rerun.command, rerun.command.steps.size, job)

@@ -309,6 +309,5 @@ proof fn lost_work_holds_a_job_open(
 
   if count > 0 {
     lost_work_holds_a_job_open(history, command, count - 1, node, job)
-    prove meaning.objection_to_step(history, command, count - 1) is none
   }
 }
