@@ -361,3 +361,12 @@ test "random power cuts come as often as --help says" (seed: Int) {
   expected = F64(power_cuts * ticks_up) / F64(1000 * node_count)
   expect (F64(cuts) - expected).abs() <= 6.0 * expected.sqrt() + 3.0
 }
+
+test "work goes on once a node that's behind comes back to make up the majority" (seed: Int) {
+  (first, second) = (each("cut", "isolate"), each("cut", "isolate"))
+  missed = "add a; crash\n".repeat(5)
+  text = "{first} 3 for 5000\n{missed}wait 4000\n{second} 1 for 10000\ncrash\nadd b"
+  ran = run_script(text, Settings { ..calm, loss: 20, power_cuts: 5, seed })
+  expect ran.is_complete and ran.first_tick(2, :settled(6)) < 14_000
+  expect ran.attempts_after(2, 0).all(position => position >= 5)
+}
