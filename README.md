@@ -118,13 +118,35 @@ end of examples/office.txt, where website is finished by then, and it says:
 If the run is called off, that shows what was settled, and an unfinished retry is listed under "No
 verdict". `--trace` names a rerun by the command's own line.
 
+## Limits
+- **Work that was entered again by hand is counted twice if its waiting command is later rerun,**
+  even when the retried command is rejected. In this script, line 2 waits for line 1, so lines 3 and
+  4 enter the work again. The retry rejects line 1, since a exists by then, but it still reruns line
+  2, and a ends with 10 hours.
+
+      x: add a; crash
+      log a 5
+      add a
+      log a 5
+      retry x fixed
+
+- **Power cuts alone can get a harmless command quarantined,** since a node that restarts can't tell
+  why it died. With the default options, that happens to about 1 in 200 commands of 400 steps, 1 in
+  5 of 800 steps, and 3 in 4 of 1,600.
+- **A command that crashes only some nodes is usually applied,** as `add a; crash on 2 3` is, and
+  the quarantine list then doesn't mention it. One clean attempt is enough to propose applying it,
+  and the others copy its changes without running it. If a majority has given up on it too, either
+  verdict may win, and every replica follows that one.
+
 ## How it works
 1. The nodes agree on the order of commands and retries, by Paxos. That changes no record. A
    proposer keeps asking until a majority has answered, and the others give it longer with each
    round.
 2. Before a node first attempts a run, it asks the others about it, and waits until a majority,
    counting itself, has said that they have no verdict. So a node that has been away takes the
-   verdicts that it missed, without running those commands.
+   verdicts that it missed, without running those commands, and one that's cut off before it has
+   heard makes no attempt. Once it has begun, it carries on through restarts and isolation until it
+   finishes, gives up or gets the verdict.
 3. Each node notes on disk that it's starting an attempt, and runs the command on a scratch copy. If
    it restarts and finds the note, that attempt failed. After `--attempts` failures it gives up, and
    tells the others.
