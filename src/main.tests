@@ -190,11 +190,14 @@ test "a reader that goes away ends the tool with 141" with scenarios {
   })
 }
 
-fn expect_brief_report(options: Str, input: Str, expected: Str) {
+fn expect_output(options: Str, input: Str, expected: Str) {
   with_tool(() => {
-    expect run_command("--brief --power-cuts 0 {options}", input: input)
-      == CommandResult { stdout: "{expected}\n" }
+    expect run_command(options, input: input) == CommandResult { stdout: "{expected}\n" }
   })
+}
+
+fn expect_brief_report(options: Str, input: Str, expected: Str) {
+  expect_output("--brief --power-cuts 0 {options}", input, expected)
 }
 
 test "a fixed command is applied, and so are those that waited for it" with scenarios {
@@ -511,7 +514,31 @@ test "--trace names a rerun by the command's own line" with scenarios {
 }
 
 test "a retry that was never committed is listed under No verdict" with scenarios {
+  expected = """
+    1 command: 0 applied, 0 quarantined, 0 rejected.
+
+    Quarantined
+      none
+
+    Rejected
+      none
+
+    Retries
+      none
+
+    No verdict
+      line 1: x: add a
+      line 2: retry x
+
+    Records (held by 3 of 3 replicas)
+      none
+    """
+
   with_tool(() => {
+    brief = run_command("--brief --power-cuts 0 --loss 100", input: "x: add a\nretry x\n")
+    expect brief.exit_code == 1 and brief.stdout == "{expected}\n"
+    expect brief.stderr.contains("called off")
+
     result = run_command("--loss 100", input: "x: add a\nretry x")
     expect result.exit_code == 1 and result.stdout.starts_with("1 command: 0 applied")
     expect result.stdout.contains(
@@ -1020,4 +1047,239 @@ test "--help gives --power-cuts as a chance, since a node that's down isn't cut 
       "--power-cuts N the chance in 1000, in each tick, that a node is picked at random and loses power if it's up"
     )
   })
+}
+
+test "after names a lost command first, and rejects before a crash can come" with scenarios {
+  input = """
+    ok: add a
+    dup: add a
+    bad: log a 1; crash
+    crash; after dup bad
+    log a 2; after ok dup
+    log a 4; after ok
+    """
+
+  expected = """
+    6 commands: 2 applied, 1 quarantined, 3 rejected.
+
+    Quarantined
+      line 3: bad: log a 1; crash
+
+    Rejected
+      line 2: dup: add a
+        there's already a job a
+      line 4: crash; after dup bad
+        comes after line 3, which was quarantined
+      line 5: log a 2; after ok dup
+        comes after line 2, which wasn't applied
+
+    Records (held by 3 of 3 replicas)
+      JOB  OWNER  HOURS  STATUS
+      a    -          4  open
+    """
+
+  expect_brief_report("", input, expected)
+}
+
+test "a file with CR LF and blank lines keeps its line numbers" with scenarios {
+  expected = """
+    3 commands: 2 applied, 1 quarantined, 0 rejected.
+
+    Quarantined
+      line 3: log a 8; crash on 1 2 3
+
+    Rejected
+      none
+
+    Records (held by 3 of 3 replicas)
+      JOB  OWNER  HOURS  STATUS
+      a    -          1  open
+    """
+
+  with_tool(() => {
+    scenarios.write_file(
+      "week.txt",
+      "add a; crash on 2\r\n\r\nlog a 8; crash on 1 2 3\r\nlog   a 1\r\n",
+    )
+    expect run_command("--brief --power-cuts 0 week.txt")
+      == CommandResult { stdout: "{expected}\n" }
+  })
+}
+
+test "work that was entered again by hand is counted twice by a retry" with scenarios {
+  input = """
+    x: add a; crash
+    log a 5
+    add a
+    log a 5
+    retry x fixed
+    """
+
+  expected = """
+    4 commands: 3 applied, 0 quarantined, 1 rejected.
+
+    Quarantined
+      none
+
+    Rejected
+      line 1: x: add a; crash
+        there's already a job a
+
+    Retries
+      line 5: retry x fixed
+        line 1 rejected
+        line 2 applied
+
+    Records (held by 3 of 3 replicas)
+      JOB  OWNER  HOURS  STATUS
+      a    -         10  open
+    """
+
+  expect_brief_report("", input, expected)
+}
+
+test "a rerun's finish waits for lost work, and a new one only for an owner" with scenarios {
+  input = """
+    add a; add b; assign a ann
+    log a 3; assign b bo; crash
+    z: finish a; crash
+    retry z fixed
+    finish b
+    finish a
+    """
+
+  expected = """
+    5 commands: 2 applied, 1 quarantined, 2 rejected.
+
+    Quarantined
+      line 2: log a 3; assign b bo; crash
+
+    Rejected
+      line 3: z: finish a; crash
+        needs the work on a from line 2, which was quarantined
+      line 5: finish b
+        needs an owner for b from line 2, which was quarantined
+
+    Retries
+      line 4: retry z fixed
+        line 3 rejected
+
+    Records (held by 3 of 3 replicas)
+      JOB  OWNER  HOURS  STATUS
+      a    ann        0  finished
+      b    -          0  open
+    """
+
+  expect_brief_report("", input, expected)
+}
+
+test "a label that's used twice is bad input" with scenarios {
+  with_tool(() => {
+    expect run_command("", input: "x: add a\n# a note\nx: add b\n")
+      == refusal("line 3: line 1 is already labeled x")
+  })
+}
+
+test "a seed always gives the same timeline and counts" with scenarios {
+  input = """
+    add a
+    isolate 3 for 600
+    x: log a 5; crash
+    wait 3
+    cut 1 for 5
+    retry x fixed
+    """
+
+  expected = """
+         8  node 1 tells the client that line 1 is committed
+         8  node 3 is isolated
+        14  node 1 finishes trying line 1 on its scratch copy
+        16  node 2 finishes trying line 1 on its scratch copy
+        38  node 1 applies line 1
+        40  node 2 applies line 1
+        47  node 2 tells the client that line 3 is committed
+        50  node 1 loses power
+        51  node 2 CRASHES while trying line 3
+        55  node 1 restarts
+        68  node 2 restarts
+        71  node 2 CRASHES while trying line 3
+       101  node 2 restarts
+       101  node 2 gives up on line 3
+       133  node 1 CRASHES while trying line 3
+       145  node 2 loses power
+       155  node 1 restarts
+       158  node 1 CRASHES while trying line 3
+       183  node 2 restarts
+       191  node 1 restarts
+       191  node 1 gives up on line 3
+       212  node 2 tells the client that line 6 is committed
+       221  node 2 QUARANTINES line 3
+       222  node 1 QUARANTINES line 3
+       226  node 2 finishes trying line 3 on its scratch copy
+       238  node 1 finishes trying line 3 on its scratch copy
+       289  node 2 applies line 3
+       293  node 1 applies line 3
+       363  node 2 loses power
+       381  node 2 restarts
+       428  node 2 loses power
+       464  node 2 restarts
+       465  node 2 loses power
+       497  node 1 loses power
+       497  node 2 restarts
+       530  node 1 restarts
+       543  node 1 loses power
+       561  node 1 restarts
+       575  node 2 loses power
+       608  node 3 is no longer isolated
+       614  node 2 restarts
+       631  node 3 applies line 1
+       635  node 2 loses power
+       636  node 3 QUARANTINES line 3
+       657  node 3 applies line 3
+
+    2 commands: 2 applied, 0 quarantined, 0 rejected.
+    4 crashes and 9 power cuts in 657 ticks.
+
+    Quarantined
+      none
+
+    Rejected
+      none
+
+    Retries
+      line 6: retry x fixed
+        line 3 applied
+
+    Records (held by 3 of 3 replicas)
+      JOB  OWNER  HOURS  STATUS
+      a    -          5  open
+    """
+
+  expect_output("--trace --attempts 2 --loss 20 --power-cuts 10 --seed 7", input, expected)
+}
+
+test "the report counts each witness's failures, and all the faults" with scenarios {
+  input = """
+    add a; log a 1; crash
+    wait 6
+    cut 1 for 5
+    """
+
+  expected = """
+    1 command: 0 applied, 1 quarantined, 0 rejected.
+    3 crashes and 1 power cut in 113 ticks.
+
+    Quarantined
+      line 1: add a; log a 1; crash
+        node 1 gave up after 1 crash and 1 power cut
+        node 2 gave up after 2 crashes
+
+    Rejected
+      none
+
+    Records (held by 2 of 2 replicas)
+      none
+    """
+
+  expect_output("--attempts 2 --loss 0 --power-cuts 0 --nodes 2", input, expected)
 }
