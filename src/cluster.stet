@@ -47,7 +47,7 @@ pub spec fn is_genuine(nodes: [Node], payload: Payload) -> Bool {
     :commands(m) => m.author < nodes.size and nodes[m.author].commands.has_said(m)
     :verdicts(m) => m.author < nodes.size and nodes[m.author].verdicts.has_said(m)
     :inquiry(i) => i.asker < nodes.size and i.position < nodes[i.asker].docket.tried.size
-    :go_ahead(g) => g.author < nodes.size and nodes[g.author].answered.has(g.inquiry)
+    :go_ahead(g) => g.author < nodes.size and nodes[g.author].go_aheads.answered.has(g.inquiry)
     :testimony(t) => t.witness < nodes.size and nodes[t.witness].trial.has_given_up_at(t.position)
   }
 }

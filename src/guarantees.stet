@@ -4,11 +4,11 @@ part proofs/cluster_lemmas, proofs/retry_lemmas
 
 import ./cluster { Cluster, is_genuine }
 import ./command { Command, CommandId, Entry, Job, Need, NodeId, Retry }
+import ./go_aheads { GoAhead, Inquiry }
 import ./meaning
 import ./paxos
 import ./simulation { Case, Run, death_count }
 import ./tracker { Outcome, last_applied }
-import ./trial { GoAhead, Inquiry }
 
 // A command gets a second verdict, on any replica, only from a later retry, and only if it was
 // lost. So once it's applied it never runs again, and no retry runs it twice.
@@ -154,7 +154,7 @@ pub proof fn a_missed_run_is_never_attempted(
   claim not later.nodes[node].trial.is_attempting(position)
 
   if later.nodes[node].trial.is_attempting(position) {
-    backer_lacked_the_verdict(earlier, later, node, later.nodes[node].trial.first_backers[0])
+    backer_lacked_the_verdict(earlier, later, node, later.nodes[node].go_aheads.majority[0])
   }
 }
 
@@ -172,17 +172,17 @@ pub proof fn only_the_newest_missed_run_is_attempted(
   require position + 1 < earlier.nodes[replica].tracker.outcomes.size
   claim not later.nodes[node].trial.is_attempting(position)
 
-  trial = later.nodes[node].trial
-  if trial.is_attempting(position) {
+  if later.nodes[node].trial.is_attempting(position) {
+    backers = later.nodes[node].go_aheads.majority
     logs = earlier.nodes.map(other => other.verdicts)
-    prove every backer in trial.first_backers {
+    prove every backer in backers {
       backer < logs.size and logs[backer].decisions.size <= position
     } by {
       backer_lacked_the_verdict(earlier, later, node, backer)
     }
 
     logs_form_groups(earlier)
-    paxos.a_majority_took_part(logs, replica, position + 1, trial.first_backers + [node])
+    paxos.a_majority_took_part(logs, replica, position + 1, backers + [node])
   }
 }
 

@@ -6,10 +6,11 @@
 // what it writes to disk is safe before anything is sent.
 import ./command { CommandId, Entry, NodeId, Verdict }
 import ./docket { Docket }
+import ./go_aheads { GoAhead, GoAheads, Inquiry }
 import ./meaning
 import ./paxos { Audience, Log, Message, Outgoing }
 import ./tracker { Tracker }
-import ./trial { AttemptLimit, GoAhead, Inquiry, Testimony, Trial }
+import ./trial { AttemptLimit, Testimony, Trial }
 
 pub type Payload =
   | commands(Message<Entry>)
@@ -23,15 +24,13 @@ pub data Send { to: Audience, payload: Payload }
 pub type Node {
   pub readonly commands: Log<Entry>,
   pub readonly verdicts: Log<Verdict>,
+  pub readonly go_aheads: GoAheads,
   pub readonly trial: Trial,
 
   // On disk.
   pub readonly tracker: Tracker = Tracker(),
   pub readonly docket: Docket = Docket(),
   committed: Set<CommandId> = Set(),
-
-  // Every inquiry that it has given a go-ahead for, for proofs.
-  pub readonly answered: ProofOnly<List<Inquiry>> = proof_only([]),
 }
   // Each run is the one that the entries call for, and is settled as the other log says.
   claim @docket.taken <= @commands.decisions.size
@@ -64,6 +63,13 @@ pub type Node {
         ))
   }
 
+  // It only attempts a run that a majority, counting itself, had no verdict for.
+  claim @go_aheads.inquiry == Inquiry { asker: @trial.me, position: @trial.position }
+  claim @go_aheads.node_count == @trial.node_count
+  claim if not @trial.is_idle() or @trial.failures_at(@trial.position) > 0 {
+    @go_aheads.had_majority()
+  }
+
   // It never proposes an entry that an earlier slot holds.
   claim every id: CommandId {
     @committed.has(id) == any decision in @commands.decisions { decision.value.id() == id }
@@ -93,9 +99,9 @@ pub spec fn Node.continues(self, earlier: Node) -> Bool {
     and @verdicts.continues(earlier.verdicts)
     and @trial.continues(earlier.trial)
     and earlier.docket.tried.is_prefix_of(@docket.tried)
-    and earlier.answered.is_prefix_of(@answered)
-    and every inquiry in @answered {
-      earlier.answered.has(inquiry) or inquiry.position >= earlier.verdicts.decisions.size
+    and earlier.go_aheads.answered.is_prefix_of(@go_aheads.answered)
+    and every inquiry in @go_aheads.answered {
+      earlier.go_aheads.answered.has(inquiry) or inquiry.position >= earlier.verdicts.decisions.size
     }
 }
 
@@ -117,8 +123,8 @@ pub spec fn Node.has_heard(self, payload: Payload) -> Bool {
   match payload {
     :commands(message) => @commands.heard.has(message)
     :verdicts(message) => @verdicts.heard.has(message)
-    :inquiry(inquiry) => @answered.has(inquiry)
-    :go_ahead(go_ahead) => @trial.go_aheads.has(go_ahead)
+    :inquiry(inquiry) => @go_aheads.answered.has(inquiry)
+    :go_ahead(go_ahead) => @go_aheads.heard.has(go_ahead)
     :testimony(testimony) => @trial.heard.has(testimony)
   }
 }
@@ -129,7 +135,8 @@ pub spec fn Node.may_send(self, payload: Payload) -> Bool {
     :commands(message) => @commands.knows(message)
     :verdicts(message) => @verdicts.knows(message)
     :inquiry(inquiry) => inquiry.asker == @trial.me and inquiry.position < @docket.tried.size
-    :go_ahead(go_ahead) => go_ahead.author == @trial.me and @answered.has(go_ahead.inquiry)
+    :go_ahead(go_ahead) =>
+      go_ahead.author == @trial.me and @go_aheads.answered.has(go_ahead.inquiry)
     :testimony(testimony) =>
       testimony.witness == @trial.me and @trial.has_given_up_at(testimony.position)
   }
@@ -139,14 +146,15 @@ pub spec fn Node.has_heard_nothing_since(self, earlier: Node) -> Bool {
   identical(@commands.heard, earlier.commands.heard)
     and identical(@verdicts.heard, earlier.verdicts.heard)
     and identical(@trial.heard, earlier.trial.heard)
-    and identical(@trial.go_aheads, earlier.trial.go_aheads)
-    and identical(@answered, earlier.answered)
+    and identical(@go_aheads.heard, earlier.go_aheads.heard)
+    and identical(@go_aheads.answered, earlier.go_aheads.answered)
 }
 
 pub fn Node.new(me: NodeId, node_count: Size, limit: AttemptLimit) -> Node {
   Node {
     commands: Log<Entry>(me, node_count),
     verdicts: Log<Verdict>(me, node_count),
+    go_aheads: GoAheads(me, node_count),
     trial: Trial(me, node_count, limit),
   }
 }
@@ -159,10 +167,11 @@ pub fn Node.restart(edit self) {
 
   // So no rule holds only because something in memory outlived the node.
   claim @commands.has_nothing_in_memory(), @verdicts.has_nothing_in_memory()
-  claim @trial.has_nothing_in_memory()
+  claim @go_aheads.has_nothing_in_memory(), @trial.has_nothing_in_memory()
 
   @commands.restart()
   @verdicts.restart()
+  @go_aheads.restart()
   @trial.restart()
 }
 
@@ -193,11 +202,10 @@ pub fn Node.on_payload(edit self, payload: Payload) -> Send? {
     }
     // If this node has the verdict, the asker gets it by asking for news.
     :inquiry(inquiry) => if inquiry.position >= @verdicts.decisions.size {
-      @answered = proof_only(@answered + [inquiry])
-      reply = Send { to: :sender, payload: :go_ahead(GoAhead { author: @trial.me, inquiry }) }
+      reply = Send { to: :sender, payload: :go_ahead(@go_aheads.give(inquiry)) }
     }
-    :go_ahead(go_ahead) => @trial.hear_go_ahead(go_ahead)
-    :testimony(testimony) => @trial.hear(testimony)
+    :go_ahead(go_ahead) => @go_aheads.hear(go_ahead)
+    :testimony(testimony) => @trial.hear_testimony(testimony)
   }
 
   // A node that was behind may have all of a retry's verdicts before it has the retry.
@@ -215,17 +223,10 @@ pub fn Node.work(edit self) -> Send? {
     trial.position == old @trial.position and old @docket.on_trial == command
   }
 
+  if @needs_go_aheads() { return @ask_once() }
   command = try @docket.on_trial
-  if @trial.ask_once() is some(inquiry) {
-    return Send { to: :everyone, payload: :inquiry(inquiry) }
-  }
-
-  is_my_turn = @commands.decisions.get(@docket.finished())?.announcer == @trial.me
   has_finished = @trial.work(command, @tracker)
-
-  // Everyone finishes at about the same time, so the others leave it to their timers.
-  if not (has_finished and is_my_turn) { return none }
-  about_verdicts(@verdicts.propose(try @verdict_to_propose()))
+  if has_finished { @propose_if_my_turn() } else { none }
 }
 
 // Repeats whatever may have been lost. It should fire at uneven intervals, each long enough for a
@@ -238,10 +239,7 @@ pub fn Node.on_timer(edit self) -> List<Send> {
     about_verdicts(@verdicts.ask_for_news()),
   ]
 
-  if @docket.on_trial is not none and @trial.inquiry() is some(inquiry) {
-    sends.push(Send { to: :everyone, payload: :inquiry(inquiry) })
-  }
-
+  if @needs_go_aheads() { sends.push(@ask_for_go_aheads()) }
   if @trial.testimony() is some(testimony) {
     sends.push(Send { to: :everyone, payload: :testimony(testimony) })
   }
@@ -250,6 +248,31 @@ pub fn Node.on_timer(edit self) -> List<Send> {
   verdict = @verdict_to_propose()
   if @verdicts.retry(verdict) is some(outgoing) { sends.push(about_verdicts(outgoing)) }
   sends
+}
+
+// A node that has begun on a run carries on after a restart without asking again. If the command
+// crashes them all, the others are seldom up to answer.
+fn Node.needs_go_aheads(self) -> Bool {
+  @docket.on_trial is not none and not @go_aheads.has_majority() and not @trial.has_begun()
+}
+
+fn Node.ask_for_go_aheads(self) -> Send {
+  Send { to: :everyone, payload: :inquiry(@go_aheads.inquiry) }
+}
+
+// Asking again is left to the timer.
+fn Node.ask_once(edit self) -> Send? {
+  if @go_aheads.start_asking() { @ask_for_go_aheads() } else { none }
+}
+
+// The nodes finish an attempt at about the same time, and rival campaigns undo each other's work.
+// So one proposes at once, and the others leave it to their timers. The turn goes to the node that
+// announced the entry, since each can read that from its own log, and that node could reach a
+// majority a moment ago. It only affects speed if that node is down, or if two announced the entry.
+fn Node.propose_if_my_turn(edit self) -> Send? {
+  is_my_turn = @commands.decisions.get(@docket.finished())?.announcer == @trial.me
+  if not is_my_turn { return none }
+  about_verdicts(@verdicts.propose(try @verdict_to_propose()))
 }
 
 fn Node.verdict_to_propose(self) -> Verdict? {
@@ -268,6 +291,7 @@ fn Node.move_on(edit self) -> Bool {
   } else {
     verdict = @verdicts.decisions.get(@trial.position) else return false
     @docket.settle(verdict.value, edit @tracker)
+    @go_aheads.move_on()
     @trial.move_on()
   }
 

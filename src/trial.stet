@@ -1,12 +1,8 @@
-// One node's attempts at the command that's on trial, and the verdict that it would
-// propose.
+// One node's attempts at the command that's on trial, and the verdict that it would propose.
 //
 // A node that dies can't write down why. So it notes on disk that an attempt is running before it
 // starts, and counts a failure if it finds that note when it restarts. A power cut during an
 // attempt looks just like a crash.
-//
-// Nor can a node tell that it has been cut off, so any run may be one that the others settled long
-// ago. It only begins on one once a majority has said that they have no verdict for it.
 import ./command { Command, NodeId, Verdict }
 import ./meaning
 import ./paxos { is_majority }
@@ -20,12 +16,8 @@ pub type AttemptLimit = Int where 2 <= it <= 1000
 // A node's word that it has given up on the run whose verdict goes at this position.
 pub data Testimony { witness: NodeId, position: Size }
 
-// Asks who has no verdict yet at this position. A node only asks about the run that it has on
-// trial, so however late an answer arrives, it was given after the node got there.
-pub data Inquiry { asker: NodeId, position: Size }
-
-// A node's word that it had no such verdict when the inquiry reached it.
-pub data GoAhead { author: NodeId, inquiry: Inquiry }
+// What a node forgets when it restarts or moves on.
+data Memory { scratch: Scratch = Scratch(), witnesses: List<NodeId> = [] }
 
 pub type Trial {
   pub readonly me: NodeId,
@@ -38,38 +30,26 @@ pub type Trial {
   pub readonly is_running: Bool = false,
   finding: Verdict? = none,  // the result of an attempt that ran to its end
 
-  // In memory.
-  scratch: Scratch = Scratch(),
-  witnesses: List<NodeId> = [],
-  has_asked: Bool = false,
-  backers: List<NodeId> = [],  // the other nodes that have given it a go-ahead
+  memory: Memory = Memory {},
 
-  // For proofs: all the testimony and go-aheads that ever reached this node, and the backers of its
-  // first attempt at this run.
+  // All the testimony that ever reached this node, for proofs.
   pub readonly heard: ProofOnly<List<Testimony>> = proof_only([]),
-  pub readonly go_aheads: ProofOnly<List<GoAhead>> = proof_only([]),
-  pub readonly first_backers: ProofOnly<List<NodeId>> = proof_only([]),
 }
   claim @finding is not some(:quarantine(_))
-  claim @witnesses.all_distinct(node => node)
-  claim every witness in @witnesses { @heard.has(Testimony { witness, position: @position }) }
-  claim every method { @continues(old self) }
-  claim every method except [hear] { identical(@heard, old @heard) }
-
-  // It only attempts a run that a majority, counting itself, had no verdict for.
-  claim @is_backed_by(@backers)
-  claim if @is_running or @failures_at(@position) > 0 {
-    @is_backed_by(@first_backers) and 2 * (@first_backers.size + 1) > @node_count
+  claim @memory.witnesses.all_distinct(node => node)
+  claim every witness in @memory.witnesses {
+    @heard.has(Testimony { witness, position: @position })
   }
+  claim every method { @continues(old self) }
+  claim every method except [hear_testimony] { identical(@heard, old @heard) }
   claim every position: Size { position <= @position or @failures_at(position) == 0 }
-  claim every method except [hear_go_ahead] { identical(@go_aheads, old @go_aheads) }
 
   // An attempt always starts on a blank scratch copy.
-  claim @is_running or @finding is not none or @scratch.is_blank()
+  claim @is_running or @finding is not none or @memory.scratch.is_blank()
 
   // Nothing that was made for one command is carried over to the next.
   claim every method {
-    @position == old @position or (@finding is none and @scratch.is_blank())
+    @position == old @position or (@finding is none and @memory.scratch.is_blank())
   }
 
   // An attempt that reached its end is over. A node that has given up makes no more of them, so a
@@ -101,17 +81,9 @@ pub spec fn Trial.has_grounds(self, position: Size, verdict: Verdict) -> Bool {
   }
 }
 
-// Each of these other nodes has given it a go-ahead for the run that it's on.
-pub spec fn Trial.is_backed_by(self, backers: [NodeId]) -> Bool {
-  inquiry = Inquiry { asker: @me, position: @position }
-  backers.all_distinct(node => node) and every author in backers {
-    author != @me and @go_aheads.has(GoAhead { author, inquiry })
-  }
-}
-
 // Whatever the attempts have made so far, they made from this command, after this history.
 pub spec fn Trial.is_about(self, command: Command, history: [Outcome]) -> Bool {
-  @scratch.is_partway(command, history, @me)
+  @memory.scratch.is_partway(command, history, @me)
     and if @finding is some(verdict) { meaning.is_result_of_run(verdict, command, history, @me) }
 }
 
@@ -122,7 +94,7 @@ pub spec fn Trial.is_attempting(self, position: Size) -> Bool {
 pub spec fn Trial.is_idle(self) -> Bool { not @is_running and @finding is none }
 
 pub spec fn Trial.has_nothing_in_memory(self) -> Bool {
-  @scratch.is_blank() and @witnesses.size == 0 and not @has_asked and @backers.size == 0
+  @memory.scratch.is_blank() and @memory.witnesses.size == 0
 }
 
 pub spec fn Trial.has_same_failures(self, earlier: Trial) -> Bool {
@@ -151,6 +123,11 @@ pub fn Trial.failures_at(self, position: Size) -> Size { @failures.get(position)
 
 pub fn Trial.has_given_up_at(self, position: Size) -> Bool { @failures_at(position) >= @limit }
 
+// It has started an attempt at this run, now or before a restart.
+pub fn Trial.has_begun(self) -> Bool {
+  @is_running or @finding is not none or @failures_at(@position) > 0
+}
+
 // Starts an attempt at the command or runs its next step. Returns true if that finished the
 // attempt. If it fails with a Crash, the node is dead until it restarts.
 pub fn Trial.work(edit self, command: Command, tracker: Tracker) -> Bool {
@@ -165,13 +142,11 @@ pub fn Trial.work(edit self, command: Command, tracker: Tracker) -> Bool {
 
   if @finding is not none or @has_given_up_at(@position) { return false }
   if not @is_running {
-    if @needs_go_ahead() { return false }
-    if @failures_at(@position) == 0 { @first_backers = proof_only(@backers) }
     @is_running = true
     return false
   }
 
-  @finding = @scratch.advance(command, tracker, @me) else return false
+  @finding = @memory.scratch.advance(command, tracker, @me) else return false
   @is_running = false
   true
 }
@@ -181,35 +156,7 @@ pub fn Trial.restart(edit self) {
 
   if @is_running { @failures[@position] = @failures_at(@position) + 1 }
   @is_running = false
-  @scratch = Scratch()
-  @witnesses = []
-  (@has_asked, @backers) = (false, [])
-}
-
-// A node that has begun on a run carries on after a restart without asking again. If the command
-// crashes them all, the others are seldom up to answer.
-fn Trial.needs_go_ahead(self) -> Bool {
-  has_begun = @finding is not none or @failures_at(@position) > 0
-  not has_begun and not is_majority(@backers.size + 1, @node_count)
-}
-
-// What this node has to ask the others before it can begin.
-pub fn Trial.inquiry(self) -> Inquiry? {
-  if @needs_go_ahead() { Inquiry { asker: @me, position: @position } } else { none }
-}
-
-// The same, but only the first time.
-pub fn Trial.ask_once(edit self) -> Inquiry? {
-  if replace(edit @has_asked, true) { none } else { @inquiry() }
-}
-
-pub fn Trial.hear_go_ahead(edit self, go_ahead: GoAhead) {
-  claim identical(@go_aheads, old @go_aheads + [go_ahead])
-
-  @go_aheads = proof_only(@go_aheads + [go_ahead])
-  if go_ahead.inquiry == @inquiry() and go_ahead.author != @me {
-    @backers.push_unique(go_ahead.author)
-  }
+  @memory = Memory {}
 }
 
 // What this node has to tell the others, and itself.
@@ -217,11 +164,11 @@ pub fn Trial.testimony(self) -> Testimony? {
   if @has_given_up_at(@position) { Testimony { witness: @me, position: @position } } else { none }
 }
 
-pub fn Trial.hear(edit self, testimony: Testimony) {
+pub fn Trial.hear_testimony(edit self, testimony: Testimony) {
   claim identical(@heard, old @heard + [testimony])
 
   @heard = proof_only(@heard + [testimony])
-  if testimony.position == @position { @witnesses.push_unique(testimony.witness) }
+  if testimony.position == @position { @memory.witnesses.push_unique(testimony.witness) }
 }
 
 // The verdict that this node has grounds to propose. Having seen the command work outweighs any
@@ -230,7 +177,11 @@ pub fn Trial.verdict(self) -> Verdict? {
   claim if result is some(verdict) { @has_grounds(@position, verdict) }
 
   if @finding is not none { return @finding }
-  if is_majority(@witnesses.size, @node_count) { :quarantine(@witnesses) } else { none }
+  if is_majority(@memory.witnesses.size, @node_count) {
+    :quarantine(@memory.witnesses)
+  } else {
+    none
+  }
 }
 
 // Moves on once a verdict has been agreed, and throws away whatever this node's attempts made. An
@@ -239,7 +190,5 @@ pub fn Trial.move_on(edit self) {
   @position += 1
   @is_running = false
   @finding = none
-  @scratch = Scratch()
-  @witnesses = []
-  (@has_asked, @backers) = (false, [])
+  @memory = Memory {}
 }

@@ -4,15 +4,10 @@ import ./scratch { Crash }
 const harmless = Command { id: 1, steps: [:must(:add("roof")), :must(:log("roof", 2))] }
 const poison = Command { id: 2, steps: [:must(:add("door")), :crash([])] }
 
-// Works for this many turns, restarting after each crash. Returns how often it crashed. Everyone
-// gives it a go-ahead at once.
+// Works for this many turns, restarting after each crash. Returns how often it crashed.
 fn Trial.work_for(edit self, turns: Int, command: Command) -> Int {
   var crashes = 0
   for _ in 0..turns {
-    if @inquiry() is some(inquiry) {
-      for author in 0..@node_count { @hear_go_ahead(GoAhead { author, inquiry }) }
-    }
-
     _ = @work(command, Tracker()) catch Crash(_) {
       crashes += 1
       @restart()
@@ -54,14 +49,14 @@ test "failures at different commands don't add up" {
 
 test "quarantine takes a majority of different witnesses against this same command" {
   var trial = Trial(0, 4, 2)
-  trial.hear(Testimony { witness: 0, position: 0 })
+  trial.hear_testimony(Testimony { witness: 0, position: 0 })
   trial.move_on()
   for (witness, position) in [(1, 1), (1, 1), (2, 1), (3, 0), (3, 2)] {
-    trial.hear(Testimony { witness, position })
+    trial.hear_testimony(Testimony { witness, position })
   }
 
   expect trial.verdict() is none
-  trial.hear(Testimony { witness: 3, position: 1 })
+  trial.hear_testimony(Testimony { witness: 3, position: 1 })
   expect trial.verdict() == :quarantine([1, 2, 3])
 }
 
@@ -82,31 +77,4 @@ test "an attempt that's cut short leaves no skips for the next" {
   if each(true, false) { trial.restart() } else { trial.move_on() }
   _ = trial.work_for(4, command)
   expect trial.verdict() == :apply([Job { name: "door" }], [:missing(:job("roof"))])
-}
-
-test "a first attempt takes go-aheads for this same run, from enough others to make a majority" {
-  var trial = Trial(0, 5, 2)
-  trial.hear_go_ahead(GoAhead { author: 4, inquiry: Inquiry { asker: 0, position: 0 } })
-  trial.move_on()
-  for (author, position) in [(0, 1), (1, 1), (1, 1), (2, 0), (3, 2)] {
-    trial.hear_go_ahead(GoAhead { author, inquiry: Inquiry { asker: 0, position } })
-  }
-
-  _ = trial.work(harmless, Tracker())
-  expect not trial.is_running
-  trial.hear_go_ahead(GoAhead { author: 3, inquiry: Inquiry { asker: 0, position: 1 } })
-  _ = trial.work(harmless, Tracker())
-  expect trial.is_running
-}
-
-test "a node asks again after a restart, unless it had begun on the run" {
-  has_begun = each(true, false)
-  var trial = Trial(0, 3, 2)
-  inquiry = Inquiry { asker: 0, position: 0 }
-  expect trial.ask_once() == inquiry
-  expect trial.ask_once() is none
-  trial.hear_go_ahead(GoAhead { author: 1, inquiry })
-  if has_begun { _ = trial.work(harmless, Tracker()) }
-  trial.restart()
-  expect trial.ask_once() == if has_begun { none } else { some(inquiry) }
 }

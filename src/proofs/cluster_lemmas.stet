@@ -161,7 +161,7 @@ proof fn backer_lacked_the_verdict(earlier: Cluster, later: Cluster, node: NodeI
 
   spec trial = later.nodes[node].trial
 
-  require trial.is_running, trial.first_backers.has(backer)
+  require trial.is_running, later.nodes[node].go_aheads.majority.has(backer)
   require earlier.nodes[node].docket.tried.size <= trial.position
 
   claim backer != node and backer < earlier.nodes.size
