@@ -9,7 +9,7 @@ quarantine list and the final records.
     tmp/main examples/split.txt --trace
     echo 'add roof; crash' | tmp/main --nodes 5 --loss 20 --seed 7
 
-The first run prints this:
+The first of those prints this:
 
     8 commands: 4 applied, 1 quarantined, 3 rejected.
     8 crashes and 2 power cuts in 295 ticks.
@@ -32,11 +32,11 @@ The first run prints this:
       website  ann        4  finished
       backups  bob        0  open
 
-`--brief` leaves out the second line and the "gave up" lines, so that runs with different seeds can
-be compared. `--help` lists the other options.
+`--brief` leaves out the second line and the "gave up" lines, so that different seeds can be
+compared. `--help` lists the other options.
 
-The exit code is 0 if every replica got every verdict and finished every retry, 1 if the run was
-called off for lack of progress, 2 for bad input, and 3 if the output was lost.
+The exit code is 0 if every replica got every verdict and finished every retry, 1 if the simulation
+was called off for lack of progress, 2 for bad input, and 3 if the output was lost.
 
 ## Scripts
 A line is a command, a retry or a fault. A command is an optional `LABEL:` and then steps, separated
@@ -115,8 +115,8 @@ end of examples/office.txt, where website is finished by then, and it says:
       line 18: retry import fixed
         line 7 isn't in quarantine
 
-If the run is called off, that shows what was settled, and an unfinished retry is listed under "No
-verdict". `--trace` names a rerun by the command's own line.
+If the simulation is called off, that shows what was settled, and an unfinished retry is listed
+under "No verdict". `--trace` names a rerun by the command's own line.
 
 ## Limits
 - **Work that was entered again by hand is counted twice if its waiting command is later rerun,**
@@ -227,4 +227,4 @@ unreplicated tracker. That and the example tests cover the rest:
 - Scripts are read, and reports are written, correctly.
 
 ## What's checked as it runs
-The report's "held by 3 of 3 replicas" is checked on every run, by comparing them.
+The report's "held by 3 of 3 replicas" is checked every time, by comparing them.

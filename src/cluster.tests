@@ -33,8 +33,8 @@ fn Cluster.get_go_aheads(edit self, among: [NodeId]) {
   @flush(among)
 }
 
-// Lets these nodes run for long enough to do all that they can. A node that crashes restarts.
-fn Cluster.run(edit self, among: [NodeId]) {
+// Lets these nodes work for long enough to do all that they can. A node that crashes restarts.
+fn Cluster.carry_on(edit self, among: [NodeId]) {
   for _ in 0..100 {
     for node in among {
       @work(node) catch Crash(_) { @restart(node) }
@@ -60,7 +60,7 @@ test "a crashing command is quarantined, and those committed behind it still get
     cluster.commit(command, [0, 1, 2])
   }
 
-  cluster.run([0, 1, 2])
+  cluster.carry_on([0, 1, 2])
   for node in 0..3 {
     verdicts = cluster.verdicts_on(node)
     expect verdicts[1] is :quarantine(_)
@@ -73,10 +73,10 @@ test "a minority can't quarantine, and a node that was away never has to crash" 
   var cluster = Cluster(5, 2)
   cluster.commit(Command { id: 1, steps: [:crash([])] }, [0, 1, 2])
   cluster.get_go_aheads([0, 1, 2])
-  cluster.run([0, 1])
+  cluster.carry_on([0, 1])
   expect cluster.nodes[..2].all(node => node.trial.has_given_up_at(0))
   expect cluster.verdicts_on(0) == [] and cluster.verdicts_on(1) == []
-  cluster.run([0, 1, 2])
+  cluster.carry_on([0, 1, 2])
   cluster.fire_timer(4)
   cluster.flush([0, 4])
   expect cluster.verdicts_on(4) is [:quarantine(witnesses)] and witnesses.sorted() == [0, 1, 2]
@@ -87,10 +87,10 @@ test "a node that ran the command to its end drops the effects if the others qua
   var cluster = Cluster(3, 2)
   cluster.commit(Command { id: 1, steps: [:must(:add("roof")), :crash([1, 2])] }, [0, 1, 2])
   cluster.get_go_aheads([0, 1, 2])
-  cluster.run([0])
+  cluster.carry_on([0])
   expect cluster.nodes[0].trial.verdict() == :apply([Job { name: "roof" }], [])
-  cluster.run([1, 2])
-  cluster.run([0, 1, 2])
+  cluster.carry_on([1, 2])
+  cluster.carry_on([0, 1, 2])
   expect cluster.verdicts_on(0) is [:quarantine(_)] and cluster.nodes[0].tracker.jobs.is_empty()
 }
 
@@ -98,10 +98,10 @@ test "a node that gave up on a command applies it without running it if another 
   var cluster = Cluster(3, 2)
   cluster.commit(Command { id: 1, steps: [:must(:add("roof")), :crash([1, 2])] }, [0, 1, 2])
   cluster.get_go_aheads([0, 1, 2])
-  cluster.run([1])
-  cluster.run([2])
-  cluster.run([0, 1])
-  cluster.run([1, 2])
+  cluster.carry_on([1])
+  cluster.carry_on([2])
+  cluster.carry_on([0, 1])
+  cluster.carry_on([1, 2])
   for node in cluster.nodes { expect node.tracker.jobs.values() == [Job { name: "roof" }] }
   expect cluster.nodes[2].trial.failures_at(0) == 2
 }
@@ -109,7 +109,7 @@ test "a node that gave up on a command applies it without running it if another 
 test "a node that never got as far as a maybe step learns that it was skipped" {
   var cluster = Cluster(3, 2)
   cluster.commit(Command { id: 1, steps: [:crash([2]), :maybe(:finish("roof"))] }, [0, 1, 2])
-  cluster.run([0, 1, 2])
+  cluster.carry_on([0, 1, 2])
   for node in 0..3 {
     expect cluster.verdicts_on(node) == [:apply([], [:missing(:job("roof"))])]
   }
@@ -127,7 +127,7 @@ test "power cuts quarantine a harmless command only if they spoil every attempt 
     }
   }
 
-  cluster.run([0, 1])
+  cluster.carry_on([0, 1])
   expect cluster.verdicts_on(0) is [verdict] and (verdict is :quarantine(_)) == (cuts == 3)
 }
 
@@ -141,7 +141,7 @@ test "the others finish a committed command if the only node that knew of it dis
 
   cluster.flush([])
   expect not cluster.nodes[1].has_committed(1) and not cluster.nodes[2].has_committed(1)
-  cluster.run([1, 2])
+  cluster.carry_on([1, 2])
   expect cluster.verdicts_on(1) is [:apply(_, _)]
 }
 
@@ -163,16 +163,16 @@ test "a request doesn't undo a campaign that's under way" {
 test "quarantining a rerun takes fresh failures, and old testimony doesn't count" {
   var cluster = Cluster(3, 2)
   cluster.commit(Command { id: 1, steps: [:crash([])] }, [0, 1, 2])
-  cluster.run([0, 1, 2])
+  cluster.carry_on([0, 1, 2])
   cluster.send(:retry(Retry { id: 2, target: 1 }), [0, 1, 2])
   for witness in [0, 1, 2] {
     _ = cluster.nodes[0].on_payload(:testimony(Testimony { witness, position: 0 }))
   }
 
   cluster.get_go_aheads([0, 1])
-  cluster.run([0])
+  cluster.carry_on([0])
   expect cluster.nodes[0].trial.has_given_up_at(1) and cluster.nodes[0].trial.verdict() is none
-  cluster.run([0, 1])
+  cluster.carry_on([0, 1])
   expect cluster.verdicts_on(0) is [:quarantine(_), :quarantine(_)]
   expect [0, 1, 2].map(node => cluster.nodes[node].trial.failures_at(1)) == [2, 2, 0]
 }
@@ -183,9 +183,9 @@ test "a node that has a retry's verdicts before the retry itself settles them al
     cluster.commit(command, [0, 1, 2])
   }
 
-  cluster.run([0, 1, 2])
+  cluster.carry_on([0, 1, 2])
   cluster.send(:retry(Retry { id: 4, target: 2, is_fixed: true }), [0, 1])
-  cluster.run([0, 1])
+  cluster.carry_on([0, 1])
 
   // Node 2 hears only about verdicts.
   cluster.fire_timer(2)
@@ -207,7 +207,7 @@ test "nodes that have a missed command but not its verdict wait for that, and do
   var cluster = Cluster(5, 2)
   cluster.commit(Command { id: 1, steps: [:crash([])] }, [0, 1, 2])
   present = List.filled_by(5 - away.size, node => NodeId(node))
-  cluster.run(present)
+  cluster.carry_on(present)
 
   // They come back, and every packet about verdicts is lost.
   for _ in 0..10 {
@@ -256,13 +256,13 @@ test "many clients at once, on a hostile network, keep every rule" (seed: Int) {
 
   // Then the network recovers, and the clients keep asking.
   everyone = List.filled_by(size, node => NodeId(node))
-  cluster.run(everyone)
+  cluster.carry_on(everyone)
   for entry in entries {
     // One request may be outbid, and the next may finish another's campaign.
     for _ in 0..3 { cluster.send(entry, everyone) }
   }
 
-  cluster.run(everyone)
+  cluster.carry_on(everyone)
 
   outcomes = cluster.nodes[0].tracker.outcomes
   expect cluster.log_of(0).sorted_by(entry => entry.id()) == entries
@@ -293,7 +293,7 @@ test "any bare majority finishes all that was committed, and takes new commands"
   for node in survivors { cluster.restart(node) }
 
   // No client asks again for what it was told is committed.
-  cluster.run(survivors)
+  cluster.carry_on(survivors)
   for node in survivors {
     expect promised.all(entry => cluster.log_of(node).has(entry))
     model.expect_follows_entries(cluster.nodes[node].tracker, cluster.log_of(node))
@@ -306,7 +306,7 @@ test "any bare majority finishes all that was committed, and takes new commands"
     for _ in 0..3 { cluster.commit(command, survivors) }
   }
 
-  cluster.run(survivors)
+  cluster.carry_on(survivors)
   for node in survivors {
     expect cluster.verdicts_on(node).last_items(2) is [:quarantine(_), :apply([_], [])]
     model.expect_follows_entries(cluster.nodes[node].tracker, cluster.log_of(node))

@@ -7,7 +7,7 @@ import ./command { Command, CommandId, Entry, Job, Need, NodeId, Retry }
 import ./go_aheads { GoAhead, Inquiry }
 import ./meaning
 import ./paxos
-import ./simulation { Case, Run, death_count }
+import ./simulation { Run, Simulation, death_count }
 import ./tracker { Outcome, last_applied }
 
 // A command gets a second verdict, on any replica, only from a later retry, and only if it was
@@ -121,10 +121,15 @@ pub proof fn failures_are_at_the_same_command(
   trials_agree(cluster, replica, node, position)
 }
 
-// In a simulated run, those failures are real. Each witness crashed or lost power during that run
+// In a simulation, those failures are real. Each witness crashed or lost power during that run
 // of the command, at least as often as its limit.
-pub proof fn witnesses_really_died(ran: Run, replica: NodeId, position: Size, witness: NodeId) {
-  spec nodes = ran.cluster.nodes
+pub proof fn witnesses_really_died(
+  simulation: Simulation,
+  replica: NodeId,
+  position: Size,
+  witness: NodeId,
+) {
+  spec nodes = simulation.cluster.nodes
 
   require replica < nodes.size, position < nodes[replica].tracker.outcomes.size
 
@@ -133,11 +138,11 @@ pub proof fn witnesses_really_died(ran: Run, replica: NodeId, position: Size, wi
   require outcome.verdict is :quarantine(witnesses) and witnesses.has(witness)
 
   claim witness < nodes.size
-    and death_count(ran.events, witness, Case { id: outcome.command.id, position })
+    and death_count(simulation.events, witness, Run { id: outcome.command.id, position })
       >= nodes[witness].trial.limit
 
-  quarantine_needs_a_majority(ran.cluster, replica, position)
-  failures_are_at_the_same_command(ran.cluster, replica, witness, position)
+  quarantine_needs_a_majority(simulation.cluster, replica, position)
+  failures_are_at_the_same_command(simulation.cluster, replica, witness, position)
 }
 
 // Once all the others have settled a run that a node hasn't got to, it never attempts that run. It
@@ -567,11 +572,11 @@ pub proof fn runs_are_of_committed_commands(cluster: Cluster, replica: NodeId, p
   )
 }
 
-pub spec fn comes_from(entries: [Entry], latest: Size, run: Command) -> Bool {
+pub spec fn comes_from(entries: [Entry], latest: Size, tried: Command) -> Bool {
   any at in 0..=latest {
     entries.get(at) is some(:command(command))
-      and (run == command
-        or (run == meaning.without_crashes(command) and was_fixed(entries, latest, command.id)))
+      and (tried == command
+        or (tried == meaning.without_crashes(command) and was_fixed(entries, latest, command.id)))
   }
 }
 

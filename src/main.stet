@@ -45,18 +45,18 @@ fn main() -> u8 {
     seed: options.seed,
   }
 
-  run = simulation.run(parsed.actions, settings)
+  played = simulation.play(parsed.actions, settings)
   io.with_stdout(add => {
     if options.trace {
-      for event in run.events { add(report.describe(event, run)) }
+      for event in played.events { add(report.describe(event, played)) }
       add("\n")
     }
 
-    add(report.summary(run, parsed, is_brief: options.brief))
+    add(report.summary(played, parsed, is_brief: options.brief))
   }) catch e {
     return complain(3, "the output is incomplete: {e}")
   }
 
-  if run.is_complete { return 0 }
+  if played.is_complete { return 0 }
   complain(1, "called off after {simulation.patience.with_commas()} ticks with no progress")
 }

@@ -152,7 +152,7 @@ test "--trace prints a timeline first" with scenarios {
   })
 }
 
-test "a run that's called off lists what's left, and exits with 1" with scenarios {
+test "a simulation that's called off lists what's left, and exits with 1" with scenarios {
   with_tool(() => {
     result = run_command("--loss 100", input: "add a")
     expect result.exit_code == 1 and result.stdout.contains("No verdict\n  line 1: add a\n")

@@ -1,22 +1,23 @@
-// Puts a run into words.
+// Puts a simulation into words.
 import unicode
 import ./command { Casualty, Job, Need, NodeId, Reason, Verdict }
 import ./node { Node }
 import ./script { Script }
-import ./simulation { Case, Event, Run }
+import ./simulation { Event, Run, Simulation }
 import ./tracker { Outcome, Tracker }
 
 // Why a node's attempts at a command failed.
 data Deaths { crashes: Int = 0, power_cuts: Int = 0 }
 
 // The quarantine list, the rejections, the skipped steps, the retries and the final records. If the
-// run was called off, they come from the replica that got furthest. A brief one doesn't count the
-// faults.
-pub fn summary(run: Run, script: Script, is_brief: Bool = false) -> Text {
-  furthest = run.cluster.nodes.max_by(node => (node.tracker.outcomes.size, node.docket.finished()))
-    else panic("no nodes")
+// simulation was called off, they come from the replica that got furthest. A brief one doesn't
+// count the faults.
+pub fn summary(simulation: Simulation, script: Script, is_brief: Bool = false) -> Text {
+  furthest = simulation.cluster.nodes.max_by(
+    node => (node.tracker.outcomes.size, node.docket.finished())
+  ) else panic("no nodes")
   tracker = furthest.tracker
-  deaths = count_deaths(run.events)
+  deaths = count_deaths(simulation.events)
   var quarantined = List<Text>(), rejected = List<Text>(), skipped = List<Text>()
   var applied = 0
   for id, source in script.sources {
@@ -33,7 +34,7 @@ pub fn summary(run: Run, script: Script, is_brief: Bool = false) -> Text {
       :quarantine(_) if is_brief => quarantined.push(heading)
       :quarantine(witnesses) => {
         evidence = witnesses.sorted().map(node => {
-          "\n    node {node + 1} gave up after {deaths[(Case { id, position }, node)].in_words()}"
+          "\n    node {node + 1} gave up after {deaths[(Run { id, position }, node)].in_words()}"
         })
 
         quarantined.push(heading + evidence.join(""))
@@ -49,7 +50,7 @@ pub fn summary(run: Run, script: Script, is_brief: Bool = false) -> Text {
   var text = (script.sources.size - retry_count).with_noun("command", "commands")
   text += ": {applied.with_commas()} applied, {quarantined.size.with_commas()} quarantined"
   text += ", {rejected.size.with_commas()} rejected.\n"
-  if not is_brief { text += fault_counts(run) }
+  if not is_brief { text += fault_counts(simulation) }
   text += section("Quarantined", quarantined)
   text += section("Rejected", rejected)
   if not skipped.is_empty() { text += section("Skipped", skipped) }
@@ -58,7 +59,7 @@ pub fn summary(run: Run, script: Script, is_brief: Bool = false) -> Text {
     text += section("No verdict", unsettled.map((id, source) => "line {id}: {source}"))
   }
 
-  text + section("Records ({holders(run, tracker)})", job_table(tracker.jobs.values()))
+  text + section("Records ({holders(simulation, tracker)})", job_table(tracker.jobs.values()))
 }
 
 // Each retry that has got anywhere on this node, with what it has settled.
@@ -88,18 +89,19 @@ table name_verdict(verdict: Verdict) -> Str {
 }
 
 // One line of the timeline.
-pub fn describe(event: Event, run: Run) -> Text {
+pub fn describe(event: Event, simulation: Simulation) -> Text {
   what = match event.what {
     :committed(id) => "tells the client that line {id} is committed"
     :finished_attempt(id) => "finishes trying line {id} on its scratch copy"
-    :crashed(case) => "CRASHES while trying line {case.id}"
-    :lost_power(some(case)) => "loses power while trying line {case.id}"
+    :crashed(run) => "CRASHES while trying line {run.id}"
+    :lost_power(some(run)) => "loses power while trying line {run.id}"
     :lost_power(none) => "loses power"
     :restarted => "restarts"
     :gave_up(id) => "gives up on line {id}"
     :isolated => "is isolated"
     :rejoined => "is no longer isolated"
-    :settled(position) => name_outcome(run.cluster.nodes[event.node].tracker.outcomes[position])
+    :settled(position) =>
+      name_outcome(simulation.cluster.nodes[event.node].tracker.outcomes[position])
   }
 
   tick = "{event.tick}"
@@ -119,22 +121,23 @@ fn section(title: Str, items: [Text]) -> Text {
   "\n{title}\n" + items.map(item => "  {item}\n").join("")
 }
 
-fn fault_counts(run: Run) -> Text {
-  crashes = run.events.count(event => event.what is :crashed(_)).with_noun("crash", "crashes")
-  cuts = run.events.count(event => event.what is :lost_power(_))
-  ticks = run.ticks.with_noun("tick", "ticks")
+fn fault_counts(simulation: Simulation) -> Text {
+  crashes =
+    simulation.events.count(event => event.what is :crashed(_)).with_noun("crash", "crashes")
+  cuts = simulation.events.count(event => event.what is :lost_power(_))
+  ticks = simulation.ticks.with_noun("tick", "ticks")
   "{crashes} and {cuts.with_noun("power cut", "power cuts")} in {ticks}.\n"
 }
 
-fn count_deaths(events: [Event]) -> Map<(Case, NodeId), Deaths> {
-  var deaths = Map<(Case, NodeId), Deaths>()
+fn count_deaths(events: [Event]) -> Map<(Run, NodeId), Deaths> {
+  var deaths = Map<(Run, NodeId), Deaths>()
   for event in events {
-    if event.what is :crashed(case) {
-      deaths.get_or_insert((case, event.node), Deaths {}).crashes += 1
+    if event.what is :crashed(run) {
+      deaths.get_or_insert((run, event.node), Deaths {}).crashes += 1
     }
 
-    if event.what is :lost_power(some(case)) {
-      deaths.get_or_insert((case, event.node), Deaths {}).power_cuts += 1
+    if event.what is :lost_power(some(run)) {
+      deaths.get_or_insert((run, event.node), Deaths {}).power_cuts += 1
     }
   }
 
@@ -179,8 +182,8 @@ fn name_casualty(casualty: Casualty) -> Text {
 }
 
 // Says which replicas really hold these records, by comparing them.
-fn holders(run: Run, tracker: Tracker) -> Text {
-  nodes = run.cluster.nodes
+fn holders(simulation: Simulation, tracker: Tracker) -> Text {
+  nodes = simulation.cluster.nodes
   count = nodes.count(node => {
     node.tracker.outcomes == tracker.outcomes and node.tracker.jobs == tracker.jobs
   })

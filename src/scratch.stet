@@ -37,7 +37,7 @@ spec fn Scratch.view(self, history: [Outcome], name: Text) -> Job? {
 
 pub fn Scratch.new() -> Scratch { Scratch {} }
 
-// Runs the command's next step. Returns the verdict to propose once the run is over.
+// Runs the command's next step. Returns the verdict to propose once the attempt is over.
 pub fn Scratch.advance(edit self, command: Command, tracker: Tracker, node: NodeId) -> Verdict? {
   claim if succeeds { result is not some(:quarantine(_)) }
 
@@ -57,8 +57,10 @@ pub fn Scratch.advance(edit self, command: Command, tracker: Tracker, node: Node
 
   step = command.steps.get(@steps_done) else return :apply(@changed.values(), @skipped)
   match step {
-    :must(update) => @run(update, command.id, tracker) catch reason { return :reject(reason) }
-    :maybe(update) => @run(update, command.id, tracker) catch reason {
+    :must(update) => @make_update(update, command.id, tracker) catch reason {
+      return :reject(reason)
+    }
+    :maybe(update) => @make_update(update, command.id, tracker) catch reason {
       // A retry can bring lost work back, but never reruns a command that was applied without it.
       if reason is :depends_on(_, _) { return :reject(reason) }
       @skipped.push(reason)
@@ -70,7 +72,7 @@ pub fn Scratch.advance(edit self, command: Command, tracker: Tracker, node: Node
   none
 }
 
-fn Scratch.run(edit self, update: Update, line: CommandId, tracker: Tracker) {
+fn Scratch.make_update(edit self, update: Update, line: CommandId, tracker: Tracker) {
   spec history = tracker.outcomes
   spec named = meaning.job_named_by(update)
   spec found = (old self).view(history, named)

@@ -1,5 +1,5 @@
 // The world around the nodes: a clock, an unreliable network, the power supply, and a client that
-// follows a script. The same seed always gives the same run.
+// follows a script. The same seed always gives the same simulation.
 import random
 import ./cluster { Cluster }
 import ./command { CommandId, Entry, NodeId }
@@ -12,7 +12,7 @@ const duplicate_chance = 0.01
 const client_timeout = 30  // This and the rest are in ticks.
 const timer_interval = (20, 40)
 const reboot_time = (10, 40)
-pub const patience = 50_000  // with no progress, before the run is called off
+pub const patience = 50_000  // with no progress, before the simulation is called off
 
 // Every node talks to every other, so the work grows with the square of this.
 pub type NodeCount = Int where 1 <= it <= 99
@@ -27,16 +27,16 @@ pub data Settings {
   seed: Int,
 }
 
-// One run of a command, which the nodes may attempt several times. Its verdict goes at this
-// position.
-pub data Case { id: CommandId, position: Size }
+// A command's first turn, or a rerun of it. The nodes may attempt it several times, and its verdict
+// goes at this position.
+pub data Run { id: CommandId, position: Size }
 
 // What happened to a node. Unlike the nodes, the simulation knows a crash from a power cut.
 pub type Happening =
   | committed(CommandId)
   | finished_attempt(CommandId)
-  | crashed(Case)
-  | lost_power(during: Case?)
+  | crashed(Run)
+  | lost_power(during: Run?)
   | restarted
   | gave_up(CommandId)
   | isolated
@@ -45,8 +45,9 @@ pub type Happening =
 
 pub data Event { tick: Int, node: NodeId, what: Happening }
 
-// A run is complete if every node has finished with every command and retry in the script.
-pub type Run {
+// A script that has been played out. It's complete if every node has finished with every command
+// and retry, and otherwise it was called off.
+pub type Simulation {
   pub readonly cluster: Cluster,
   pub readonly events: List<Event>,
   pub readonly ticks: Int,
@@ -55,8 +56,7 @@ pub type Run {
   // No node has counted more failures at a command than it had deaths while trying it.
   claim every id, node in @cluster.nodes {
     every position, command in node.docket.tried {
-      node.trial.failures_at(position)
-        <= death_count(@events, id, Case { id: command.id, position })
+      node.trial.failures_at(position) <= death_count(@events, id, Run { id: command.id, position })
     }
   }
 
@@ -92,21 +92,20 @@ type World {
         @machines[id].down_until is not none
           and node.trial.is_running
           and node.trial.position == position
-      ) <= death_count(@events, id, Case { id: command.id, position })
+      ) <= death_count(@events, id, Run { id: command.id, position })
     }
   }
 
   claim every method { identical(@settings, old @settings) }
 
 // How often the node crashed or lost power during this run of a command.
-pub spec fn death_count(events: [Event], node: NodeId, case: Case) -> Int {
+pub spec fn death_count(events: [Event], node: NodeId, run: Run) -> Int {
   events.count(
-    event => event.node == node
-      and (event.what == :crashed(case) or event.what == :lost_power(case))
+    event => event.node == node and (event.what == :crashed(run) or event.what == :lost_power(run))
   )
 }
 
-pub fn run(actions: [Action], settings: Settings) -> Run {
+pub fn play(actions: [Action], settings: Settings) -> Simulation {
   claim result.cluster.nodes.size == settings.node_count
   claim every node in result.cluster.nodes { node.trial.limit == settings.attempts }
   claim if result.is_complete {
@@ -127,7 +126,12 @@ pub fn run(actions: [Action], settings: Settings) -> Run {
     is_complete = world.client.next_action == actions.size
       and world.cluster.nodes.all(node => node.docket.finished() == entry_count)
     if is_complete or world.now > world.busy_until + patience {
-      return Run { cluster: world.cluster, events: world.events, ticks: world.now, is_complete }
+      return Simulation {
+        cluster: world.cluster,
+        events: world.events,
+        ticks: world.now,
+        is_complete,
+      }
     }
 
     world.now += 1
@@ -203,7 +207,7 @@ fn World.isolate(edit self, outage: Outage) {
   }
 }
 
-// Returns when a wait or a fault of this length will end. The run isn't called off before then.
+// Returns when a wait or a fault of this length will end. Nothing is called off before then.
 fn World.allow_for(edit self, ticks: Int) -> Int {
   @busy_until = max(@busy_until, @now + ticks)
   @now + ticks
@@ -272,9 +276,9 @@ fn World.boot(edit self, node: NodeId) {
 fn World.is_up(self, node: NodeId) -> Bool { @machines[node].down_until is none }
 
 // What the node is trying. It has to be trying something.
-fn World.on_trial(self, node: NodeId) -> Case {
+fn World.on_trial(self, node: NodeId) -> Run {
   command = @cluster.nodes[node].docket.on_trial else panic("no command is on trial")
-  Case { id: command.id, position: @cluster.nodes[node].trial.position }
+  Run { id: command.id, position: @cluster.nodes[node].trial.position }
 }
 
 // Picks a tick that's this far ahead.

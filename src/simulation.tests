@@ -5,51 +5,49 @@ import ./script
 
 const calm = Settings { node_count: 3, attempts: 3, loss: 0, power_cuts: 0, seed: 1 }
 
-fn run_script(text: Str, settings: Settings) -> Run {
-  run(script.parse(text, settings.node_count).actions, settings)
+fn play_script(text: Str, settings: Settings) -> Simulation {
+  play(script.parse(text, settings.node_count).actions, settings)
 }
 
-fn Run.first_tick(self, node: NodeId, what: Happening) -> Int {
+fn Simulation.first_tick(self, node: NodeId, what: Happening) -> Int {
   event = @events.first_where(event => event.node == node and event.what == what)
   event?.tick else panic("it never happened")
 }
 
 test "a crashing command costs each node at most its attempts, and then work goes on" (seed: Int) {
   node_count = each(1, 2, 3, 5)
-  ran = run_script("add a\nlog a 5; crash\nlog a 1", Settings { ..calm, node_count, seed })
-  expect ran.is_complete
-  for id, node in ran.cluster.nodes {
+  played = play_script("add a\nlog a 5; crash\nlog a 1", Settings { ..calm, node_count, seed })
+  expect played.is_complete
+  for id, node in played.cluster.nodes {
     expect node.tracker.jobs.values() == [Job { name: "a", hours: 1 }]
-    expect ran.events.count(event => event.node == id and event.what is :crashed(_)) <= 3
+    expect played.events.count(event => event.node == id and event.what is :crashed(_)) <= 3
   }
 }
 
 test "a majority carries on while a node is away, and that node catches up later" (seed: Int) {
   fault = each("cut", "isolate")
-  ran = run_script("{fault} 1 for 5000\ncrash\nadd a", Settings { ..calm, seed })
-  expect ran.is_complete
-  expect ran.first_tick(1, :settled(1)) < 5000 and ran.first_tick(0, :settled(0)) > 5000
+  played = play_script("{fault} 1 for 5000\ncrash\nadd a", Settings { ..calm, seed })
+  expect played.is_complete
+  expect played.first_tick(1, :settled(1)) < 5000 and played.first_tick(0, :settled(0)) > 5000
 }
 
 test "nothing is committed while a majority is down, however long that is" {
-  ran = run_script("cut 2 3 for 60000\ncut 2 for 1\nadd a", calm)
-  expect ran.is_complete and ran.first_tick(0, :settled(0)) > 60_000
+  played = play_script("cut 2 3 for 60000\ncut 2 for 1\nadd a", calm)
+  expect played.is_complete and played.first_tick(0, :settled(0)) > 60_000
 }
 
 test "a power cut during an attempt is counted, and the command still gets applied" {
-  ran = run_script("add a; log a 1; log a 1\nwait 2\ncut 1 for 5", Settings {
-    ..calm,
-    node_count: 1,
-  })
+  played =
+    play_script("add a; log a 1; log a 1\nwait 2\ncut 1 for 5", Settings { ..calm, node_count: 1 })
 
-  expect ran.events.any(event => event.what == :lost_power(Case { id: 1, position: 0 }))
-  expect ran.cluster.nodes[0].trial.failures_at(0) == 1
-  expect ran.cluster.nodes[0].tracker.jobs.values() == [Job { name: "a", hours: 2 }]
+  expect played.events.any(event => event.what == :lost_power(Run { id: 1, position: 0 }))
+  expect played.cluster.nodes[0].trial.failures_at(0) == 1
+  expect played.cluster.nodes[0].tracker.jobs.values() == [Job { name: "a", hours: 2 }]
 }
 
-test "a run that can't make progress is called off" {
-  ran = run_script("add a", Settings { ..calm, loss: 100 })
-  expect not ran.is_complete and ran.events.is_empty()
+test "a simulation that can't make progress is called off" {
+  played = play_script("add a", Settings { ..calm, loss: 100 })
+  expect not played.is_complete and played.events.is_empty()
 }
 
 // Settles the entry on these nodes, and loses every packet for the others.
@@ -66,8 +64,8 @@ fn Cluster.settle_among(edit self, entry: Entry, among: [NodeId]) {
   }
 }
 
-// A script's faults all end, so a run like this has to be made by hand.
-test "if a run stops with a replica behind, the report follows the others and doesn't count it" {
+// A script's faults all end, so a simulation like this has to be made by hand.
+test "if a simulation stops with a replica behind, the report follows the others and doesn't count it" {
   parsed = script.parse("add a\nadd a\nadd b", 3)
   [:submit(first), :submit(second), _] = parsed.actions else panic("it has three commands")
   var cluster = Cluster(3, 2)
@@ -92,7 +90,7 @@ test "if a run stops with a replica behind, the report follows the others and do
       a    -          0  open
     """
 
-  stalled = Run { cluster, events: [], ticks: 9, is_complete: false }
+  stalled = Simulation { cluster, events: [], ticks: 9, is_complete: false }
   expect report.summary(stalled, parsed) == "{expected}\n"
 }
 
@@ -115,7 +113,7 @@ fn Cluster.run_until(edit self, settled: Size) {
   }
 }
 
-test "if a run stops during a retry, the report shows what was settled and what wasn't" {
+test "if a simulation stops during a retry, the report shows what was settled and what wasn't" {
   parsed = script.parse("x: add a; crash\ny: log a 1\nlog a 2\nretry y\nretry x fixed\nretry x", 1)
   var cluster = Cluster(1, 2)
   for action in parsed.actions {
@@ -149,34 +147,35 @@ test "if a run stops during a retry, the report shows what was settled and what 
       a    -          1  open
     """
 
-  stalled = Run { cluster, events: [], ticks: 9, is_complete: false }
+  stalled = Simulation { cluster, events: [], ticks: 9, is_complete: false }
   expect report.summary(stalled, parsed, is_brief: true) == "{expected}\n"
 }
 
-test "a run isn't called off while a node catches up on retries that change nothing" {
+test "a simulation isn't called off while a node catches up on retries that change nothing" {
   set_time_limit(120s)
   count = patience / 3
   var actions: List<Action> = [:cut(Outage { nodes: [2], ticks: 15 * count })]
   for id in 0..count { actions.push(:submit(:retry(Retry { id, target: -1 }))) }
-  ran = run(actions, calm)
-  expect ran.is_complete and ran.ticks > 15 * count + patience
+  played = play(actions, calm)
+  expect played.is_complete and played.ticks > 15 * count + patience
 }
 
-test "a run isn't called off while a long command is still running" {
+test "a simulation isn't called off while a long command is still running" {
   command = Command { id: 1, steps: List.filled(patience + 100, Step.crash([1])) }
-  expect run([:submit(:command(command))], Settings { ..calm, node_count: 1 }).is_complete
+  expect play([:submit(:command(command))], Settings { ..calm, node_count: 1 }).is_complete
 }
 
 test "nodes that were isolated separately can't talk to each other" {
-  ran = run_script("isolate 1 for 2000\nisolate 2 for 2000\nadd a", calm)
-  expect ran.is_complete and ran.events.all(event => event.what is :isolated or event.tick > 2000)
+  played = play_script("isolate 1 for 2000\nisolate 2 for 2000\nadd a", calm)
+  expect played.is_complete
+    and played.events.all(event => event.what is :isolated or event.tick > 2000)
 }
 
-test "the seed decides the whole run" {
+test "the seed decides the whole simulation" {
   rough = Settings { ..calm, loss: 20, power_cuts: 30 }
-  events = run_script("add a\ncrash", rough).events
-  expect events == run_script("add a\ncrash", rough).events
-  expect events != run_script("add a\ncrash", Settings { ..rough, seed: 2 }).events
+  events = play_script("add a\ncrash", rough).events
+  expect events == play_script("add a\ncrash", rough).events
+  expect events != play_script("add a\ncrash", Settings { ..rough, seed: 2 }).events
 }
 
 fn random_outage(edit rng: random.Rng, node_count: Size) -> Outage {
@@ -185,9 +184,9 @@ fn random_outage(edit rng: random.Rng, node_count: Size) -> Outage {
 }
 
 // Counts from the simulation's own record, and not from anything that the nodes say.
-fn Run.deaths(self, node: NodeId, case: Case) -> Int {
+fn Simulation.deaths(self, node: NodeId, run: Run) -> Int {
   @events.count(event => {
-    event.node == node and (event.what == :crashed(case) or event.what == :lost_power(case))
+    event.node == node and (event.what == :crashed(run) or event.what == :lost_power(run))
   })
 }
 
@@ -215,17 +214,17 @@ test "random scripts under random faults keep every rule" (seed: Int) {
     }
   }
 
-  ran = run(actions, settings)
-  expect ran.is_complete
-  outcomes = ran.cluster.nodes[0].tracker.outcomes
-  for node in ran.cluster.nodes {
+  played = play(actions, settings)
+  expect played.is_complete
+  outcomes = played.cluster.nodes[0].tracker.outcomes
+  for node in played.cluster.nodes {
     expect node.tracker.outcomes == outcomes
     model.expect_follows_entries(node.tracker, entries)
   }
 
   for position, outcome in outcomes {
-    case = Case { id: outcome.command.id, position }
-    deaths = List.filled_by(settings.node_count, node => ran.deaths(node, case))
+    run = Run { id: outcome.command.id, position }
+    deaths = List.filled_by(settings.node_count, node => played.deaths(node, run))
     expect deaths.all(count => count <= settings.attempts)
     if outcome.verdict is :quarantine(witnesses) {
       expect Set.of(witnesses).size > settings.node_count / 2
@@ -246,20 +245,20 @@ test "a bare majority settles a random script before the others come back" (seed
     actions.push(:submit(:command(command)))
   }
 
-  ran = run(actions, settings)
-  expect ran.is_complete
-  expect nodes[..majority].all(node => ran.first_tick(node, :settled(5)) < away.ticks)
-  expect away.nodes.all(node => ran.first_tick(node, :settled(0)) > away.ticks)
+  played = play(actions, settings)
+  expect played.is_complete
+  expect nodes[..majority].all(node => played.first_tick(node, :settled(5)) < away.ticks)
+  expect away.nodes.all(node => played.first_tick(node, :settled(0)) > away.ticks)
 }
 
 test "a large cluster isn't stopped by losing half of its packets" {
-  expect run_script("add a", Settings { ..calm, node_count: 31, loss: 50 }).is_complete
+  expect play_script("add a", Settings { ..calm, node_count: 31, loss: 50 }).is_complete
 }
 
 test "a bare majority of a large cluster isn't stopped by losing a fifth of its packets" {
   text = "cut 12 13 14 15 16 17 18 19 20 21 for 10000\nadd a"
-  ran = run_script(text, Settings { ..calm, node_count: 21, loss: 20 })
-  expect ran.first_tick(0, :settled(0)) < 10_000
+  played = play_script(text, Settings { ..calm, node_count: 21, loss: 20 })
+  expect played.first_tick(0, :settled(0)) < 10_000
 }
 
 // The chance that a whole majority answers any one message shrinks quickly with the cluster's size,
@@ -275,20 +274,20 @@ test "any majority gets through lost packets, however large the cluster is" (see
   away = Outage { nodes: nodes[present..], ticks: 12_000 }
   commands = script.parse("crash\nadd a", node_count).actions
 
-  ran = run([Action.cut(away)] + commands, settings)
-  expect ran.is_complete
-  expect nodes[..present].all(node => ran.first_tick(node, :settled(1)) < away.ticks)
+  played = play([Action.cut(away)] + commands, settings)
+  expect played.is_complete
+  expect nodes[..present].all(node => played.first_tick(node, :settled(1)) < away.ticks)
 }
 
 test "a node that comes back doesn't crash on a command that was quarantined meanwhile" {
   settings = Settings { ..calm, loss: 2, power_cuts: 5, seed: 7 }
-  ran = run_script("cut 3 for 2000\nadd a; crash", settings)
-  expect ran.is_complete and ran.first_tick(0, :settled(0)) < 2000
-  expect ran.deaths(2, Case { id: 2, position: 0 }) == 0
+  played = play_script("cut 3 for 2000\nadd a; crash", settings)
+  expect played.is_complete and played.first_tick(0, :settled(0)) < 2000
+  expect played.deaths(2, Run { id: 2, position: 0 }) == 0
 }
 
 // The position of each run that the node was seen to attempt after this tick.
-fn Run.attempts_after(self, node: NodeId, tick: Int) -> Set<Int> {
+fn Simulation.attempts_after(self, node: NodeId, tick: Int) -> Set<Int> {
   var attempted = Set<Int>(), position = 0
   for event in @events {
     if event.node != node { continue }
@@ -302,7 +301,7 @@ fn Run.attempts_after(self, node: NodeId, tick: Int) -> Set<Int> {
   attempted
 }
 
-fn Run.settled_by(self, node: NodeId, tick: Int) -> Int {
+fn Simulation.settled_by(self, node: NodeId, tick: Int) -> Int {
   @events.count(event => event.node == node and event.tick <= tick and event.what is :settled(_))
 }
 
@@ -322,16 +321,21 @@ test "nodes that come back take the verdicts that they missed, under any faults"
   leaves_at = rng.below(5)
   actions.insert(leaves_at, if rng.chance(0.5) { :cut(away) } else { :isolate(away) })
 
-  ran = run(actions, settings)
-  expect ran.is_complete
-  for event in ran.events {
+  played = play(actions, settings)
+  expect played.is_complete
+  for event in played.events {
     if event.what is not :restarted | :rejoined or not away.nodes.has(event.node) { continue }
     (node, tick) = (event.node, event.tick)
-    settled = nodes.filter(other => other != node).map(other => ran.settled_by(other, tick))
-    attempted = ran.attempts_after(node, tick)
+    settled = nodes.filter(other => other != node).map(other => played.settled_by(other, tick))
+    attempted = played.attempts_after(node, tick)
 
     // It may have been on its next run already, unless it left before there were any.
-    was_on = if leaves_at == 0 and tick <= away.ticks + 1 { -1 } else { ran.settled_by(node, tick) }
+    was_on = if leaves_at == 0 and tick <= away.ticks + 1 {
+      -1
+    } else {
+      played.settled_by(node, tick)
+    }
+
     expect attempted.all(position => position == was_on or settled.any(count => count <= position))
 
     // Others that came back with it may lack those verdicts too, but that costs it only one more.
@@ -346,15 +350,15 @@ test "random power cuts come as often as --help says" (seed: Int) {
   var rng = random.new(seed)
   power_cuts = rng.between(0, [10, 100, 1000][rng.below(3)])
   node_count = rng.between(1, 7)
-  ran = run_script("wait 5000\nwait 1", Settings { ..calm, node_count, power_cuts, seed })
-  var cuts = 0, ticks_up = node_count * ran.ticks
-  for event in ran.events {
+  played = play_script("wait 5000\nwait 1", Settings { ..calm, node_count, power_cuts, seed })
+  var cuts = 0, ticks_up = node_count * played.ticks
+  for event in played.events {
     if event.what is :lost_power(_) {
       cuts += 1
-      ticks_up -= ran.ticks - event.tick
+      ticks_up -= played.ticks - event.tick
     }
 
-    if event.what is :restarted { ticks_up += ran.ticks - event.tick }
+    if event.what is :restarted { ticks_up += played.ticks - event.tick }
   }
 
   // Six standard deviations, and a little more for very small counts.
@@ -366,7 +370,7 @@ test "work goes on once a node that's behind comes back to make up the majority"
   (first, second) = (each("cut", "isolate"), each("cut", "isolate"))
   missed = "add a; crash\n".repeat(5)
   text = "{first} 3 for 5000\n{missed}wait 4000\n{second} 1 for 10000\ncrash\nadd b"
-  ran = run_script(text, Settings { ..calm, loss: 20, power_cuts: 5, seed })
-  expect ran.is_complete and ran.first_tick(2, :settled(6)) < 14_000
-  expect ran.attempts_after(2, 0).all(position => position >= 5)
+  played = play_script(text, Settings { ..calm, loss: 20, power_cuts: 5, seed })
+  expect played.is_complete and played.first_tick(2, :settled(6)) < 14_000
+  expect played.attempts_after(2, 0).all(position => position >= 5)
 }
