@@ -301,7 +301,7 @@ pub proof fn maybe_rejects_only_for_lost_work(cluster: Cluster, replica: NodeId,
   spec history = cluster.nodes[replica].tracker.outcomes[..position]
   claim if outcome.verdict is :reject(reason) {
     reason is :depends_on(_, _)
-      or meaning.objection_to_order(history, outcome.command) == reason
+      or meaning.rejection_by_after(history, outcome.command) == reason
       or any at, step in outcome.command.steps {
         step is :must(_) and meaning.refusal_of_step(history, outcome.command, at) == reason
       }
@@ -378,9 +378,9 @@ pub proof fn users_of_lost_work_are_rejected(
     :reject(reason) => (reason is :depends_on(cause, some(named))
         and named == need
         and cause.id >= earlier)
-      or meaning.objection_to_order(history, user.command) == reason
+      or meaning.rejection_by_after(history, user.command) == reason
       or any at in 0..step {
-        meaning.objection_to_step(history, user.command, at) == reason
+        meaning.rejection_by_step(history, user.command, at) == reason
       }
   }
 

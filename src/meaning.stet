@@ -1,5 +1,8 @@
 // What a command means, given the outcomes before it. Only claims use this. It shares nothing but
 // types with the code that it judges, and has none of that code's indexes or scratch copies.
+//
+// A step is *refused*, and a command is *rejected*. A refusal rejects the command, unless the step
+// is skipped.
 import ./command {
   Casualty, Command, CommandId, Entry, Job, Need, NodeId, Reason, Step, Update, Verdict,
 }
@@ -14,7 +17,7 @@ pub spec fn is_result_of_run(
   node: NodeId,
 ) -> Bool {
   steps = command.steps
-  if objection_to_order(history, command) is some(reason) { return verdict == :reject(reason) }
+  if rejection_by_after(history, command) is some(reason) { return verdict == :reject(reason) }
 
   match verdict {
     :apply(changes, skipped) => gets_through(history, command, steps.size, node)
@@ -24,7 +27,7 @@ pub spec fn is_result_of_run(
           == job_after(last_applied(history, name), steps, steps.size, name)
       }
     :reject(reason) => any at in 0..steps.size {
-      gets_through(history, command, at, node) and objection_to_step(history, command, at) == reason
+      gets_through(history, command, at, node) and rejection_by_step(history, command, at) == reason
     }
     :quarantine(_) => false
   }
@@ -42,7 +45,7 @@ pub spec fn replayed(history: [Outcome], name: Text) -> Job? {
 // None of the first `count` steps rejects the command, or crashes this node.
 pub spec fn gets_through(history: [Outcome], command: Command, count: Int, node: NodeId) -> Bool {
   count <= command.steps.size and every at in 0..count {
-    objection_to_step(history, command, at) is none and not kills(command.steps[at], node)
+    rejection_by_step(history, command, at) is none and not kills(command.steps[at], node)
   }
 }
 
@@ -55,7 +58,7 @@ pub spec fn job_after(before: Job?, steps: [Step], count: Int, name: Text) -> Jo
   if count <= 0 or count > steps.size { return before }
   job = job_after(before, steps, count - 1, name)
   update = update_in(steps[count - 1]) else return job
-  is_skipped = steps[count - 1] is :maybe(_) and fault_in(update, job) is not none
+  is_skipped = steps[count - 1] is :maybe(_) and refusal_by_job_alone(update, job) is not none
   if job_named_by(update) == name and not is_skipped { changed_by(update, job) } else { job }
 }
 
@@ -92,7 +95,7 @@ pub spec fn changed_by(update: Update, job: Job?) -> Job? {
 
 // Why this step rejects the command, once those before it have run. A `maybe` step does so only for
 // lack of lost work.
-pub spec fn objection_to_step(history: [Outcome], command: Command, at: Int) -> Reason? {
+pub spec fn rejection_by_step(history: [Outcome], command: Command, at: Int) -> Reason? {
   reason = try refusal_of_step(history, command, at)
   if command.steps.get(at) is some(:maybe(_)) and reason is not :depends_on(_, _) {
     none
@@ -128,19 +131,26 @@ pub spec fn refusal_of_step(history: [Outcome], command: Command, at: Int) -> Re
   update = try update_in(steps[at])
   name = job_named_by(update)
   found = job_after(last_applied(history, name), steps, at, name)
-  objection(history, command.id, update, found)
+  refusal_of_update(history, command.id, update, found)
 }
 
-pub spec fn objection(history: [Outcome], line: CommandId, update: Update, found: Job?) -> Reason? {
-  if fault_in(update, found) is some(fault) {
-    return if fault is :missing(need) { reason_for_lack(history, need, line) } else { fault }
+// Why the command on this line can't make the update to this job, naming any lost command that's
+// behind that.
+pub spec fn refusal_of_update(
+  history: [Outcome],
+  line: CommandId,
+  update: Update,
+  found: Job?,
+) -> Reason? {
+  if refusal_by_job_alone(update, found) is some(reason) {
+    return if reason is :missing(need) { reason_for_lack(history, need, line) } else { reason }
   }
 
-  if update is :finish(name) { objection_to_finish(history, name, line) } else { none }
+  if update is :finish(name) { refusal_to_finish(history, name, line) } else { none }
 }
 
 // In a rerun, a `finish` that would otherwise go through depends on any lost work on its job.
-pub spec fn objection_to_finish(history: [Outcome], name: Text, line: CommandId) -> Reason? {
+pub spec fn refusal_to_finish(history: [Outcome], name: Text, line: CommandId) -> Reason? {
   if is_rerun(history, line) { dependency_for(history, :work(name), line) } else { none }
 }
 
@@ -149,7 +159,7 @@ pub spec fn is_rerun(history: [Outcome], id: CommandId) -> Bool {
 }
 
 // Why the update can't be made to this job, without asking what became of anything that's missing.
-pub spec fn fault_in(update: Update, found: Job?) -> Reason? {
+pub spec fn refusal_by_job_alone(update: Update, found: Job?) -> Reason? {
   name = job_named_by(update)
   if update is :add(_) {
     return if found is none { none } else { :already_exists(name) }
@@ -194,11 +204,11 @@ pub spec fn was_applied(history: [Outcome], id: CommandId) -> Bool {
 
 // Why a command can't come after those that it lists: the first that was lost, or else the first
 // that wasn't applied. Only the lines above it count as either.
-pub spec fn objection_to_order(history: [Outcome], command: Command) -> Reason? {
-  objection_to_list(history, command.after, command.id)
+pub spec fn rejection_by_after(history: [Outcome], command: Command) -> Reason? {
+  rejection_by_list(history, command.after, command.id)
 }
 
-spec fn objection_to_list(history: [Outcome], after: [CommandId], line: CommandId) -> Reason? {
+spec fn rejection_by_list(history: [Outcome], after: [CommandId], line: CommandId) -> Reason? {
   if after.first_where(id => id < line and loss_of(history, id) is not none) is some(id) {
     return :depends_on(try loss_of(history, id), none)
   }
@@ -222,7 +232,8 @@ pub spec fn lacks(history: [Outcome], command: Command, at: Size, need: Need) ->
       and not job.is_finished
     :work(name) => update == :finish(name)
       and is_rerun(history, command.id)
-      and fault_in(update, job_after(last_applied(history, name), steps, at, name)) is none
+      and refusal_by_job_alone(update, job_after(last_applied(history, name), steps, at, name))
+        is none
   }
 }
 

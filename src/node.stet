@@ -244,9 +244,9 @@ pub fn Node.on_timer(edit self) -> List<Send> {
     sends.push(Send { to: :everyone, payload: :testimony(testimony) })
   }
 
-  if @commands.retry(none) is some(outgoing) { sends.push(about_commands(outgoing)) }
+  if @commands.on_timer(none) is some(outgoing) { sends.push(about_commands(outgoing)) }
   verdict = @verdict_to_propose()
-  if @verdicts.retry(verdict) is some(outgoing) { sends.push(about_verdicts(outgoing)) }
+  if @verdicts.on_timer(verdict) is some(outgoing) { sends.push(about_verdicts(outgoing)) }
   sends
 }
 

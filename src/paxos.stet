@@ -13,7 +13,7 @@ fn Ballot.is_above(self, other: Ballot?) -> Bool {
   @round > rival.round or (@round == rival.round and @node > rival.node)
 }
 
-// How many calls of `retry` the others give this ballot's campaign. The earlier rounds may have
+// How many calls of `on_timer` the others give this ballot's campaign. The earlier rounds may have
 // failed for lack of time, so it doubles with each, up to 64.
 fn Ballot.time_allowed(self) -> Size { 1 << min(@round, 6) }
 
@@ -45,7 +45,7 @@ data Pledges<V> {
   highest_round: Size = 0,  // This keeps the node from using a ballot twice.
   promised: Ballot? = none,
   last_vote: Proposal<V>? = none,
-  retries_to_wait: Size = 0,  // how much longer it leaves the slot to another node's campaign
+  timers_to_wait: Size = 0,  // how much longer it leaves the slot to another node's campaign
 }
 
 // This node's own try at deciding the open slot. It collects promises until it has a majority,
@@ -91,7 +91,7 @@ pub type Log<V> {
   claim every slot, decision in @decisions { @knows(announcement_of(decision, slot)) }
   claim every method { @continues(old self) }
   claim every method except [receive] { identical(@heard, old @heard) }
-  claim every method except [propose, retry] { identical(@wishes, old @wishes) }
+  claim every method except [propose, on_timer] { identical(@wishes, old @wishes) }
 
 // The same node at a later time, which has taken back nothing that it said or decided.
 pub spec fn Log.continues<V>(self, earlier: Log<V>) -> Bool {
@@ -110,7 +110,7 @@ pub fn Log.new<V>(me: NodeId, node_count: Size) -> Log<V> { Log { me, node_count
 pub fn Log.restart(edit self) { @campaign = none }
 
 // A campaign seems to be under way, this node's or another's, and a new one would undo its work.
-pub fn Log.is_busy(self) -> Bool { @campaign is not none or @pledges.retries_to_wait > 0 }
+pub fn Log.is_busy(self) -> Bool { @campaign is not none or @pledges.timers_to_wait > 0 }
 
 // Starts a new campaign for the open slot. Another value may win it.
 pub fn Log.propose<V: Copy>(edit self, take value: V) -> Outgoing<V> {
@@ -124,7 +124,7 @@ pub fn Log.propose<V: Copy>(edit self, take value: V) -> Outgoing<V> {
 // Carries on this node's campaign, or starts one if nobody seems to have any. A node with no value
 // of its own proposes the one that it voted for, because that may have won without any surviving
 // node knowing.
-pub fn Log.retry<V: Copy + Owned>(edit self, take wish: V?) -> Outgoing<V>? {
+pub fn Log.on_timer<V: Copy + Owned>(edit self, take wish: V?) -> Outgoing<V>? {
   claim if result is some(outgoing) { @knows(outgoing.message) }
   claim identical(@wishes, old @wishes)
     or (old wish is some(value)
@@ -136,8 +136,8 @@ pub fn Log.retry<V: Copy + Owned>(edit self, take wish: V?) -> Outgoing<V>? {
     return @say(:everyone, :accept(Proposal { ballot: campaign.ballot, value: campaign.value }))
   }
 
-  if @pledges.retries_to_wait > 0 {
-    @pledges.retries_to_wait -= 1
+  if @pledges.timers_to_wait > 0 {
+    @pledges.timers_to_wait -= 1
     return none
   }
 
@@ -256,7 +256,7 @@ fn Campaign.is_prepared(self, node_count: Size) -> Bool { is_majority(@promisers
 fn Pledges.promise(edit self, ballot: Ballot, me: NodeId) {
   // A repeat doesn't renew the wait, or a node that could send but not hear would block the slot.
   if @promised != ballot {
-    @retries_to_wait = if ballot.node == me { 0 } else { ballot.time_allowed() }
+    @timers_to_wait = if ballot.node == me { 0 } else { ballot.time_allowed() }
   }
 
   @promised = ballot

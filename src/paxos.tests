@@ -86,7 +86,7 @@ test "a proposer that's far outbid succeeds at its second try" {
   expect group.values() == [[7], [7], []]
 }
 
-test "a voter that never saw the prepare retries with a high enough ballot" {
+test "a voter that never saw the prepare campaigns with a high enough ballot" {
   var group = group_of(3)
   for _ in 0..5 { _ = group.logs[0].propose(7) }
   group.propose(0, 7)
@@ -97,14 +97,14 @@ test "a voter that never saw the prepare retries with a high enough ballot" {
   })
 
   // The campaign that it heard, which is in its sixth round, may yet finish.
-  for _ in 0..64 { expect group.logs[2].retry(none) is none }
-  group.post(2, 2, group.logs[2].retry(none) else panic("it should retry"))
+  for _ in 0..64 { expect group.logs[2].on_timer(none) is none }
+  group.post(2, 2, group.logs[2].on_timer(none) else panic("it should campaign"))
   group.deliver_all(letter => letter.to != 0)
   expect group.values() == [[], [7], [7]]
 }
 
-fn Group.retry(edit self, node: NodeId, wish: Int?) {
-  if @logs[node].retry(wish) is some(outgoing) { @post(node, node, outgoing) }
+fn Group.fire_timer(edit self, node: NodeId, wish: Int?) {
+  if @logs[node].on_timer(wish) is some(outgoing) { @post(node, node, outgoing) }
 }
 
 test "a campaign wins though only one other node answers it at each try" {
@@ -113,7 +113,7 @@ test "a campaign wins though only one other node answers it at each try" {
   group.deliver_all(letter => letter.to != 0 or letter.from == 0)
   for helper in [1, 2, 1] {
     expect group.values()[0] == []
-    group.retry(0, none)
+    group.fire_timer(0, none)
     group.deliver_all(letter => letter.to != 0 or letter.from == 0 or letter.from == helper)
   }
 
@@ -124,7 +124,7 @@ test "a node that can send but can't hear doesn't hold up the others" {
   var group = group_of(3)
   for _ in 0..4 {
     for node in 0..2 {
-      if group.logs[node].decisions.is_empty() { group.retry(node, node) }
+      if group.logs[node].decisions.is_empty() { group.fire_timer(node, node) }
       group.deliver_all(letter => letter.to != 0 or letter.from == 0)
     }
   }
@@ -139,7 +139,7 @@ test "rival proposers agree, despite restarts and lost, late or repeated message
     node = rng.below(group.logs.size)
     if rng.chance(0.02) { group.logs[node].restart() }
     if group.letters.is_empty() or rng.chance(0.08) { group.propose(node, turn) }
-    if rng.chance(0.08) { group.retry(node, none) }
+    if rng.chance(0.08) { group.fire_timer(node, none) }
     letter = group.letters.swap_remove(rng.below(group.letters.size))
     if rng.chance(0.1) { group.letters.push(letter) }
     if rng.chance(0.85) { group.deliver(letter) }

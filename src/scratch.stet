@@ -22,7 +22,7 @@ pub spec fn Scratch.is_blank(self) -> Bool {
 
 // It holds exactly what the command's steps so far make of the records that the history left.
 pub spec fn Scratch.is_partway(self, command: Command, history: [Outcome], node: NodeId) -> Bool {
-  (@steps_done == 0 or meaning.objection_to_order(history, command) is none)
+  (@steps_done == 0 or meaning.rejection_by_after(history, command) is none)
     and meaning.gets_through(history, command, @steps_done, node)
     and @skipped == meaning.skips(history, command, @steps_done)
     and every name: Text {
@@ -53,7 +53,9 @@ pub fn Scratch.advance(edit self, command: Command, tracker: Tracker, node: Node
     command.steps.get(@steps_done) is some(step) and meaning.kills(step, node)
   }
 
-  if @steps_done == 0 and tracker.refusal_after(command) is some(reason) { return :reject(reason) }
+  if @steps_done == 0 and tracker.rejection_by_after(command) is some(reason) {
+    return :reject(reason)
+  }
 
   step = command.steps.get(@steps_done) else return :apply(@changed.values(), @skipped)
   match step {
@@ -78,7 +80,7 @@ fn Scratch.make_update(edit self, update: Update, line: CommandId, tracker: Trac
   spec found = (old self).view(history, named)
   claim @steps_done == old @steps_done, identical(@skipped, old @skipped)
   claim if fails { identical(@changed, old @changed) }
-  claim if meaning.objection(history, line, update, found) is some(expected) {
+  claim if meaning.refusal_of_update(history, line, update, found) is some(expected) {
     fails Reason(reason) and reason == expected
   } else {
     succeeds and @view(history, named) == meaning.changed_by(update, found) and every other: Text {

@@ -111,8 +111,8 @@ pub fn Tracker.first_waiting_for(self, root: CommandId) -> read Command? {
 
 // Returns why a command can't come after those that it lists, or none if it can. A quarantine is
 // named ahead of any other reason.
-pub fn Tracker.refusal_after(self, command: Command) -> Reason? {
-  claim result == meaning.objection_to_order(@outcomes, command)
+pub fn Tracker.rejection_by_after(self, command: Command) -> Reason? {
+  claim result == meaning.rejection_by_after(@outcomes, command)
 
   for id in command.after {
     if id < command.id and @outcome_of(id)?.casualty() is some(casualty) {
@@ -139,7 +139,7 @@ pub fn Tracker.why_missing(self, need: Need, line: CommandId) -> Reason {
 // Returns why the command on this line has to wait before it finishes the job, or none if it can go
 // ahead. A first run never waits, so that a user can still close a job on purpose.
 pub fn Tracker.refusal_to_finish(self, job: Str, line: CommandId) -> Reason? {
-  claim result == meaning.objection_to_finish(@outcomes, job, line)
+  claim result == meaning.refusal_to_finish(@outcomes, job, line)
 
   if @positions.has(line) { @dependency(:work(job), line) } else { none }
 }

@@ -302,7 +302,7 @@ proof fn lost_work_holds_a_job_open(
   node: NodeId,
   job: Text,
 ) {
-  require meaning.objection_to_finish(history, job, command.id) is some(:depends_on(_, _))
+  require meaning.refusal_to_finish(history, job, command.id) is some(:depends_on(_, _))
   require count >= 0, meaning.gets_through(history, command, count, node)
   decreases count
   claim keeps_status(history, command, count, job)
