@@ -75,8 +75,8 @@ gives the reason for each, in order:
       line 4: log shop 5; maybe log site 3
         site is already finished
 
-**A `maybe` step that lacks a quarantined command's work isn't skipped.** Its command depends on
-that one, so it's rejected and waits for a retry, like any other. An applied command is never rerun,
+**A `maybe` step isn't skipped for lack of what a lost command would have supplied.** Its command
+depends on that one, so it's rejected and waits for a retry, like any other. An applied command is never rerun,
 so a skip would lose the step for good.
 
 ### Retries
@@ -182,7 +182,7 @@ command is *lost* if it's in quarantine, or is rejected and waiting for one that
 - **A skipped step changes nothing, and every replica skips the same ones.** A step is skipped only
   if it's marked `maybe` and was refused. The verdict has one reason for each, in order, and no
   others.
-- **A refused `maybe` step rejects its command only if it lacks a lost command's work.**
+- **A refused `maybe` step rejects its command only if it depends on a lost command.**
 - **No command is applied while it depends on a lost one.** It depends on a line above it if it
   names that line with `after`, or if any step, even a `maybe`, lacks a job or an owner that the
   line would have supplied.

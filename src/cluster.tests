@@ -1,6 +1,6 @@
 import random
 import ./model
-import ./command { Casualty, Command, Job, Retry, Verdict }
+import ./command { Command, Job, LostCommand, Retry, Verdict }
 import ./scratch { Crash }
 import ./trial { Testimony }
 
@@ -64,7 +64,7 @@ test "a crashing command is quarantined, and those committed behind it still get
   for node in 0..3 {
     verdicts = cluster.verdicts_on(node)
     expect verdicts[1] is :quarantine(_)
-    expect verdicts[2] == :reject(:depends_on(Casualty { id: 2, quarantined: 2 }, :job("door")))
+    expect verdicts[2] == :reject(:depends_on(LostCommand { id: 2, quarantined: 2 }, :job("door")))
     expect cluster.nodes[node].tracker.jobs.values() == [Job { name: "roof", hours: 1 }]
   }
 }

@@ -52,15 +52,15 @@ pub data Job { name: Text, owner: Text? = none, hours: Int = 0, is_finished: Boo
 pub type Need =
   | job(Text)
   | owner(job: Text)
-  | work(job: Text)  // any `log` or `assign`, which a rerun waits for before it finishes the job
+  | work(job: Text)  // any `log` or `assign`. "Lost work" always means this need.
 
 // A command that didn't happen because of a quarantine. It's either the quarantined command itself
-// or one that depended on it.
-pub data Casualty { id: CommandId, quarantined: CommandId }
+// or one that's waiting for it.
+pub data LostCommand { id: CommandId, quarantined: CommandId }
 
 pub type Reason =
   // With no need, the dependency was declared by `after`.
-  | depends_on(Casualty, need: Need?)
+  | depends_on(LostCommand, need: Need?)
   | not_applied(CommandId)  // It comes `after` one that wasn't applied for some other reason.
   | missing(Need)
   | already_exists(job: Text)

@@ -25,7 +25,7 @@ pub proof fn only_a_lost_command_is_run_again(
   spec first = cluster.nodes[a].tracker.outcomes[i]
   spec second = cluster.nodes[b].tracker.outcomes[j]
   claim if first.command.id == second.command.id and i < j {
-    meaning.as_loss(first) is not none
+    meaning.as_lost(first) is not none
       and first.entry < second.entry
       and cluster.nodes[b].docket.entries.get(second.entry) is some(:retry(_))
   }
@@ -33,7 +33,7 @@ pub proof fn only_a_lost_command_is_run_again(
   if first.command.id == second.command.id and i < j {
     outcomes_agree(cluster, a, b, i)
     history_is_sound(cluster, b)
-    reruns_follow_losses(cluster.nodes[b].docket.entries, cluster.nodes[b].tracker.outcomes, i, j)
+    rerun_was_lost(cluster.nodes[b].docket.entries, cluster.nodes[b].tracker.outcomes, i, j)
   }
 }
 
@@ -50,9 +50,9 @@ pub proof fn outcomes_agree(cluster: Cluster, a: NodeId, b: NodeId, position: Si
   histories_agree(cluster, a, b, position + 1)
 }
 
-// No replica skips a committed command. Once it has finished with that position in the log, it has
-// settled the command just as it was committed.
-pub proof fn no_committed_command_is_skipped(
+// No replica passes over a committed command. Once it has finished with that position in the log,
+// it has settled the command just as it was committed.
+pub proof fn no_committed_command_is_passed_over(
   cluster: Cluster,
   contact: NodeId,
   replica: NodeId,
@@ -273,8 +273,8 @@ pub proof fn a_step_takes_effect_or_is_listed(
   verdicts_come_from_whole_runs(cluster, replica, position)
 }
 
-// The list has one reason for each refused step, in order. None of them is for lack of lost work,
-// which a retry might yet bring back, and a command with no `maybe` step lists nothing.
+// The list has one reason for each refused step, in order. None of them is a dependency, which a
+// retry might yet meet, and a command with no `maybe` step lists nothing.
 pub proof fn skips_are_listed_exactly(cluster: Cluster, replica: NodeId, position: Size) {
   require replica < cluster.nodes.size, position < cluster.nodes[replica].tracker.outcomes.size
 
@@ -294,7 +294,11 @@ pub proof fn skips_are_listed_exactly(cluster: Cluster, replica: NodeId, positio
 
 // A mistyped name or a finished job in a `maybe` step never costs the whole command. A rejection
 // comes from `after`, from a step that isn't marked, or from a dependency on a lost command.
-pub proof fn maybe_rejects_only_for_lost_work(cluster: Cluster, replica: NodeId, position: Size) {
+pub proof fn maybe_rejects_only_for_a_dependency(
+  cluster: Cluster,
+  replica: NodeId,
+  position: Size,
+) {
   require replica < cluster.nodes.size, position < cluster.nodes[replica].tracker.outcomes.size
 
   spec outcome = cluster.nodes[replica].tracker.outcomes[position]
@@ -326,7 +330,7 @@ pub proof fn poison_is_never_applied(cluster: Cluster, replica: NodeId, position
 
 // A command that comes `after` a lost one is never applied. It's rejected, and the reason names a
 // lost command from that list, unless it's quarantined itself.
-pub proof fn followers_are_rejected(
+pub proof fn commands_after_a_lost_one_are_rejected(
   cluster: Cluster,
   replica: NodeId,
   earlier: CommandId,
@@ -336,15 +340,15 @@ pub proof fn followers_are_rejected(
 
   spec outcomes = cluster.nodes[replica].tracker.outcomes
 
-  require position < outcomes.size, meaning.loss_of(outcomes[..position], earlier) is not none
+  require position < outcomes.size, meaning.lost_in(outcomes[..position], earlier) is not none
 
-  spec follower = outcomes[position]
+  spec outcome = outcomes[position]
 
-  require earlier < follower.command.id, follower.command.after.has(earlier)
+  require earlier < outcome.command.id, outcome.command.after.has(earlier)
 
-  claim follower.verdict is :quarantine(_)
-    or (follower.verdict is :reject(:depends_on(cause, none))
-      and follower.command.after.has(cause.id))
+  claim outcome.verdict is :quarantine(_)
+    or (outcome.verdict is :reject(:depends_on(cause, none))
+      and outcome.command.after.has(cause.id))
 
   verdicts_come_from_whole_runs(cluster, replica, position)
 }
@@ -352,7 +356,7 @@ pub proof fn followers_are_rejected(
 // A command with a step that lacks what a lost one above it would have supplied is never applied.
 // It's rejected for that, unless it's quarantined itself or has been refused before it gets that
 // far. That goes for a `maybe` step too.
-pub proof fn users_of_lost_work_are_rejected(
+pub proof fn commands_that_need_a_lost_one_are_rejected(
   cluster: Cluster,
   replica: NodeId,
   earlier: CommandId,
@@ -366,26 +370,26 @@ pub proof fn users_of_lost_work_are_rejected(
 
   require position < outcomes.size
 
-  spec user = outcomes[position]
+  spec outcome = outcomes[position]
   spec history = outcomes[..position]
 
-  require earlier < user.command.id, meaning.is_lost_supplier(history, earlier, need)
-  require step < user.command.steps.size, meaning.lacks(history, user.command, step, need)
+  require earlier < outcome.command.id, meaning.is_lost_supplier(history, earlier, need)
+  require step < outcome.command.steps.size, meaning.lacks(history, outcome.command, step, need)
 
-  claim match user.verdict {
+  claim match outcome.verdict {
     :apply(_, _) => false
     :quarantine(_) => true
     :reject(reason) => (reason is :depends_on(cause, some(named))
         and named == need
         and cause.id >= earlier)
-      or meaning.rejection_by_after(history, user.command) == reason
+      or meaning.rejection_by_after(history, outcome.command) == reason
       or any at in 0..step {
-        meaning.rejection_by_step(history, user.command, at) == reason
+        meaning.rejection_by_step(history, outcome.command, at) == reason
       }
   }
 
   verdicts_come_from_whole_runs(cluster, replica, position)
-  prove meaning.last_supplier(history, history.size, need, user.command.id) is some(id)
+  prove meaning.last_supplier(history, history.size, need, outcome.command.id) is some(id)
     and id >= earlier
 }
 
@@ -444,7 +448,7 @@ pub proof fn only_a_rerun_waits_to_finish(cluster: Cluster, replica: NodeId, pos
 // By its latest verdict, the command is lost, and it logs hours for the job or assigns it.
 pub spec fn has_lost_work(history: [Outcome], id: CommandId, job: Text) -> Bool {
   meaning.outcome_in(history, id) is some(outcome)
-    and meaning.as_loss(outcome) is not none
+    and meaning.as_lost(outcome) is not none
     and any step in outcome.command.steps {
       meaning.update_in(step) is some(:log(name, _) | :assign(name, _)) and name == job
     }
@@ -461,16 +465,16 @@ pub proof fn blame_is_true(cluster: Cluster, replica: NodeId, position: Size) {
   spec history = cluster.nodes[replica].tracker.outcomes[..position]
   claim if outcome.verdict is :reject(:depends_on(cause, need)) {
     cause.quarantined <= cause.id < outcome.command.id
-      and meaning.loss_of(history, cause.id) == cause
+      and meaning.lost_in(history, cause.id) == cause
       and meaning.is_quarantined(history, cause.quarantined)
       and match need {
-        some(work) => meaning.is_lost_supplier(history, cause.id, work)
+        some(unmet) => meaning.is_lost_supplier(history, cause.id, unmet)
         none => outcome.command.after.has(cause.id)
       }
   }
 
   verdicts_come_from_whole_runs(cluster, replica, position)
-  reason_names_a_loss(outcome, history, cluster.nodes.size)
+  reason_names_a_lost_command(outcome, history, cluster.nodes.size)
   history_is_sound(cluster, replica)
   root_is_quarantined(
     cluster.nodes[replica].docket.entries,

@@ -286,7 +286,7 @@ test "a retry that isn't fixed is quarantined again, and faults between retries 
   expect_brief_report("--nodes 5 --loss 30 --seed 4", input, expected)
 }
 
-test "a rerun that lacks another quarantined command's work waits for that one" with scenarios {
+test "a rerun that depends on another quarantined command waits for that one" with scenarios {
   input = """
     one: add a; crash
     two: add b; crash
@@ -752,7 +752,7 @@ test "Skipped is there without --brief too" with scenarios {
   })
 }
 
-test "a maybe step waits for lost work, and is skipped only once that can't come back"
+test "a maybe step waits for a lost command, and is skipped only once that can't come back"
     with scenarios {
   input = """
     add shop

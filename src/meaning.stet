@@ -4,7 +4,7 @@
 // A step is *refused*, and a command is *rejected*. A refusal rejects the command, unless the step
 // is skipped.
 import ./command {
-  Casualty, Command, CommandId, Entry, Job, Need, NodeId, Reason, Step, Update, Verdict,
+  Command, CommandId, Entry, Job, LostCommand, Need, NodeId, Reason, Step, Update, Verdict,
 }
 import ./tracker { Outcome, after_changes, last_applied }
 
@@ -93,8 +93,8 @@ pub spec fn changed_by(update: Update, job: Job?) -> Job? {
   }
 }
 
-// Why this step rejects the command, once those before it have run. A `maybe` step does so only for
-// lack of lost work.
+// Why this step rejects the command, once those before it have run. A `maybe` step does so only if
+// it depends on a lost command.
 pub spec fn rejection_by_step(history: [Outcome], command: Command, at: Int) -> Reason? {
   reason = try refusal_of_step(history, command, at)
   if command.steps.get(at) is some(:maybe(_)) and reason is not :depends_on(_, _) {
@@ -187,15 +187,15 @@ pub spec fn outcome_in(history: [Outcome], id: CommandId) -> Outcome? {
 }
 
 // A command is lost if it was quarantined, or rejected for depending on one that was lost.
-pub spec fn as_loss(outcome: Outcome) -> Casualty? {
+pub spec fn as_lost(outcome: Outcome) -> LostCommand? {
   id = outcome.command.id
-  if outcome.verdict is :quarantine(_) { return Casualty { id, quarantined: id } }
+  if outcome.verdict is :quarantine(_) { return LostCommand { id, quarantined: id } }
   :reject(:depends_on(cause, _)) = outcome.verdict else return none
-  Casualty { id, quarantined: cause.quarantined }
+  LostCommand { id, quarantined: cause.quarantined }
 }
 
-pub spec fn loss_of(history: [Outcome], id: CommandId) -> Casualty? {
-  as_loss(try outcome_in(history, id))
+pub spec fn lost_in(history: [Outcome], id: CommandId) -> LostCommand? {
+  as_lost(try outcome_in(history, id))
 }
 
 pub spec fn was_applied(history: [Outcome], id: CommandId) -> Bool {
@@ -209,8 +209,8 @@ pub spec fn rejection_by_after(history: [Outcome], command: Command) -> Reason? 
 }
 
 spec fn rejection_by_list(history: [Outcome], after: [CommandId], line: CommandId) -> Reason? {
-  if after.first_where(id => id < line and loss_of(history, id) is not none) is some(id) {
-    return :depends_on(try loss_of(history, id), none)
+  if after.first_where(id => id < line and lost_in(history, id) is not none) is some(id) {
+    return :depends_on(try lost_in(history, id), none)
   }
 
   :not_applied(try after.first_where(id => id >= line or not was_applied(history, id)))
@@ -250,7 +250,7 @@ pub spec fn would_supply(steps: [Step], need: Need) -> Bool {
 // By its latest verdict, the command is lost, and it would have met the need.
 pub spec fn is_lost_supplier(history: [Outcome], id: CommandId, need: Need) -> Bool {
   outcome_in(history, id) is some(outcome)
-    and as_loss(outcome) is not none
+    and as_lost(outcome) is not none
     and would_supply(outcome.command.steps, need)
 }
 
@@ -278,7 +278,7 @@ pub spec fn last_supplier(
 
 pub spec fn dependency_for(history: [Outcome], need: Need, line: CommandId) -> Reason? {
   supplier = try last_supplier(history, history.size, need, line)
-  :depends_on(try loss_of(history, supplier), need)
+  :depends_on(try lost_in(history, supplier), need)
 }
 
 pub spec fn reason_for_lack(history: [Outcome], need: Need, line: CommandId) -> Reason {

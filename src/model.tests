@@ -2,7 +2,7 @@
 // It shares only types with the real code.
 import random
 import ./command {
-  Casualty, Command, CommandId, Entry, Job, Need, NodeId, Reason, Retry, Step, Update,
+  Command, CommandId, Entry, Job, LostCommand, Need, NodeId, Reason, Retry, Step, Update,
 }
 import ./tracker { Outcome, Tracker }
 
@@ -143,7 +143,7 @@ pub fn expect_follows_entries(tracker: Tracker, entries: [Entry]) {
   for at, outcome in outcomes {
     if entries[outcome.entry] is :retry(_) and outcome.verdict is :apply(changes, _) {
       above = latest_above(outcome.command.id, outcomes[..at])
-      lost = above.filter(other => as_casualty(other) is not none)
+      lost = above.filter(other => as_lost(other) is not none)
       lost_steps = lost.flat_map(other => other.command.steps)
       for job in changes {
         expect not (job.is_finished and lost_steps.any(step => is_work_on(step, job.name)))
@@ -155,10 +155,11 @@ pub fn expect_follows_entries(tracker: Tracker, entries: [Entry]) {
   applied = outcomes.filter(outcome => outcome.verdict is :apply(_, _))
   expect Set.of(applied.map(outcome => outcome.command.id)).size == applied.size
   standing = latest_above(Int.max_value(), outcomes)
-  losses = standing.filter_map(outcome => as_casualty(outcome))
+  still_lost = standing.filter_map(outcome => as_lost(outcome))
   for outcome in standing {
     if outcome.verdict is :reject(:depends_on(cause, _)) {
-      expect losses.has(cause) and losses.has(Casualty { ..cause, id: cause.quarantined })
+      expect still_lost.has(cause)
+        and still_lost.has(LostCommand { ..cause, id: cause.quarantined })
     }
 
     if outcome.verdict is :apply(_, skipped) {
@@ -199,7 +200,7 @@ fn carry_out(
   above = latest_above(command.id, earlier)
   for id in command.after {
     other = above.first_where(outcome => outcome.command.id == id) else continue
-    if as_casualty(other) is some(casualty) { return :depends_on(casualty, none) }
+    if as_lost(other) is some(cause) { return :depends_on(cause, none) }
   }
 
   for id in command.after {
@@ -265,19 +266,17 @@ fn blame(need: Need, above: [Outcome]) -> Reason {
       :work(name) => is_work_on(step, name)
     })
 
-    if would_have_met and as_casualty(outcome) is some(casualty) {
-      return :depends_on(casualty, need)
-    }
+    if would_have_met and as_lost(outcome) is some(cause) { return :depends_on(cause, need) }
   }
 
   :missing(need)
 }
 
-fn as_casualty(outcome: Outcome) -> Casualty? {
+fn as_lost(outcome: Outcome) -> LostCommand? {
   id = outcome.command.id
-  if outcome.verdict is :quarantine(_) { return Casualty { id, quarantined: id } }
+  if outcome.verdict is :quarantine(_) { return LostCommand { id, quarantined: id } }
   :reject(:depends_on(cause, _)) = outcome.verdict else return none
-  Casualty { ..cause, id }
+  LostCommand { ..cause, id }
 }
 
 fn is_work_on(step: Step, name: Text) -> Bool {

@@ -1,6 +1,6 @@
 // Puts a simulation into words.
 import unicode
-import ./command { Casualty, Job, Need, NodeId, Reason, Verdict }
+import ./command { Job, LostCommand, Need, NodeId, Reason, Verdict }
 import ./node { Node }
 import ./script { Script }
 import ./simulation { Event, Run, Simulation }
@@ -156,8 +156,8 @@ fn Deaths.in_words(self) -> Text {
 
 fn explain(reason: Reason) -> Text {
   match reason {
-    :depends_on(casualty, some(need)) => "needs {name_need(need)} from {name_casualty(casualty)}"
-    :depends_on(casualty, none) => "comes after {name_casualty(casualty)}"
+    :depends_on(cause, some(need)) => "needs {name_need(need)} from {name_lost(cause)}"
+    :depends_on(cause, none) => "comes after {name_lost(cause)}"
     :not_applied(id) => "comes after line {id}, which wasn't applied"
     :missing(:job(job)) => "there's no job {job}"
     :missing(:owner(job)) => "{job} has no owner"
@@ -176,9 +176,9 @@ fn name_need(need: Need) -> Text {
   }
 }
 
-fn name_casualty(casualty: Casualty) -> Text {
-  if casualty.id == casualty.quarantined { return "line {casualty.id}, which was quarantined" }
-  "line {casualty.id}, which depended on quarantined line {casualty.quarantined}"
+fn name_lost(cause: LostCommand) -> Text {
+  if cause.id == cause.quarantined { return "line {cause.id}, which was quarantined" }
+  "line {cause.id}, which depended on quarantined line {cause.quarantined}"
 }
 
 // Says which replicas really hold these records, by comparing them.

@@ -63,7 +63,7 @@ pub fn Scratch.advance(edit self, command: Command, tracker: Tracker, node: Node
       return :reject(reason)
     }
     :maybe(update) => @make_update(update, command.id, tracker) catch reason {
-      // A retry can bring lost work back, but never reruns a command that was applied without it.
+      // A retry can bring a lost command back, but never reruns one that was applied without it.
       if reason is :depends_on(_, _) { return :reject(reason) }
       @skipped.push(reason)
     }

@@ -1,6 +1,6 @@
 import random
 import ./model
-import ./command { Casualty, Step }
+import ./command { LostCommand, Step }
 import ./tracker { Outcome }
 
 // Runs the command to its end on node 0.
@@ -78,15 +78,15 @@ test "a crash can be planted on some nodes only" {
   expect submit(edit tracker, [:crash([2, 0])]) is :quarantine(_)
 }
 
-test "a command that needs a quarantined one's work is rejected, and so on down the chain" {
+test "a command that depends on a quarantined one is rejected, and so on down the chain" {
   var tracker = Tracker()
   _ = submit(edit tracker, [:crash([]), :must(:add("roof"))])
   expect submit(edit tracker, [:must(:add("gutter")), :must(:log("roof", 1))])
-    == :reject(:depends_on(Casualty { id: 1, quarantined: 1 }, :job("roof")))
+    == :reject(:depends_on(LostCommand { id: 1, quarantined: 1 }, :job("roof")))
   expect submit(edit tracker, [:must(:assign("gutter", "bo"))])
-    == :reject(:depends_on(Casualty { id: 2, quarantined: 1 }, :job("gutter")))
+    == :reject(:depends_on(LostCommand { id: 2, quarantined: 1 }, :job("gutter")))
   expect submit(edit tracker, [], after: [3])
-    == :reject(:depends_on(Casualty { id: 3, quarantined: 1 }, none))
+    == :reject(:depends_on(LostCommand { id: 3, quarantined: 1 }, none))
   expect tracker.jobs.is_empty()
 }
 
@@ -96,7 +96,7 @@ test "a job that a quarantined command touched can still be worked on" {
   _ = submit(edit tracker, [:must(:assign("roof", "ann")), :crash([])])
   expect submit(edit tracker, [:must(:log("roof", 1))]) is :apply(_, _)
   expect submit(edit tracker, [:must(:finish("roof"))])
-    == :reject(:depends_on(Casualty { id: 2, quarantined: 2 }, :owner("roof")))
+    == :reject(:depends_on(LostCommand { id: 2, quarantined: 2 }, :owner("roof")))
   expect submit(edit tracker, [:must(:assign("roof", "bo")), :must(:finish("roof"))])
     is :apply(_, _)
 }
@@ -112,7 +112,7 @@ test "after needs the other command to have been applied" {
 
   // It's rejected before it gets the chance to crash.
   expect submit(edit tracker, [:crash([])], after: [3])
-    == :reject(:depends_on(Casualty { id: 3, quarantined: 3 }, none))
+    == :reject(:depends_on(LostCommand { id: 3, quarantined: 3 }, none))
 }
 
 test "after names the quarantined command, whatever else is listed before it" {
@@ -122,7 +122,7 @@ test "after names the quarantined command, whatever else is listed before it" {
   _ = submit(edit tracker, [:crash([])])
   applied_rejected_or_unknown = each(1, 2, 99)
   expect submit(edit tracker, [], after: [applied_rejected_or_unknown, 3])
-    == :reject(:depends_on(Casualty { id: 3, quarantined: 3 }, none))
+    == :reject(:depends_on(LostCommand { id: 3, quarantined: 3 }, none))
 }
 
 test "only a command's latest verdict counts, for after and for reasons" {
@@ -135,7 +135,7 @@ test "only a command's latest verdict counts, for after and for reasons" {
   expect submit(edit tracker, [], after: [2]) == :reject(:not_applied(2))
   expect submit(edit tracker, [], after: [3]) == :apply([], [])
   expect submit(edit tracker, [:must(:log("roof", 1))])
-    == :reject(:depends_on(Casualty { id: 1, quarantined: 1 }, :job("roof")))
+    == :reject(:depends_on(LostCommand { id: 1, quarantined: 1 }, :job("roof")))
 }
 
 test "a command never depends on itself or on a later line" {
@@ -149,7 +149,7 @@ test "a command never depends on itself or on a later line" {
   expect settle(edit tracker, Command {
     id: 4,
     steps: [:must(:log("roof", 1)), :must(:add("roof"))],
-  }) == :reject(:depends_on(Casualty { id: 2, quarantined: 2 }, :job("roof")))
+  }) == :reject(:depends_on(LostCommand { id: 2, quarantined: 2 }, :job("roof")))
 
   expect settle(edit tracker, Command { id: 5, after: [6], steps: [] }) == :reject(:not_applied(6))
 }
@@ -188,11 +188,11 @@ test "a maybe step that's refused is skipped, and changes nothing" {
     == :apply([], cases.map(case => case.1))
 }
 
-test "a maybe step that lacks a lost command's work rejects its command, like any other" {
+test "a maybe step that depends on a lost command rejects its own, like any other" {
   var tracker = Tracker()
   _ = submit(edit tracker, [:must(:add("roof"))])
   _ = submit(edit tracker, [:maybe(:add("door")), :maybe(:assign("roof", "ann")), :crash([])])
-  lost = Casualty { id: 2, quarantined: 2 }
+  lost = LostCommand { id: 2, quarantined: 2 }
   expect submit(edit tracker, [:must(:log("roof", 5)), :maybe(:log("door", 3))])
     == :reject(:depends_on(lost, :job("door")))
   expect submit(edit tracker, [:maybe(:log("gate", 1)), :maybe(:finish("roof"))])
@@ -216,7 +216,7 @@ test "a rerun's finish waits only if it would go through, and only for work on t
   // Each of these stands for a rerun of line 3.
   (assign, finish) = (Step.must(:assign("roof", "ann")), Step.maybe(:finish("roof")))
   expect run_to_end(Command { id: 3, steps: [assign, finish] }, tracker)
-    == :reject(:depends_on(Casualty { id: 2, quarantined: 2 }, :work("roof")))
+    == :reject(:depends_on(LostCommand { id: 2, quarantined: 2 }, :work("roof")))
   expect run_to_end(Command { id: 3, steps: [finish] }, tracker)
     == :apply([], [:missing(:owner("roof"))])
   steps: List<Step> = [:must(:assign("door", "bo")), :must(:finish("door"))]

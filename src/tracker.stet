@@ -1,5 +1,5 @@
 // One replica's records. They change only when a command is settled by its verdict.
-import ./command { Casualty, Command, CommandId, Job, Need, Reason, Step, Verdict }
+import ./command { Command, CommandId, Job, LostCommand, Need, Reason, Step, Verdict }
 import ./index { Index }
 import ./meaning
 
@@ -84,7 +84,7 @@ pub fn Tracker.settle(edit self, take outcome: Outcome) {
     if @outcomes[at].awaited() is some(root) { @waiting.remove(root, id) }
   }
 
-  if outcome.casualty() is not none { note_loss(edit @lost, outcome.command) }
+  if outcome.as_lost() is not none { note_loss(edit @lost, outcome.command) }
   if outcome.awaited() is some(root) { @waiting.add(root, id) }
 
   @positions[id] = @outcomes.size
@@ -115,8 +115,8 @@ pub fn Tracker.rejection_by_after(self, command: Command) -> Reason? {
   claim result == meaning.rejection_by_after(@outcomes, command)
 
   for id in command.after {
-    if id < command.id and @outcome_of(id)?.casualty() is some(casualty) {
-      return :depends_on(casualty, none)
+    if id < command.id and @outcome_of(id)?.as_lost() is some(cause) {
+      return :depends_on(cause, none)
     }
   }
 
@@ -149,13 +149,16 @@ fn Tracker.dependency(self, need: Need, line: CommandId) -> Reason? {
   claim result == meaning.dependency_for(@outcomes, need, line)
 
   supplier = try @lost.last_above(need, line)
-  :depends_on(@outcome_of(supplier)?.casualty() else panic("the supplier was lost"), need)
+  :depends_on(@outcome_of(supplier)?.as_lost() else panic("the supplier was lost"), need)
 }
 
-fn Outcome.casualty(self) -> Casualty? {
+fn Outcome.as_lost(self) -> LostCommand? {
   match @verdict {
-    :quarantine(_) => Casualty { id: @command.id, quarantined: @command.id }
-    :reject(:depends_on(cause, _)) => Casualty { id: @command.id, quarantined: cause.quarantined }
+    :quarantine(_) => LostCommand { id: @command.id, quarantined: @command.id }
+    :reject(:depends_on(cause, _)) => LostCommand {
+      id: @command.id,
+      quarantined: cause.quarantined,
+    }
     :reject(_) | :apply(_, _) => none
   }
 }

@@ -103,18 +103,18 @@ proof fn history_is_sound(cluster: Cluster, replica: NodeId) {
     is_committed_once(cluster, replica, earlier, later)
   }
 
-  prove every at in 0..history.size { names_a_loss(history[at], history[..at]) } by {
+  prove every at in 0..history.size { names_a_lost_command(history[at], history[..at]) } by {
     verdicts_come_from_whole_runs(cluster, replica, at)
-    reason_names_a_loss(history[at], history[..at], cluster.nodes.size)
+    reason_names_a_lost_command(history[at], history[..at], cluster.nodes.size)
   }
 }
 
-proof fn reason_names_a_loss(outcome: Outcome, history: [Outcome], node_count: Size) {
+proof fn reason_names_a_lost_command(outcome: Outcome, history: [Outcome], node_count: Size) {
   require is_earned(outcome, history, node_count)
-  claim names_a_loss(outcome, history)
+  claim names_a_lost_command(outcome, history)
   claim if outcome.verdict is :reject(:depends_on(cause, need)) {
     match need {
-      some(work) => meaning.is_lost_supplier(history, cause.id, work)
+      some(unmet) => meaning.is_lost_supplier(history, cause.id, unmet)
       none => outcome.command.after.has(cause.id)
     }
   }

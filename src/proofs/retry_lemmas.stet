@@ -5,9 +5,9 @@ spec fn are_compatible(a: [Entry], b: [Entry]) -> Bool {
   every at in 0..min(a.size, b.size) { identical(a[at], b[at]) }
 }
 
-spec fn names_a_loss(outcome: Outcome, history: [Outcome]) -> Bool {
+spec fn names_a_lost_command(outcome: Outcome, history: [Outcome]) -> Bool {
   if outcome.verdict is :reject(:depends_on(cause, _)) {
-    cause.id < outcome.command.id and meaning.loss_of(history, cause.id) == cause
+    cause.id < outcome.command.id and meaning.lost_in(history, cause.id) == cause
   }
 }
 
@@ -17,7 +17,7 @@ spec fn is_sound(entries: [Entry], history: [Outcome]) -> Bool {
     and (every later in 0..entries.size {
       every earlier in 0..later { entries[earlier].id() != entries[later].id() }
     })
-    and every at in 0..history.size { names_a_loss(history[at], history[..at]) }
+    and every at in 0..history.size { names_a_lost_command(history[at], history[..at]) }
 }
 
 proof fn only_one_is_next(
@@ -117,7 +117,7 @@ proof fn waits_are_current(entries: [Entry], history: [Outcome], count: Size) {
 }
 
 proof fn waits_stay_current(entries: [Entry], history: [Outcome], next: Outcome) {
-  require are_current(entries, history), names_a_loss(next, history)
+  require are_current(entries, history), names_a_lost_command(next, history)
   require meaning.is_next(entries, next.entry, next.command, history)
   require entries[next.entry] is :retry(_) or meaning.outcome_in(history, next.command.id) is none
   claim are_current(entries, history + [next])
@@ -176,11 +176,11 @@ proof fn reruns_go_down(entries: [Entry], history: [Outcome], i: Size, j: Size) 
   if i < j - 1 { reruns_go_down(entries, history, i, j - 1) }
 }
 
-proof fn reruns_follow_losses(entries: [Entry], history: [Outcome], i: Size, j: Size) {
+proof fn rerun_was_lost(entries: [Entry], history: [Outcome], i: Size, j: Size) {
   require is_sound(entries, history), i < j < history.size
   require history[i].command.id == history[j].command.id
   decreases j
-  claim meaning.as_loss(history[i]) is not none, history[i].entry < history[j].entry
+  claim meaning.as_lost(history[i]) is not none, history[i].entry < history[j].entry
   claim entries.get(history[j].entry) is some(:retry(_))
 
   entries_never_go_back(entries, history, i, j)
@@ -188,7 +188,7 @@ proof fn reruns_follow_losses(entries: [Entry], history: [Outcome], i: Size, j: 
   if entries.get(history[j].entry) is some(:command(_)) { command_is_new(entries, history, j) }
   id = history[j].command.id
   if history[i + 1..j].find_where(other => other.command.id == id) is some(at) {
-    reruns_follow_losses(entries, history, i, i + 1 + at)
+    rerun_was_lost(entries, history, i, i + 1 + at)
   } else {
     latest_is_kept(history, id, i + 1, j)
   }
