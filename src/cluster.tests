@@ -111,7 +111,7 @@ test "a node that never got as far as a maybe step learns that it was skipped" {
   cluster.commit(Command { id: 1, steps: [:crash([2]), :maybe(:finish("roof"))] }, [0, 1, 2])
   cluster.carry_on([0, 1, 2])
   for node in 0..3 {
-    expect cluster.verdicts_on(node) == [:apply([], [:missing(:job("roof"))])]
+    expect cluster.verdicts_on(node) == [:apply([], [:no_such_job("roof")])]
   }
 }
 

@@ -48,7 +48,7 @@ pub fn Entry.id(self) -> CommandId {
 
 pub data Job { name: Text, owner: Text? = none, hours: Int = 0, is_finished: Bool = false }
 
-// Something that a step needs an earlier step to have done.
+// Something that a step has to wait for, if a lost command would have supplied it.
 pub type Need =
   | job(Text)
   | owner(job: Text)
@@ -62,7 +62,8 @@ pub type Reason =
   // With no need, the dependency was declared by `after`.
   | depends_on(LostCommand, need: Need?)
   | not_applied(CommandId)  // It comes `after` one that wasn't applied for some other reason.
-  | missing(Need)
+  | no_such_job(Text)
+  | no_owner(job: Text)
   | already_exists(job: Text)
   | already_finished(job: Text)
   | too_many_hours(job: Text)

@@ -142,11 +142,12 @@ pub spec fn refusal_of_update(
   update: Update,
   found: Job?,
 ) -> Reason? {
-  if refusal_by_job_alone(update, found) is some(reason) {
-    return if reason is :missing(need) { reason_for_lack(history, need, line) } else { reason }
+  match refusal_by_job_alone(update, found) {
+    some(:no_such_job(name)) => dependency_for(history, :job(name), line) else :no_such_job(name)
+    some(:no_owner(name)) => dependency_for(history, :owner(name), line) else :no_owner(name)
+    some(reason) => reason
+    none => if update is :finish(name) { refusal_to_finish(history, name, line) } else { none }
   }
-
-  if update is :finish(name) { refusal_to_finish(history, name, line) } else { none }
 }
 
 // In a rerun, a `finish` that would otherwise go through depends on any lost work on its job.
@@ -165,11 +166,11 @@ pub spec fn refusal_by_job_alone(update: Update, found: Job?) -> Reason? {
     return if found is none { none } else { :already_exists(name) }
   }
 
-  job = found else return :missing(:job(name))
+  job = found else return :no_such_job(name)
   if job.is_finished { return :already_finished(name) }
   match update {
     :log(_, hours) if job.hours + hours > Int.max_value() => :too_many_hours(name)
-    :finish(_) if job.owner is none => :missing(:owner(name))
+    :finish(_) if job.owner is none => :no_owner(name)
     else => none
   }
 }
@@ -279,10 +280,6 @@ pub spec fn last_supplier(
 pub spec fn dependency_for(history: [Outcome], need: Need, line: CommandId) -> Reason? {
   supplier = try last_supplier(history, history.size, need, line)
   :depends_on(try lost_in(history, supplier), need)
-}
-
-pub spec fn reason_for_lack(history: [Outcome], need: Need, line: CommandId) -> Reason {
-  dependency_for(history, need, line) else :missing(need)
 }
 
 pub spec fn is_quarantined(history: [Outcome], id: CommandId) -> Bool {

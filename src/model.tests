@@ -236,14 +236,16 @@ fn make_update(edit jobs: List<Job>, update: Update, above: [Outcome], is_rerun:
       jobs.push(Job { name })
     }
     :assign(name, _) | :log(name, _) | :finish(name) => {
-      at = jobs.find_where(job => job.name == name) else return blame(:job(name), above)
+      at = jobs.find_where(job => job.name == name) else {
+        return blame(:job(name), above) else :no_such_job(name)
+      }
+
       if jobs[at].is_finished { return :already_finished(name) }
       if update is :assign(_, owner) { jobs[at].owner = owner }
       if update is :log(_, hours) { jobs[at].hours += hours }
       if update is :finish(_) {
-        if jobs[at].owner is none { return blame(:owner(name), above) }
-        reason = blame(:work(name), above)
-        if is_rerun and reason is :depends_on(_, _) { return reason }
+        if jobs[at].owner is none { return blame(:owner(name), above) else :no_owner(name) }
+        if is_rerun and blame(:work(name), above) is some(reason) { return reason }
         jobs[at].is_finished = true
       }
     }
@@ -258,7 +260,7 @@ fn latest_above(line: CommandId, outcomes: [Outcome]) -> List<Outcome> {
   latest.filter(outcome => outcome.command.id < line).sorted_by(outcome => outcome.command.id)
 }
 
-fn blame(need: Need, above: [Outcome]) -> Reason {
+fn blame(need: Need, above: [Outcome]) -> Reason? {
   for outcome in reverse above {
     would_have_met = outcome.command.steps.any(step => match need {
       :job(name) => step == :must(:add(name)) or step == :maybe(:add(name))
@@ -269,7 +271,7 @@ fn blame(need: Need, above: [Outcome]) -> Reason {
     if would_have_met and as_lost(outcome) is some(cause) { return :depends_on(cause, need) }
   }
 
-  :missing(need)
+  none
 }
 
 fn as_lost(outcome: Outcome) -> LostCommand? {

@@ -159,9 +159,8 @@ fn explain(reason: Reason) -> Text {
     :depends_on(cause, some(need)) => "needs {name_need(need)} from {name_lost(cause)}"
     :depends_on(cause, none) => "comes after {name_lost(cause)}"
     :not_applied(id) => "comes after line {id}, which wasn't applied"
-    :missing(:job(job)) => "there's no job {job}"
-    :missing(:owner(job)) => "{job} has no owner"
-    :missing(:work(_)) => panic("a step only needs work that was lost")
+    :no_such_job(job) => "there's no job {job}"
+    :no_owner(job) => "{job} has no owner"
     :already_exists(job) => "there's already a job {job}"
     :already_finished(job) => "{job} is already finished"
     :too_many_hours(job) => "{job} would have more hours than can be counted"

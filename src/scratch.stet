@@ -101,7 +101,10 @@ fn Scratch.make_update(edit self, update: Update, line: CommandId, tracker: Trac
     }
     :finish(name) => {
       job = @open_job(name, line, tracker)
-      if job.owner is none { fail tracker.why_missing(:owner(name), line) }
+      if job.owner is none {
+        fail (tracker.dependency(:owner(name), line) else :no_owner(name))
+      }
+
       if tracker.refusal_to_finish(name, line) is some(reason) { fail reason }
       @changed[name] = Job { ..job, is_finished: true }
     }
@@ -112,7 +115,7 @@ fn Scratch.make_update(edit self, update: Update, line: CommandId, tracker: Trac
 fn Scratch.open_job(self, name: Str, line: CommandId, tracker: Tracker) -> Job {
   job = @changed.get(name)
     else tracker.jobs.get(name)
-    else fail tracker.why_missing(:job(name), line)
+    else fail (tracker.dependency(:job(name), line) else :no_such_job(name))
   if job.is_finished { fail Reason.already_finished(name) }
   job
 }

@@ -46,8 +46,8 @@ test "a step that makes no sense rejects its whole command" {
   cases: List<(Step, Reason)> = [
     (:must(:add("roof")), :already_exists("roof")),
     (:must(:add("wall")), :already_exists("wall")),
-    (:must(:assign("gate", "ann")), :missing(:job("gate"))),
-    (:must(:finish("roof")), :missing(:owner("roof"))),
+    (:must(:assign("gate", "ann")), :no_such_job("gate")),
+    (:must(:finish("roof")), :no_owner("roof")),
     (:must(:log("door", 1)), :already_finished("door")),
     (:must(:log("roof", Int.max_value())), :too_many_hours("roof")),
   ]
@@ -145,7 +145,7 @@ test "a command never depends on itself or on a later line" {
   }
 
   expect settle(edit tracker, Command { id: 1, steps: [:must(:log("roof", 1))] })
-    == :reject(:missing(:job("roof")))
+    == :reject(:no_such_job("roof"))
   expect settle(edit tracker, Command {
     id: 4,
     steps: [:must(:log("roof", 1)), :must(:add("roof"))],
@@ -158,8 +158,7 @@ test "a command takes effect whole or not at all, however long it is" {
   length = each(0, 1, 2, 3, 4, 17, 300)
   var tracker = Tracker(), steps: List<Step> = [:must(:add("roof"))]
   steps.grow_by(length, :must(:log("roof", 1)))
-  expect submit(edit tracker, steps + [Step.must(:finish("roof"))])
-    == :reject(:missing(:owner("roof")))
+  expect submit(edit tracker, steps + [Step.must(:finish("roof"))]) == :reject(:no_owner("roof"))
   expect submit(edit tracker, steps + [Step.crash([])]) is :quarantine(_)
   expect tracker.jobs.is_empty()
   expect submit(edit tracker, steps) == :apply([Job { name: "roof", hours: length }], [])
@@ -172,8 +171,8 @@ test "a maybe step that's refused is skipped, and changes nothing" {
   cases: List<(Update, Reason)> = [
     (:add("roof"), :already_exists("roof")),
     (:add("door"), :already_exists("door")),
-    (:assign("gate", "ann"), :missing(:job("gate"))),
-    (:finish("roof"), :missing(:owner("roof"))),
+    (:assign("gate", "ann"), :no_such_job("gate")),
+    (:finish("roof"), :no_owner("roof")),
     (:log("door", 1), :already_finished("door")),
     (:log("roof", Int.max_value()), :too_many_hours("roof")),
   ]
@@ -217,8 +216,7 @@ test "a rerun's finish waits only if it would go through, and only for work on t
   (assign, finish) = (Step.must(:assign("roof", "ann")), Step.maybe(:finish("roof")))
   expect run_to_end(Command { id: 3, steps: [assign, finish] }, tracker)
     == :reject(:depends_on(LostCommand { id: 2, quarantined: 2 }, :work("roof")))
-  expect run_to_end(Command { id: 3, steps: [finish] }, tracker)
-    == :apply([], [:missing(:owner("roof"))])
+  expect run_to_end(Command { id: 3, steps: [finish] }, tracker) == :apply([], [:no_owner("roof")])
   steps: List<Step> = [:must(:assign("door", "bo")), :must(:finish("door"))]
   expect run_to_end(Command { id: 3, steps }, tracker)
     == :apply([Job { name: "door", owner: "bo", is_finished: true }], [])

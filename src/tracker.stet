@@ -129,13 +129,6 @@ pub fn Tracker.rejection_by_after(self, command: Command) -> Reason? {
   none
 }
 
-// Returns the reason to give the command on this line, which found something missing.
-pub fn Tracker.why_missing(self, need: Need, line: CommandId) -> Reason {
-  claim result == meaning.reason_for_lack(@outcomes, need, line)
-
-  @dependency(need, line) else :missing(need)
-}
-
 // Returns why the command on this line has to wait before it finishes the job, or none if it can go
 // ahead. A first run never waits, so that a user can still close a job on purpose.
 pub fn Tracker.refusal_to_finish(self, job: Str, line: CommandId) -> Reason? {
@@ -145,7 +138,7 @@ pub fn Tracker.refusal_to_finish(self, job: Str, line: CommandId) -> Reason? {
 }
 
 // Names the last lost command above this line that would have met the need.
-fn Tracker.dependency(self, need: Need, line: CommandId) -> Reason? {
+pub fn Tracker.dependency(self, need: Need, line: CommandId) -> Reason? {
   claim result == meaning.dependency_for(@outcomes, need, line)
 
   supplier = try @lost.last_above(need, line)

@@ -76,5 +76,5 @@ test "an attempt that's cut short leaves no skips for the next" {
   _ = trial.work_for(2, command)
   if each(true, false) { trial.restart() } else { trial.move_on() }
   _ = trial.work_for(4, command)
-  expect trial.verdict() == :apply([Job { name: "door" }], [:missing(:job("roof"))])
+  expect trial.verdict() == :apply([Job { name: "door" }], [:no_such_job("roof")])
 }
