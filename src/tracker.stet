@@ -80,11 +80,11 @@ pub fn Tracker.settle(edit self, take outcome: Outcome) {
   // Only a command's latest verdict counts.
   id = outcome.command.id
   if @positions.get(id) is some(at) {
-    forget_loss(edit @lost, @outcomes[at].command)
+    set_lost(edit @lost, @outcomes[at].command, false)
     if @outcomes[at].awaited() is some(root) { @waiting.remove(root, id) }
   }
 
-  if outcome.as_lost() is not none { note_loss(edit @lost, outcome.command) }
+  if outcome.as_lost() is not none { set_lost(edit @lost, outcome.command, true) }
   if outcome.awaited() is some(root) { @waiting.add(root, id) }
 
   @positions[id] = @outcomes.size
@@ -156,36 +156,24 @@ fn Outcome.as_lost(self) -> LostCommand? {
   }
 }
 
-// The quarantined command that this one's reason names.
+// A lost command is waiting for a quarantined one, unless it's in quarantine itself.
 fn Outcome.awaited(self) -> CommandId? {
-  if @verdict is :reject(:depends_on(cause, _)) { cause.quarantined } else { none }
+  if @verdict is :quarantine(_) { none } else { @as_lost()?.quarantined }
 }
 
-fn note_loss(edit lost: Index<Need>, command: Command) {
+// Lists the command under each need that it would meet, or takes it off those lists.
+fn set_lost(edit lost: Index<Need>, command: Command, is_lost: Bool) {
   claim every need: Need {
     every id: CommandId {
-      lost.has(need, id)
-        == ((old lost).has(need, id)
-          or (id == command.id and meaning.would_supply(command.steps, need)))
+      is_set = id == command.id and meaning.would_supply(command.steps, need)
+      lost.has(need, id) == if is_set { is_lost } else { (old lost).has(need, id) }
     }
   }
 
   for step in command.steps {
-    for need in needs_met_by(step) { lost.add(need, command.id) }
-  }
-}
-
-fn forget_loss(edit lost: Index<Need>, command: Command) {
-  claim every need: Need {
-    every id: CommandId {
-      lost.has(need, id)
-        == ((old lost).has(need, id)
-          and not (id == command.id and meaning.would_supply(command.steps, need)))
+    for need in needs_met_by(step) {
+      if is_lost { lost.add(need, command.id) } else { lost.remove(need, command.id) }
     }
-  }
-
-  for step in command.steps {
-    for need in needs_met_by(step) { lost.remove(need, command.id) }
   }
 }
 
