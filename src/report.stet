@@ -1,6 +1,6 @@
 // Puts a simulation into words.
 import unicode
-import ./command { Job, LostCommand, Need, NodeId, Reason, Verdict }
+import ./command { CommandId, Job, LostCommand, Need, NodeId, Reason, Verdict }
 import ./node { Node }
 import ./script { Script }
 import ./simulation { Event, Run, Simulation }
@@ -8,117 +8,127 @@ import ./tracker { Outcome, Tracker }
 
 // Why a node's attempts at a command failed.
 data Deaths { crashes: Int = 0, power_cuts: Int = 0 }
+type DeathCounts = Map<(Run, NodeId), Deaths>
 
-// The quarantine list, the rejections, the skipped steps, the retries and the final records. If the
-// simulation was called off, they come from the replica that got furthest. A brief one doesn't
-// count the faults.
+// A line of the script, and what a section says about it.
+data Item { id: CommandId, details: List<Text> = [] }
+
+// Each command that has a verdict, by its latest one, in script order.
+data Standings {
+  applied: Int = 0,
+  quarantined: List<Item> = [],
+  rejected: List<Item> = [],
+  skipped: List<Item> = [],  // the applied commands that skipped a step
+}
+
+// The quarantine list, the rejections, the skipped steps, the retries and the final records. A
+// brief one doesn't count the faults.
 pub fn summary(simulation: Simulation, script: Script, is_brief: Bool = false) -> Text {
-  furthest = simulation.cluster.nodes.max_by(
-    node => (node.tracker.outcomes.size, node.docket.finished())
-  ) else panic("no nodes")
-  tracker = furthest.tracker
-  deaths = count_deaths(simulation.events)
-  var quarantined = List<Text>(), rejected = List<Text>(), skipped = List<Text>()
-  var applied = 0
-  for id, source in script.sources {
+  replica = furthest_replica(simulation)
+  standings = sort_verdicts(replica.tracker, script, count_deaths(simulation.events), is_brief)
+  unsettled = unsettled_items(replica, script)
+  retry_count = script.actions.count(action => action is :submit(:retry(_)))
+
+  var text = command_counts(script.sources.size - retry_count, standings)
+  if not is_brief { text += fault_counts(simulation) }
+  text += listing("Quarantined", standings.quarantined, script)
+  text += listing("Rejected", standings.rejected, script)
+  if not standings.skipped.is_empty() { text += listing("Skipped", standings.skipped, script) }
+  if retry_count > 0 { text += listing("Retries", retry_items(replica), script) }
+  if not unsettled.is_empty() { text += listing("No verdict", unsettled, script) }
+  text + records(simulation, replica.tracker)
+}
+
+// The replicas differ only if the simulation was called off.
+fn furthest_replica(simulation: Simulation) -> read Node {
+  simulation.cluster.nodes.max_by(node => (node.tracker.outcomes.size, node.docket.finished()))
+    else panic("no nodes")
+}
+
+fn sort_verdicts(
+  tracker: Tracker,
+  script: Script,
+  deaths: DeathCounts,
+  is_brief: Bool,
+) -> Standings {
+  var standings = Standings {}
+  for id, _ in script.sources {
     position = tracker.position_of(id) else continue
-    heading = "line {id}: {source}"
     match tracker.outcomes[position].verdict {
-      :apply(_, reasons) => {
-        applied += 1
-        if not reasons.is_empty() {
-          skipped.push(heading + reasons.map(reason => "\n    {explain(reason)}").join(""))
+      :apply(_, skipped) => {
+        standings.applied += 1
+        if not skipped.is_empty() {
+          standings.skipped.push(Item { id, details: skipped.map(explain) })
         }
       }
-      :reject(reason) => rejected.push("{heading}\n    {explain(reason)}")
-      :quarantine(_) if is_brief => quarantined.push(heading)
+      :reject(reason) => standings.rejected.push(Item { id, details: [explain(reason)] })
+      :quarantine(_) if is_brief => standings.quarantined.push(Item { id })
       :quarantine(witnesses) => {
-        evidence = witnesses.sorted().map(node => {
-          "\n    node {node + 1} gave up after {deaths[(Run { id, position }, node)].in_words()}"
-        })
-
-        quarantined.push(heading + evidence.join(""))
+        details = evidence(Run { id, position }, witnesses, deaths)
+        standings.quarantined.push(Item { id, details })
       }
     }
   }
 
-  finished = furthest.commands.decisions[..furthest.docket.finished()]
-  settled = Set.of(finished.map(decision => decision.value.id()))
-  unsettled = script.sources.filter((id, _) => not settled.has(id))
-  retry_count = script.actions.count(action => action is :submit(:retry(_)))
-
-  var text = (script.sources.size - retry_count).with_noun("command", "commands")
-  text += ": {applied.with_commas()} applied, {quarantined.size.with_commas()} quarantined"
-  text += ", {rejected.size.with_commas()} rejected.\n"
-  if not is_brief { text += fault_counts(simulation) }
-  text += section("Quarantined", quarantined)
-  text += section("Rejected", rejected)
-  if not skipped.is_empty() { text += section("Skipped", skipped) }
-  if retry_count > 0 { text += section("Retries", retries(furthest, script)) }
-  if not unsettled.is_empty() {
-    text += section("No verdict", unsettled.map((id, source) => "line {id}: {source}"))
-  }
-
-  text + section("Records ({holders(simulation, tracker)})", job_table(tracker.jobs.values()))
+  standings
 }
 
-// Each retry that has got anywhere on this node, with what it has settled.
-fn retries(node: Node, script: Script) -> List<Text> {
-  outcomes = node.tracker.outcomes
-  var lines = List<Text>()
-  for at, decision in node.commands.decisions {
+fn evidence(run: Run, witnesses: [NodeId], deaths: DeathCounts) -> List<Text> {
+  witnesses.sorted().map(node => "node {node + 1} gave up after {deaths[(run, node)].in_words()}")
+}
+
+// Each retry that has got anywhere on this replica, with what it has settled.
+fn retry_items(replica: Node) -> List<Item> {
+  outcomes = replica.tracker.outcomes
+  var items = List<Item>()
+  for at, decision in replica.commands.decisions {
     :retry(retry) = decision.value else continue
     from = outcomes.partition_point(outcome => outcome.entry < at)
     reruns = outcomes[from..outcomes.partition_point(outcome => outcome.entry <= at)]
-    if reruns.is_empty() and at >= node.docket.finished() { break }
+    if reruns.is_empty() and at >= replica.docket.finished() { break }
 
-    lines.push("line {retry.id}: {script.sources[retry.id]}")
-    if reruns.is_empty() { lines.push("  line {retry.target} isn't in quarantine") }
-    for rerun in reruns {
-      lines.push("  line {rerun.command.id} {name_verdict(rerun.verdict)}")
-    }
+    var details = reruns.map(rerun => "line {rerun.command.id} {name_verdict(rerun.verdict)}")
+    if reruns.is_empty() { details.push("line {retry.target} isn't in quarantine") }
+    items.push(Item { id: retry.id, details })
   }
 
-  lines
+  items
 }
 
-table name_verdict(verdict: Verdict) -> Str {
-  :apply(_, _)   => "applied"
-  :reject(_)     => "rejected"
-  :quarantine(_) => "quarantined"
+// The commands and retries that this replica hasn't finished with.
+fn unsettled_items(replica: Node, script: Script) -> List<Item> {
+  finished = replica.commands.decisions[..replica.docket.finished()]
+  settled = Set.of(finished.map(decision => decision.value.id()))
+  script.sources.keys().filter(id => not settled.has(id)).map(id => Item { id })
 }
 
-// One line of the timeline.
-pub fn describe(event: Event, simulation: Simulation) -> Text {
-  what = match event.what {
-    :committed(id) => "tells the client that line {id} is committed"
-    :finished_attempt(id) => "finishes trying line {id} on its scratch copy"
-    :crashed(run) => "CRASHES while trying line {run.id}"
-    :lost_power(some(run)) => "loses power while trying line {run.id}"
-    :lost_power(none) => "loses power"
-    :restarted => "restarts"
-    :gave_up(id) => "gives up on line {id}"
-    :isolated => "is isolated"
-    :rejoined => "is no longer isolated"
-    :settled(position) =>
-      name_outcome(simulation.cluster.nodes[event.node].tracker.outcomes[position])
+fn listing(title: Str, items: [Item], script: Script) -> Text {
+  var lines = List<Text>()
+  for item in items {
+    lines.push("line {item.id}: {script.sources[item.id]}")
+    for detail in item.details { lines.push("  {detail}") }
   }
 
-  tick = "{event.tick}"
-  "{tick.pad_start(6)}  node {event.node + 1} {what}\n"
+  section(title, lines)
 }
 
-fn name_outcome(outcome: Outcome) -> Text {
-  match outcome.verdict {
-    :apply(_, _) => "applies line {outcome.command.id}"
-    :reject(_) => "rejects line {outcome.command.id}"
-    :quarantine(_) => "QUARANTINES line {outcome.command.id}"
-  }
+fn records(simulation: Simulation, tracker: Tracker) -> Text {
+  section("Records ({holders(simulation, tracker)})", job_table(tracker.jobs.values()))
 }
 
-fn section(title: Str, items: [Text]) -> Text {
-  if items.is_empty() { return "\n{title}\n  none\n" }
-  "\n{title}\n" + items.map(item => "  {item}\n").join("")
+fn section(title: Str, lines: [Text]) -> Text {
+  var text = "\n{title}\n"
+  if lines.is_empty() { text += "  none\n" }
+  for line in lines { text += "  {line}\n" }
+  text
+}
+
+fn command_counts(total: Int, standings: Standings) -> Text {
+  commands = total.with_noun("command", "commands")
+  applied = standings.applied.with_commas()
+  quarantined = standings.quarantined.size.with_commas()
+  rejected = standings.rejected.size.with_commas()
+  "{commands}: {applied} applied, {quarantined} quarantined, {rejected} rejected.\n"
 }
 
 fn fault_counts(simulation: Simulation) -> Text {
@@ -129,8 +139,8 @@ fn fault_counts(simulation: Simulation) -> Text {
   "{crashes} and {cuts.with_noun("power cut", "power cuts")} in {ticks}.\n"
 }
 
-fn count_deaths(events: [Event]) -> Map<(Run, NodeId), Deaths> {
-  var deaths = Map<(Run, NodeId), Deaths>()
+fn count_deaths(events: [Event]) -> DeathCounts {
+  var deaths = DeathCounts()
   for event in events {
     if event.what is :crashed(run) {
       deaths.get_or_insert((run, event.node), Deaths {}).crashes += 1
@@ -152,6 +162,12 @@ fn Deaths.in_words(self) -> Text {
   }
 
   causes.join(" and ")
+}
+
+table name_verdict(verdict: Verdict) -> Str {
+  :apply(_, _)   => "applied"
+  :reject(_)     => "rejected"
+  :quarantine(_) => "quarantined"
 }
 
 fn explain(reason: Reason) -> Text {
@@ -199,4 +215,32 @@ fn job_table(jobs: [Job]) -> List<Text> {
   }
 
   unicode.format_table(rows, [:left, :left, :right]).lines().map(line => "{line}")
+}
+
+// One line of the timeline.
+pub fn describe(event: Event, simulation: Simulation) -> Text {
+  what = match event.what {
+    :committed(id) => "tells the client that line {id} is committed"
+    :finished_attempt(id) => "finishes trying line {id} on its scratch copy"
+    :crashed(run) => "CRASHES while trying line {run.id}"
+    :lost_power(some(run)) => "loses power while trying line {run.id}"
+    :lost_power(none) => "loses power"
+    :restarted => "restarts"
+    :gave_up(id) => "gives up on line {id}"
+    :isolated => "is isolated"
+    :rejoined => "is no longer isolated"
+    :settled(position) =>
+      name_outcome(simulation.cluster.nodes[event.node].tracker.outcomes[position])
+  }
+
+  tick = "{event.tick}"
+  "{tick.pad_start(6)}  node {event.node + 1} {what}\n"
+}
+
+fn name_outcome(outcome: Outcome) -> Text {
+  match outcome.verdict {
+    :apply(_, _) => "applies line {outcome.command.id}"
+    :reject(_) => "rejects line {outcome.command.id}"
+    :quarantine(_) => "QUARANTINES line {outcome.command.id}"
+  }
 }
