@@ -7,15 +7,22 @@ import ./trial { Testimony }
 const add_roof = Command { id: 1, steps: [:must(:add("roof"))] }
 const poison = Command { id: 2, steps: [:must(:log("roof", 5)), :must(:add("door")), :crash([])] }
 
-// Delivers every packet between these nodes, and loses the others.
-fn Cluster.flush(edit self, among: [NodeId]) {
+// Delivers the packets that pass the test, and their replies, until none is left. The others are
+// lost.
+fn Cluster.deliver_all(edit self, arrives: fn(Packet) -> Bool) {
   while @packets.last() is some(packet) {
     at = @packets.size - 1
-    if among.has(packet.from) and among.has(packet.to) { @deliver(at) }
+    if arrives(packet) { @deliver(at) }
     @discard(at)
   }
 }
 
+// Delivers every packet between these nodes, and loses the others.
+fn Cluster.flush(edit self, among: [NodeId]) {
+  @deliver_all(packet => among.has(packet.from) and among.has(packet.to))
+}
+
+// Asks the first of these nodes to commit the entry. None of them attempts anything meanwhile.
 fn Cluster.send(edit self, entry: Entry, among: [NodeId]) {
   @request(among[0], entry)
   @flush(among)
@@ -42,6 +49,25 @@ fn Cluster.carry_on(edit self, among: [NodeId]) {
       @flush(among)
     }
   }
+}
+
+// Settles the entry on these nodes, and leaves the others behind.
+pub fn settle_among(edit cluster: Cluster, entry: Entry, among: [NodeId]) {
+  cluster.send(entry, among)
+  cluster.carry_on(among)
+}
+
+// A cluster of one node, which has committed all the entries but settled only this many runs.
+pub fn lone_node_partway(entries: [Entry], settled: Size) -> Cluster {
+  var cluster = Cluster(1, 2)
+  for entry in entries { cluster.send(entry, [0]) }
+  while cluster.nodes[0].trial.position < settled {
+    cluster.work(0) catch Crash(_) { cluster.restart(0) }
+    cluster.fire_timer(0)
+    cluster.flush([0])
+  }
+
+  cluster
 }
 
 fn Cluster.verdicts_on(self, node: NodeId) -> List<Verdict> {
@@ -189,12 +215,7 @@ test "a node that has a retry's verdicts before the retry itself settles them al
 
   // Node 2 hears only about verdicts.
   cluster.fire_timer(2)
-  while cluster.packets.last() is some(packet) {
-    at = cluster.packets.size - 1
-    if packet.payload is :verdicts(_) { cluster.deliver(at) }
-    cluster.discard(at)
-  }
-
+  cluster.deliver_all(packet => packet.payload is :verdicts(_))
   expect cluster.nodes[2].verdicts.decisions.size == 5 and cluster.verdicts_on(2).size == 3
   cluster.fire_timer(2)
   cluster.flush([0, 2])
@@ -216,11 +237,7 @@ test "nodes that have a missed command but not its verdict wait for that, and do
       cluster.work(node)
     }
 
-    while cluster.packets.last() is some(packet) {
-      at = cluster.packets.size - 1
-      if packet.payload is not :verdicts(_) { cluster.deliver(at) }
-      cluster.discard(at)
-    }
+    cluster.deliver_all(packet => packet.payload is not :verdicts(_))
   }
 
   for node in away {

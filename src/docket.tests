@@ -1,16 +1,7 @@
 import random
 import ./model
 import ./command { Retry, Step }
-import ./scratch { Crash, Scratch }
-
-// Runs the command to its end on node 0, or quarantines it if it crashes.
-fn verdict_on(command: Command, tracker: Tracker) -> Verdict {
-  var scratch = Scratch()
-  loop {
-    verdict = scratch.advance(command, tracker, 0) catch Crash(_) { return :quarantine([0]) }
-    if verdict is some(found) { return found }
-  }
-}
+import ./scratch { verdict_on }
 
 // Deals with the entries on one node. Power cuts spoil the runs at the positions in `spoiled`.
 fn settle_all(entries: [Entry], spoiled: [Int] = []) -> Tracker {

@@ -3,17 +3,17 @@ import ./model
 import ./command { LostCommand, Step }
 import ./tracker { Outcome }
 
-// Runs the command to its end on node 0.
-fn run_to_end(command: Command, tracker: Tracker) -> Verdict {
+// Runs the command to its end on node 0, or quarantines it if it crashes.
+pub fn verdict_on(command: Command, tracker: Tracker) -> Verdict {
   var scratch = Scratch()
   loop {
-    if scratch.advance(command, tracker, 0) is some(verdict) { return verdict }
+    verdict = scratch.advance(command, tracker, 0) catch Crash(_) { return :quarantine([0]) }
+    if verdict is some(found) { return found }
   }
 }
 
-// Runs the command and settles it, with a quarantine if it crashes.
 fn settle(edit tracker: Tracker, command: Command) -> Verdict {
-  verdict = run_to_end(command, tracker) catch Crash(_) { Verdict.quarantine([0]) }
+  verdict = verdict_on(command, tracker)
   tracker.settle(Outcome { entry: tracker.outcomes.size, command, verdict })
   verdict
 }
@@ -214,10 +214,10 @@ test "a rerun's finish waits only if it would go through, and only for work on t
 
   // Each of these stands for a rerun of line 3.
   (assign, finish) = (Step.must(:assign("roof", "ann")), Step.maybe(:finish("roof")))
-  expect run_to_end(Command { id: 3, steps: [assign, finish] }, tracker)
+  expect verdict_on(Command { id: 3, steps: [assign, finish] }, tracker)
     == :reject(:depends_on(LostCommand { id: 2, quarantined: 2 }, :work("roof")))
-  expect run_to_end(Command { id: 3, steps: [finish] }, tracker) == :apply([], [:no_owner("roof")])
+  expect verdict_on(Command { id: 3, steps: [finish] }, tracker) == :apply([], [:no_owner("roof")])
   steps: List<Step> = [:must(:assign("door", "bo")), :must(:finish("door"))]
-  expect run_to_end(Command { id: 3, steps }, tracker)
+  expect verdict_on(Command { id: 3, steps }, tracker)
     == :apply([Job { name: "door", owner: "bo", is_finished: true }], [])
 }

@@ -67,13 +67,15 @@ test "a step isn't taken for part of a label" {
   expect complaint("crash;import: add payroll") == "1: a label has to come before the first step"
 }
 
-test "a line that's accepted keeps all of its steps, however it's spaced" (seed: Int) {
+// Draws lines in which each step has one of the prefixes and one of the suffixes.
+fn expect_accepted_lines_keep_their_steps(seed: Int, prefixes: [Str], suffixes: [Str]) {
   var rng = random.new(seed)
-  steps = ["crash", "crash on 1", "add a", "log a 1"]
+  steps = ["crash", "crash on 1", "add a", "log a 1", "maybe finish a"]
   for _ in 0..20 {
     clauses = List.filled_by(rng.between(1, 3), _ => {
-      label = ["", "", "x: ", "x:"][rng.below(4)]
-      "{label}{steps[rng.below(steps.size)]}"
+      prefix = prefixes[rng.below(prefixes.size)]
+      suffix = suffixes[rng.below(suffixes.size)]
+      "{prefix}{steps[rng.below(steps.size)]}{suffix}"
     })
 
     line = clauses.join([";", "; ", " ;"][rng.below(3)])
@@ -82,19 +84,13 @@ test "a line that's accepted keeps all of its steps, however it's spaced" (seed:
   }
 }
 
-test "no step is lost to a #, wherever it's put" (seed: Int) {
-  var rng = random.new(seed)
-  steps = ["crash", "crash on 1", "add a", "log a 1", "maybe finish a"]
-  notes = ["", "", "#7", " #", " #note", "\t# a note", " ##"]
-  for _ in 0..20 {
-    clauses = List.filled_by(rng.between(1, 3), _ => {
-      "{steps[rng.below(steps.size)]}{notes[rng.below(notes.size)]}"
-    })
+test "no step is lost to a label, however the line is spaced" (seed: Int) {
+  expect_accepted_lines_keep_their_steps(seed, ["", "", "x: ", "x:"], [""])
+}
 
-    line = clauses.join([";", "; ", " ;"][rng.below(3)])
-    script = parse(line, 1) catch _ { continue }
-    expect script.actions is [:submit(:command(command))] and command.steps.size == clauses.size
-  }
+test "no step is lost to a #, wherever it's put" (seed: Int) {
+  comments = ["", "", "#7", " #", " #note", "\t# a note", " ##"]
+  expect_accepted_lines_keep_their_steps(seed, [""], comments)
 }
 
 test "a comment with a semicolon is refused after any kind of line, and allowed by itself" {

@@ -1,3 +1,4 @@
+import ./cluster { lone_node_partway, settle_among }
 import ./model
 import ./command { Command, Job, Retry, Step }
 import ./report
@@ -50,27 +51,13 @@ test "a simulation that can't make progress is called off" {
   expect not played.is_complete and played.events.is_empty()
 }
 
-// Settles the entry on these nodes, and loses every packet for the others.
-fn Cluster.settle_among(edit self, entry: Entry, among: [NodeId]) {
-  @request(among[0], entry)
-  for _ in 0..10 {
-    while @packets.last() is some(packet) {
-      at = @packets.size - 1
-      if among.has(packet.to) { @deliver(at) }
-      @discard(at)
-    }
-
-    for node in among { @work(node) }
-  }
-}
-
 // A script's faults all end, so a simulation like this has to be made by hand.
 test "if a simulation stops with a replica behind, the report follows the others and doesn't count it" {
   parsed = script.parse("add a\nadd a\nadd b", 3)
   [:submit(first), :submit(second), _] = parsed.actions else panic("it has three commands")
   var cluster = Cluster(3, 2)
-  cluster.settle_among(first, [0, 1, 2])
-  cluster.settle_among(second, [1, 2])
+  settle_among(edit cluster, first, [0, 1, 2])
+  settle_among(edit cluster, second, [1, 2])
   expected = """
     3 commands: 1 applied, 0 quarantined, 1 rejected.
     0 crashes and 0 power cuts in 9 ticks.
@@ -94,33 +81,10 @@ test "if a simulation stops with a replica behind, the report follows the others
   expect report.summary(stalled, parsed) == "{expected}\n"
 }
 
-// Commits the entry on a cluster of one node, which doesn't try anything meanwhile.
-fn Cluster.commit_alone(edit self, entry: Entry) {
-  @request(0, entry)
-  while not @packets.is_empty() {
-    @deliver(0)
-    @discard(0)
-  }
-}
-
-// Carries on until node 0 has settled this many runs.
-fn Cluster.run_until(edit self, settled: Size) {
-  while @nodes[0].trial.position < settled {
-    @work(0) catch Crash(_) { @restart(0) }
-    if @packets.is_empty() { @fire_timer(0) }
-    @deliver(0)
-    @discard(0)
-  }
-}
-
 test "if a simulation stops during a retry, the report shows what was settled and what wasn't" {
   parsed = script.parse("x: add a; crash\ny: log a 1\nlog a 2\nretry y\nretry x fixed\nretry x", 1)
-  var cluster = Cluster(1, 2)
-  for action in parsed.actions {
-    if action is :submit(entry) { cluster.commit_alone(entry) }
-  }
-
-  cluster.run_until(5)
+  entries = parsed.actions.filter_map(action => if action is :submit(entry) { entry } else { none })
+  cluster = lone_node_partway(entries, settled: 5)
   expected = """
     3 commands: 2 applied, 0 quarantined, 1 rejected.
 
