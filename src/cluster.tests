@@ -1,4 +1,5 @@
 import random
+import ./draw
 import ./model
 import ./command { Command, Job, LostCommand, Retry, Verdict }
 import ./scratch { Crash }
@@ -268,7 +269,7 @@ test "many clients at once, on a hostile network, keep every rule" (seed: Int) {
   var rng = random.new(seed)
   size = rng.between(1, 5)
   var cluster = Cluster(size, 2)
-  entries = model.random_script(edit rng, 6, size)
+  entries = draw.commands_with_or_without_retries(edit rng, 6, size)
   cluster.endure(edit rng, entries, 1500)
 
   // Then the network recovers, and the clients keep asking.
@@ -299,14 +300,12 @@ test "any bare majority finishes all that was committed, and takes new commands"
   var rng = random.new(seed)
   size = rng.between(3, 5)
   var cluster = Cluster(size, 2)
-  entries = model.random_script(edit rng, 6, size)
+  entries = draw.commands_with_or_without_retries(edit rng, 6, size)
   cluster.endure(edit rng, entries, rng.below(1000))
   promised = entries.filter(entry => cluster.nodes.any(node => node.has_committed(entry.id())))
 
   // The others are gone for good, and these have only what's on their disks.
-  var survivors = List.filled_by(size, node => NodeId(node))
-  rng.shuffle(edit survivors)
-  survivors.truncate(size / 2 + 1)
+  survivors = draw.absence(edit rng, size, (size - 1) / 2).present
   for node in survivors { cluster.restart(node) }
 
   // No client asks again for what it was told is committed.

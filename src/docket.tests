@@ -1,4 +1,5 @@
 import random
+import ./draw
 import ./model
 import ./command { Retry, Step }
 import ./scratch { verdict_on }
@@ -67,14 +68,14 @@ test "a retry of a line that isn't a settled command changes nothing" {
 
 test "random commands and retries match the plain model" (seed: Int) {
   var rng = random.new(seed)
-  entries = model.random_entries(edit rng, 50, 1)
+  entries = draw.commands_and_retries(edit rng, 50, 1)
   spoiled = List.filled_by(rng.below(15), _ => rng.below(70))
   model.expect_follows_entries(settle_all(entries, spoiled), entries)
 }
 
 test "a backlog of lost work matches the plain model, in whatever order it's retried" (seed: Int) {
   var rng = random.new(seed)
-  entries = model.random_backlog(edit rng)
+  entries = draw.backlog_of_lost_work(edit rng)
   spoiled = List.filled_by(rng.below(4), _ => rng.between(4, 30))
   model.expect_follows_entries(settle_all(entries, spoiled), entries)
 }

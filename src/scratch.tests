@@ -1,4 +1,5 @@
 import random
+import ./draw
 import ./model
 import ./command { LostCommand, Step }
 import ./tracker { Outcome }
@@ -201,7 +202,10 @@ test "a maybe step that depends on a lost command rejects its own, like any othe
 
 test "one node's verdicts on random commands match the plain model" (seed: Int) {
   var rng = random.new(seed), tracker = Tracker()
-  for command in model.random_commands(edit rng, 40, 1) { _ = settle(edit tracker, command) }
+  for command in draw.commands_without_retries(edit rng, 40, 1) {
+    _ = settle(edit tracker, command)
+  }
+
   model.expect_matches_model(tracker)
 }
 

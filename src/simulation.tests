@@ -1,4 +1,5 @@
 import ./cluster { lone_node_partway, settle_among }
+import ./draw
 import ./model
 import ./command { Command, Job, Retry, Step }
 import ./report
@@ -9,6 +10,8 @@ const calm = Settings { node_count: 3, attempts: 3, loss: 0, power_cuts: 0, seed
 fn play_script(text: Str, settings: Settings) -> Simulation {
   play(script.parse(text, settings.node_count).actions, settings)
 }
+
+fn largest_minority(node_count: Size) -> Int { (node_count - 1) / 2 }
 
 fn Simulation.first_tick(self, node: NodeId, what: Happening) -> Int {
   event = @events.first_where(event => event.node == node and event.what == what)
@@ -142,11 +145,6 @@ test "the seed decides the whole simulation" {
   expect events != play_script("add a\ncrash", Settings { ..rough, seed: 2 }).events
 }
 
-fn random_outage(edit rng: random.Rng, node_count: Size) -> Outage {
-  nodes = List.filled_by(rng.between(1, 3), _ => NodeId(rng.below(node_count)))
-  Outage { nodes, ticks: rng.between(1, 300) }
-}
-
 // Counts from the simulation's own record, and not from anything that the nodes say.
 fn Simulation.deaths(self, node: NodeId, run: Run) -> Int {
   @events.count(event => {
@@ -164,17 +162,17 @@ test "random scripts under random faults keep every rule" (seed: Int) {
     seed,
   }
 
-  entries = model.random_script(edit rng, 15, settings.node_count)
+  entries = draw.commands_with_or_without_retries(edit rng, 15, settings.node_count)
   var actions = List<Action>()
   for entry in entries {
     actions.push(:submit(entry))
     if rng.chance(0.3) { actions.push(:wait(rng.between(1, 20))) }
     if rng.chance(0.15) {
-      actions.push(:cut(random_outage(edit rng, settings.node_count)))
+      actions.push(:cut(draw.short_outage(edit rng, settings.node_count)))
     }
 
     if rng.chance(0.15) {
-      actions.push(:isolate(random_outage(edit rng, settings.node_count)))
+      actions.push(:isolate(draw.short_outage(edit rng, settings.node_count)))
     }
   }
 
@@ -200,19 +198,17 @@ test "random scripts under random faults keep every rule" (seed: Int) {
 test "a bare majority settles a random script before the others come back" (seed: Int) {
   var rng = random.new(seed)
   settings = Settings { ..calm, node_count: rng.between(3, 5), loss: 10, power_cuts: 5, seed }
-  var nodes = List.filled_by(settings.node_count, node => NodeId(node))
-  rng.shuffle(edit nodes)
-  majority = settings.node_count / 2 + 1
-  away = Outage { nodes: nodes[majority..], ticks: 10_000 }
-  var actions: List<Action> = [if rng.chance(0.5) { :cut(away) } else { :isolate(away) }]
-  for command in model.random_commands(edit rng, 6, nodes.size) {
+  nodes = draw.absence(edit rng, settings.node_count, largest_minority(settings.node_count))
+  outage = Outage { nodes: nodes.away, ticks: 10_000 }
+  var actions: List<Action> = [draw.cut_or_isolate(edit rng, outage)]
+  for command in draw.commands_without_retries(edit rng, 6, settings.node_count) {
     actions.push(:submit(:command(command)))
   }
 
   played = play(actions, settings)
   expect played.is_complete
-  expect nodes[..majority].all(node => played.first_tick(node, :settled(5)) < away.ticks)
-  expect away.nodes.all(node => played.first_tick(node, :settled(0)) > away.ticks)
+  expect nodes.present.all(node => played.first_tick(node, :settled(5)) < outage.ticks)
+  expect nodes.away.all(node => played.first_tick(node, :settled(0)) > outage.ticks)
 }
 
 test "a large cluster isn't stopped by losing half of its packets" {
@@ -232,15 +228,13 @@ test "any majority gets through lost packets, however large the cluster is" (see
   var rng = random.new(seed)
   node_count = rng.between(3, 21)
   settings = Settings { ..calm, node_count, loss: rng.between(0, 50), power_cuts: 5, seed }
-  var nodes = List.filled_by(node_count, node => NodeId(node))
-  rng.shuffle(edit nodes)
-  present = rng.between(node_count / 2 + 1, node_count)
-  away = Outage { nodes: nodes[present..], ticks: 12_000 }
+  nodes = draw.absence(edit rng, node_count, rng.between(0, largest_minority(node_count)))
+  outage = Outage { nodes: nodes.away, ticks: 12_000 }
   commands = script.parse("crash\nadd a", node_count).actions
 
-  played = play([Action.cut(away)] + commands, settings)
+  played = play([Action.cut(outage)] + commands, settings)
   expect played.is_complete
-  expect nodes[..present].all(node => played.first_tick(node, :settled(1)) < away.ticks)
+  expect nodes.present.all(node => played.first_tick(node, :settled(1)) < outage.ticks)
 }
 
 test "a node that comes back doesn't crash on a command that was quarantined meanwhile" {
@@ -274,27 +268,25 @@ test "nodes that come back take the verdicts that they missed, under any faults"
   var rng = random.new(seed)
   node_count = rng.between(3, 7)
   settings = Settings { ..calm, node_count, loss: rng.below(50), power_cuts: rng.below(40), seed }
-  var nodes = List.filled_by(node_count, node => NodeId(node))
-  rng.shuffle(edit nodes)
-  away = Outage {
-    nodes: nodes[..rng.between(1, (node_count - 1) / 2)],
-    ticks: rng.between(1, 4000),
-  }
+  away = draw.absence(edit rng, node_count, rng.between(1, largest_minority(node_count))).away
+  outage = Outage { nodes: away, ticks: rng.between(1, 4000) }
 
-  var actions = model.random_entries(edit rng, 20, node_count).map(entry => Action.submit(entry))
+  var actions =
+    draw.commands_and_retries(edit rng, 20, node_count).map(entry => Action.submit(entry))
   leaves_at = rng.below(5)
-  actions.insert(leaves_at, if rng.chance(0.5) { :cut(away) } else { :isolate(away) })
+  actions.insert(leaves_at, draw.cut_or_isolate(edit rng, outage))
 
   played = play(actions, settings)
   expect played.is_complete
   for event in played.events {
-    if event.what is not :restarted | :rejoined or not away.nodes.has(event.node) { continue }
+    if event.what is not :restarted | :rejoined or not away.has(event.node) { continue }
     (node, tick) = (event.node, event.tick)
-    settled = nodes.filter(other => other != node).map(other => played.settled_by(other, tick))
+    others = List.filled_by(node_count, other => NodeId(other)).filter(other => other != node)
+    settled = others.map(other => played.settled_by(other, tick))
     attempted = played.attempts_after(node, tick)
 
     // It may have been on its next run already, unless it left before there were any.
-    was_on = if leaves_at == 0 and tick <= away.ticks + 1 {
+    was_on = if leaves_at == 0 and tick <= outage.ticks + 1 {
       -1
     } else {
       played.settled_by(node, tick)
