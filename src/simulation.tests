@@ -1,14 +1,17 @@
-import ./cluster { lone_node_partway, settle_among }
 import ./draw
 import ./model
 import ./command { Command, Job, Retry, Step }
-import ./report
 import ./script
 
 const calm = Settings { node_count: 3, attempts: 3, loss: 0, power_cuts: 0, seed: 1 }
 
 fn play_script(text: Str, settings: Settings) -> Simulation {
   play(script.parse(text, settings.node_count).actions, settings)
+}
+
+// A script's faults all end, so a simulation that stops at a chosen point has to be made by hand.
+pub fn called_off(take cluster: Cluster, ticks: Int) -> Simulation {
+  Simulation { cluster, events: [], ticks, is_complete: false }
 }
 
 fn largest_minority(node_count: Size) -> Int { (node_count - 1) / 2 }
@@ -52,70 +55,6 @@ test "a power cut during an attempt is counted, and the command still gets appli
 test "a simulation that can't make progress is called off" {
   played = play_script("add a", Settings { ..calm, loss: 100 })
   expect not played.is_complete and played.events.is_empty()
-}
-
-// A script's faults all end, so a simulation like this has to be made by hand.
-test "if a simulation stops with a replica behind, the report follows the others and doesn't count it" {
-  parsed = script.parse("add a\nadd a\nadd b", 3)
-  [:submit(first), :submit(second), _] = parsed.actions else panic("it has three commands")
-  var cluster = Cluster(3, 2)
-  settle_among(edit cluster, first, [0, 1, 2])
-  settle_among(edit cluster, second, [1, 2])
-  expected = """
-    3 commands: 1 applied, 0 quarantined, 1 rejected.
-    0 crashes and 0 power cuts in 9 ticks.
-
-    Quarantined
-      none
-
-    Rejected
-      line 2: add a
-        there's already a job a
-
-    No verdict
-      line 3: add b
-
-    Records (held by 2 of 3 replicas)
-      JOB  OWNER  HOURS  STATUS
-      a    -          0  open
-    """
-
-  stalled = Simulation { cluster, events: [], ticks: 9, is_complete: false }
-  expect report.summary(stalled, parsed) == "{expected}\n"
-}
-
-test "if a simulation stops during a retry, the report shows what was settled and what wasn't" {
-  parsed = script.parse("x: add a; crash\ny: log a 1\nlog a 2\nretry y\nretry x fixed\nretry x", 1)
-  entries = parsed.actions.filter_map(action => if action is :submit(entry) { entry } else { none })
-  cluster = lone_node_partway(entries, settled: 5)
-  expected = """
-    3 commands: 2 applied, 0 quarantined, 1 rejected.
-
-    Quarantined
-      none
-
-    Rejected
-      line 3: log a 2
-        needs the job a from line 1, which was quarantined
-
-    Retries
-      line 4: retry y
-        line 2 isn't in quarantine
-      line 5: retry x fixed
-        line 1 applied
-        line 2 applied
-
-    No verdict
-      line 5: retry x fixed
-      line 6: retry x
-
-    Records (held by 1 of 1 replica)
-      JOB  OWNER  HOURS  STATUS
-      a    -          1  open
-    """
-
-  stalled = Simulation { cluster, events: [], ticks: 9, is_complete: false }
-  expect report.summary(stalled, parsed, is_brief: true) == "{expected}\n"
 }
 
 test "a simulation isn't called off while a node catches up on retries that change nothing" {
