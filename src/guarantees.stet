@@ -204,7 +204,7 @@ pub proof fn verdicts_come_from_whole_runs(cluster: Cluster, replica: NodeId, po
 
   require replica < cluster.nodes.size, position < outcomes.size
 
-  claim is_earned(outcomes[position], outcomes[..position], cluster.nodes.size)
+  claim meaning.is_earned(outcomes[position], outcomes[..position], cluster.nodes.size)
 
   outcome = outcomes[position]
   logs_form_groups(cluster)
@@ -217,12 +217,6 @@ pub proof fn verdicts_come_from_whole_runs(cluster: Cluster, replica: NodeId, po
   } by {
     trials_agree(cluster, replica, id, position)
     histories_agree(cluster, replica, id, position)
-  }
-}
-
-pub spec fn is_earned(outcome: Outcome, history: [Outcome], node_count: Size) -> Bool {
-  outcome.verdict is :quarantine(_) or any node in 0..node_count {
-    meaning.is_result_of_run(outcome.verdict, outcome.command, history, node)
   }
 }
 
@@ -410,10 +404,10 @@ pub proof fn a_retry_never_finishes_a_job_with_lost_work(
   spec rerun = outcomes[position]
 
   require cluster.nodes[replica].docket.entries.get(rerun.entry) is some(:retry(_))
-  require earlier < rerun.command.id, has_lost_work(outcomes[..position], earlier, job)
+  require earlier < rerun.command.id, meaning.has_lost_work(outcomes[..position], earlier, job)
 
-  claim is_finished(last_applied(outcomes[..position + 1], job))
-    == is_finished(last_applied(outcomes[..position], job))
+  claim meaning.is_finished(last_applied(outcomes[..position + 1], job))
+    == meaning.is_finished(last_applied(outcomes[..position], job))
 
   verdicts_come_from_whole_runs(cluster, replica, position)
   history = outcomes[..position]
@@ -444,17 +438,6 @@ pub proof fn only_a_rerun_waits_to_finish(cluster: Cluster, replica: NodeId, pos
     command_is_new(entries, outcomes, position)
   }
 }
-
-// By its latest verdict, the command is lost, and it logs hours for the job or assigns it.
-pub spec fn has_lost_work(history: [Outcome], id: CommandId, job: Text) -> Bool {
-  meaning.outcome_in(history, id) is some(outcome)
-    and meaning.as_lost(outcome) is not none
-    and any step in outcome.command.steps {
-      meaning.update_in(step) is some(:log(name, _) | :assign(name, _)) and name == job
-    }
-}
-
-pub spec fn is_finished(job: Job?) -> Bool { job is some(found) and found.is_finished }
 
 // A reason never blames the wrong command. It names a line above this one that was lost at the
 // time, and that this one came after or needed, and a line that was in quarantine.
@@ -497,10 +480,10 @@ pub proof fn a_retry_reruns_just_those_waiting(
 
   spec outcomes = cluster.nodes[replica].tracker.outcomes
 
-  require starts_at(outcomes, at, start)
+  require meaning.starts_at(outcomes, at, start)
 
   claim if cluster.nodes[replica].commands.decisions[at].value is :retry(retry) {
-    was_run_for(outcomes, at, id)
+    meaning.was_run_for(outcomes, at, id)
       == (meaning.is_quarantined(outcomes[..start], retry.target)
         and (id == retry.target
           or (meaning.is_waiting(outcomes[..start], id, retry.target)
@@ -532,15 +515,6 @@ pub proof fn a_retry_reruns_just_those_waiting(
   }
 }
 
-pub spec fn starts_at(history: [Outcome], at: Size, start: Size) -> Bool {
-  start <= history.size
-    and every position, outcome in history { (outcome.entry < at) == (position < start) }
-}
-
-pub spec fn was_run_for(history: [Outcome], at: Size, id: CommandId) -> Bool {
-  any outcome in history { outcome.entry == at and outcome.command.id == id }
-}
-
 // One retry's reruns are in script order.
 pub proof fn reruns_are_in_script_order(cluster: Cluster, replica: NodeId, i: Size, j: Size) {
   require replica < cluster.nodes.size
@@ -567,27 +541,13 @@ pub proof fn runs_are_of_committed_commands(cluster: Cluster, replica: NodeId, p
   require replica < cluster.nodes.size, position < cluster.nodes[replica].tracker.outcomes.size
 
   spec outcome = cluster.nodes[replica].tracker.outcomes[position]
-  claim comes_from(cluster.nodes[replica].docket.entries, outcome.entry, outcome.command)
+  claim meaning.comes_from(cluster.nodes[replica].docket.entries, outcome.entry, outcome.command)
 
   run_was_committed(
     cluster.nodes[replica].docket.entries,
     cluster.nodes[replica].tracker.outcomes,
     position,
   )
-}
-
-pub spec fn comes_from(entries: [Entry], latest: Size, tried: Command) -> Bool {
-  any at in 0..=latest {
-    entries.get(at) is some(:command(command))
-      and (tried == command
-        or (tried == meaning.without_crashes(command) and was_fixed(entries, latest, command.id)))
-  }
-}
-
-pub spec fn was_fixed(entries: [Entry], latest: Size, id: CommandId) -> Bool {
-  any at in 0..=latest {
-    entries.get(at) is some(:retry(retry)) and retry.target == id and retry.is_fixed
-  }
 }
 
 // After any number of finished entries, no reason that stands blames a line that's no longer
@@ -604,7 +564,7 @@ pub proof fn no_reason_outlives_its_quarantine(
 
   spec outcomes = cluster.nodes[replica].tracker.outcomes
 
-  require starts_at(outcomes, at, start)
+  require meaning.starts_at(outcomes, at, start)
 
   claim if meaning.is_waiting(outcomes[..start], id, root) {
     meaning.is_quarantined(outcomes[..start], root)

@@ -1,5 +1,6 @@
-// What a command means, given the outcomes before it. Only claims use this. It shares nothing but
-// types with the code that it judges, and has none of that code's indexes or scratch copies.
+// The terms that the claims use: what a command and a retry mean, given the outcomes before them.
+// This shares nothing but types with the code that it judges, and has none of that code's indexes
+// or scratch copies.
 //
 // A step is *refused*, and a command is *rejected*. A refusal rejects the command, unless the step
 // is skipped.
@@ -7,6 +8,8 @@ import ./command {
   Command, CommandId, Entry, Job, LostCommand, Need, NodeId, Reason, Step, Update, Verdict,
 }
 import ./tracker { Outcome, after_changes, last_applied }
+
+// What a run makes of the records.
 
 // This is the verdict that the node would reach by running the whole command, in one go, on the
 // records that the history left. No run ends in a quarantine.
@@ -30,6 +33,13 @@ pub spec fn is_result_of_run(
       gets_through(history, command, at, node) and rejection_by_step(history, command, at) == reason
     }
     :quarantine(_) => false
+  }
+}
+
+// Unless it's a quarantine, the verdict is what some node would reach by a whole attempt.
+pub spec fn is_earned(outcome: Outcome, history: [Outcome], node_count: Size) -> Bool {
+  outcome.verdict is :quarantine(_) or any node in 0..node_count {
+    is_result_of_run(outcome.verdict, outcome.command, history, node)
   }
 }
 
@@ -92,6 +102,10 @@ pub spec fn changed_by(update: Update, job: Job?) -> Job? {
     else => was
   }
 }
+
+pub spec fn is_finished(job: Job?) -> Bool { job is some(found) and found.is_finished }
+
+// Why a step is refused.
 
 // Why this step rejects the command, once those before it have run. A `maybe` step does so only if
 // it depends on a lost command.
@@ -174,6 +188,8 @@ pub spec fn refusal_by_job_alone(update: Update, found: Job?) -> Reason? {
     else => none
   }
 }
+
+// Which commands are lost, and what depends on them.
 
 // The command's latest outcome.
 pub spec fn outcome_in(history: [Outcome], id: CommandId) -> Outcome? {
@@ -282,6 +298,15 @@ pub spec fn dependency_for(history: [Outcome], need: Need, line: CommandId) -> R
   :depends_on(try lost_in(history, supplier), need)
 }
 
+// By its latest verdict, the command is lost, and it logs hours for the job or assigns it.
+pub spec fn has_lost_work(history: [Outcome], id: CommandId, job: Text) -> Bool {
+  outcome_in(history, id) is some(outcome)
+    and as_lost(outcome) is not none
+    and any step in outcome.command.steps {
+      update_in(step) is some(:log(name, _) | :assign(name, _)) and name == job
+    }
+}
+
 pub spec fn is_quarantined(history: [Outcome], id: CommandId) -> Bool {
   outcome_in(history, id) is some(outcome) and outcome.verdict is :quarantine(_)
 }
@@ -311,6 +336,8 @@ pub spec fn first_waiting(history: [Outcome], count: Int, root: CommandId) -> Co
 pub spec fn first_in_line(history: [Outcome], root: CommandId) -> Command? {
   outcome_in(history, try first_waiting(history, history.size, root))?.command
 }
+
+// Which runs the entries call for.
 
 pub spec fn without_crashes(command: Command) -> Command {
   Command { ..command, steps: command.steps.filter(step => step is not :crash(_)) }
@@ -351,5 +378,32 @@ pub spec fn is_next(entries: [Entry], at: Int, command: Command, history: [Outco
 pub spec fn follows(entries: [Entry], history: [Outcome]) -> Bool {
   every position, outcome in history {
     is_next(entries, outcome.entry, outcome.command, history[..position])
+  }
+}
+
+// The first `start` outcomes are those for the entries before this position in the log.
+pub spec fn starts_at(history: [Outcome], at: Size, start: Size) -> Bool {
+  start <= history.size
+    and every position, outcome in history { (outcome.entry < at) == (position < start) }
+}
+
+// The entry at this position in the log had the command run.
+pub spec fn was_run_for(history: [Outcome], at: Size, id: CommandId) -> Bool {
+  any outcome in history { outcome.entry == at and outcome.command.id == id }
+}
+
+// What was tried is a command from the log, up to the position `latest`. It's whole, or it lacks
+// just its crashes and a retry has said that it's fixed.
+pub spec fn comes_from(entries: [Entry], latest: Size, tried: Command) -> Bool {
+  any at in 0..=latest {
+    entries.get(at) is some(:command(command))
+      and (tried == command
+        or (tried == without_crashes(command) and was_fixed(entries, latest, command.id)))
+  }
+}
+
+pub spec fn was_fixed(entries: [Entry], latest: Size, id: CommandId) -> Bool {
+  any at in 0..=latest {
+    entries.get(at) is some(:retry(retry)) and retry.target == id and retry.is_fixed
   }
 }

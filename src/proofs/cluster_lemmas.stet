@@ -7,7 +7,7 @@ proof fn history_is_earned(cluster: Cluster, replica: NodeId) {
 
   outcomes = cluster.nodes[replica].tracker.outcomes
   prove every at in 0..outcomes.size {
-    is_earned(outcomes[at], outcomes[..at], cluster.nodes.size)
+    meaning.is_earned(outcomes[at], outcomes[..at], cluster.nodes.size)
   } by {
     verdicts_come_from_whole_runs(cluster, replica, at)
   }
@@ -21,7 +21,7 @@ proof fn replay_matches(history: [Outcome], count: Size, node_count: Size, job: 
 }
 
 spec fn are_earned(history: [Outcome], node_count: Size) -> Bool {
-  every at in 0..history.size { is_earned(history[at], history[..at], node_count) }
+  every at in 0..history.size { meaning.is_earned(history[at], history[..at], node_count) }
 }
 
 proof fn histories_agree(cluster: Cluster, a: NodeId, b: NodeId, count: Size) {
@@ -110,7 +110,7 @@ proof fn history_is_sound(cluster: Cluster, replica: NodeId) {
 }
 
 proof fn reason_names_a_lost_command(outcome: Outcome, history: [Outcome], node_count: Size) {
-  require is_earned(outcome, history, node_count)
+  require meaning.is_earned(outcome, history, node_count)
   claim names_a_lost_command(outcome, history)
   claim if outcome.verdict is :reject(:depends_on(cause, need)) {
     match need {

@@ -58,7 +58,7 @@ proof fn command_is_run(entries: [Entry], history: [Outcome], finished: Int, at:
 proof fn run_was_committed(entries: [Entry], history: [Outcome], position: Size) {
   require meaning.follows(entries, history), position < history.size
   decreases position
-  claim comes_from(entries, history[position].entry, history[position].command)
+  claim meaning.comes_from(entries, history[position].entry, history[position].command)
 
   outcome = history[position]
   if entries[outcome.entry] is :retry(retry)
@@ -212,7 +212,7 @@ proof fn rerun_was_waiting(
   position: Size,
 ) {
   require is_sound(entries, history),
-    starts_at(history, at, start),
+    meaning.starts_at(history, at, start),
     entries.get(at) == :retry(retry)
   require position < history.size, history[position].entry == at
 
@@ -269,12 +269,13 @@ proof fn retry_goes_on(
   require is_sound(entries, history), meaning.has_finished(entries, finished, history)
   require at < finished,
     entries[at] == :retry(retry),
-    starts_at(history, at, start),
+    meaning.starts_at(history, at, start),
     start < count <= history.size
   require history[start].entry == at,
     history[start].command.id == retry.target,
     history[start].verdict is not :quarantine(_)
-  require meaning.is_waiting(history[..start], id, retry.target), not was_run_for(history, at, id)
+  require meaning.is_waiting(history[..start], id, retry.target),
+    not meaning.was_run_for(history, at, id)
   decreases count
   claim history[count - 1].entry == at, not meaning.is_quarantined(history[..count], retry.target)
   claim meaning.is_waiting(history[..count], id, retry.target)
@@ -292,7 +293,8 @@ proof fn retry_goes_on(
 // The first `count` steps leave the job open if it was open, and finished if it was finished.
 spec fn keeps_status(history: [Outcome], command: Command, count: Int, job: Text) -> Bool {
   before = last_applied(history, job)
-  is_finished(meaning.job_after(before, command.steps, count, job)) == is_finished(before)
+  meaning.is_finished(meaning.job_after(before, command.steps, count, job))
+    == meaning.is_finished(before)
 }
 
 proof fn lost_work_holds_a_job_open(
