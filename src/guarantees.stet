@@ -97,13 +97,8 @@ pub proof fn quarantine_needs_a_majority(cluster: Cluster, replica: NodeId, posi
       }
   }
 
-  verdict = cluster.nodes[replica].tracker.outcomes[position].verdict
-  logs_form_groups(cluster)
-  paxos.decision_was_wished(cluster.nodes.map(node => node.verdicts), replica, position)
-  prove any node in cluster.nodes { node.trial.has_grounds(position, verdict) }
-  prove every node in cluster.nodes {
-    every testimony in node.trial.heard { is_genuine(cluster.nodes, :testimony(testimony)) }
-  }
+  verdict_has_grounds(cluster, replica, position)
+  testimony_is_genuine(cluster)
 }
 
 // A failure at a position is a failure at the very command that's settled there.
@@ -178,16 +173,7 @@ pub proof fn only_the_newest_missed_run_is_attempted(
   claim not later.nodes[node].trial.is_attempting(position)
 
   if later.nodes[node].trial.is_attempting(position) {
-    backers = later.nodes[node].go_aheads.majority
-    logs = earlier.nodes.map(other => other.verdicts)
-    prove every backer in backers {
-      backer < logs.size and logs[backer].decisions.size <= position
-    } by {
-      backer_lacked_the_verdict(earlier, later, node, backer)
-    }
-
-    logs_form_groups(earlier)
-    paxos.a_majority_took_part(logs, replica, position + 1, backers + [node])
+    attempt_was_near_the_front(earlier, later, node, replica)
   }
 }
 
@@ -206,18 +192,8 @@ pub proof fn verdicts_come_from_whole_runs(cluster: Cluster, replica: NodeId, po
 
   claim meaning.is_earned(outcomes[position], outcomes[..position], cluster.nodes.size)
 
-  outcome = outcomes[position]
-  logs_form_groups(cluster)
-  paxos.decision_was_wished(cluster.nodes.map(node => node.verdicts), replica, position)
-  prove every id, runner in cluster.nodes {
-    if paxos.has_wished(runner.verdicts.wishes, position, outcome.verdict)
-        and outcome.verdict is not :quarantine(_) {
-      meaning.is_result_of_run(outcome.verdict, outcome.command, outcomes[..position], id)
-    }
-  } by {
-    trials_agree(cluster, replica, id, position)
-    histories_agree(cluster, replica, id, position)
-  }
+  verdict_was_wished(cluster, replica, position)
+  wishes_are_earned(cluster, replica, position)
 }
 
 // No command leaves partial changes behind. The records are what the applied commands make, in
@@ -410,16 +386,7 @@ pub proof fn a_retry_never_finishes_a_job_with_lost_work(
     == meaning.is_finished(last_applied(outcomes[..position], job))
 
   verdicts_come_from_whole_runs(cluster, replica, position)
-  history = outcomes[..position]
-  prove meaning.is_rerun(history, rerun.command.id)
-  prove meaning.is_lost_supplier(history, earlier, :work(job))
-  prove every node in 0..cluster.nodes.size {
-    if meaning.gets_through(history, rerun.command, rerun.command.steps.size, node) {
-      keeps_status(history, rerun.command, rerun.command.steps.size, job)
-    }
-  } by {
-    lost_work_holds_a_job_open(history, rerun.command, rerun.command.steps.size, node, job)
-  }
+  rerun_keeps_status(rerun, outcomes[..position], cluster.nodes.size, earlier, job)
 }
 
 // A command's first run never waits for lost work on a job that it could finish.
@@ -459,11 +426,8 @@ pub proof fn blame_is_true(cluster: Cluster, replica: NodeId, position: Size) {
   verdicts_come_from_whole_runs(cluster, replica, position)
   reason_names_a_lost_command(outcome, history, cluster.nodes.size)
   history_is_sound(cluster, replica)
-  root_is_quarantined(
-    cluster.nodes[replica].docket.entries,
-    cluster.nodes[replica].tracker.outcomes,
-    position,
-  )
+  node = cluster.nodes[replica]
+  root_is_quarantined(node.docket.entries, node.tracker.outcomes, position)
 }
 
 // A finished retry has rerun its command if that was in quarantine. If it ended the quarantine, it
@@ -492,27 +456,8 @@ pub proof fn a_retry_reruns_just_those_waiting(
 
   history_is_sound(cluster, replica)
   docket = cluster.nodes[replica].docket
-  if docket.entries[at] is :retry(retry) {
-    if outcomes.find_where(outcome => outcome.entry == at and outcome.command.id == id)
-        is some(position) {
-      rerun_was_waiting(docket.entries, outcomes, at, retry, start, position)
-    } else if meaning.is_quarantined(outcomes[..start], retry.target) {
-      due_run_is_made(docket.entries, outcomes, docket.finished(), at, start)
-      if meaning.is_waiting(outcomes[..start], id, retry.target)
-          and outcomes[start].verdict is not :quarantine(_) {
-        retry_goes_on(
-          docket.entries,
-          outcomes,
-          docket.finished(),
-          at,
-          retry,
-          start,
-          id,
-          outcomes.size,
-        )
-      }
-    }
-  }
+  only_those_due_are_rerun(docket.entries, outcomes, at, start, id)
+  all_those_due_are_rerun(docket.entries, outcomes, docket.finished(), at, start, id)
 }
 
 // One retry's reruns are in script order.
@@ -543,11 +488,8 @@ pub proof fn runs_are_of_committed_commands(cluster: Cluster, replica: NodeId, p
   spec outcome = cluster.nodes[replica].tracker.outcomes[position]
   claim meaning.comes_from(cluster.nodes[replica].docket.entries, outcome.entry, outcome.command)
 
-  run_was_committed(
-    cluster.nodes[replica].docket.entries,
-    cluster.nodes[replica].tracker.outcomes,
-    position,
-  )
+  node = cluster.nodes[replica]
+  run_was_committed(node.docket.entries, node.tracker.outcomes, position)
 }
 
 // After any number of finished entries, no reason that stands blames a line that's no longer
@@ -572,9 +514,5 @@ pub proof fn no_reason_outlives_its_quarantine(
 
   history_is_sound(cluster, replica)
   docket = cluster.nodes[replica].docket
-  waits_are_current(docket.entries, outcomes, start)
-
-  if start > 0 {
-    due_run_is_made(docket.entries, outcomes, docket.finished(), outcomes[start - 1].entry, start)
-  }
+  finished_waits_are_current(docket.entries, outcomes, docket.finished(), at, start, id, root)
 }

@@ -1,6 +1,48 @@
 // Steps on the way to the guarantees.
 part of guarantees
 
+proof fn verdict_was_wished(cluster: Cluster, replica: NodeId, position: Size) {
+  require replica < cluster.nodes.size, position < cluster.nodes[replica].tracker.outcomes.size
+
+  spec verdict = cluster.nodes[replica].tracker.outcomes[position].verdict
+  claim any node in cluster.nodes { paxos.has_wished(node.verdicts.wishes, position, verdict) }
+
+  logs_form_groups(cluster)
+  paxos.decision_was_wished(cluster.nodes.map(node => node.verdicts), replica, position)
+}
+
+proof fn verdict_has_grounds(cluster: Cluster, replica: NodeId, position: Size) {
+  require replica < cluster.nodes.size, position < cluster.nodes[replica].tracker.outcomes.size
+
+  spec verdict = cluster.nodes[replica].tracker.outcomes[position].verdict
+  claim any node in cluster.nodes { node.trial.has_grounds(position, verdict) }
+
+  verdict_was_wished(cluster, replica, position)
+}
+
+proof fn testimony_is_genuine(cluster: Cluster) {
+  claim every node in cluster.nodes {
+    every testimony in node.trial.heard { is_genuine(cluster.nodes, :testimony(testimony)) }
+  }
+}
+
+// Whoever proposed the verdict had tried this same command, after this same history.
+proof fn wishes_are_earned(cluster: Cluster, replica: NodeId, position: Size) {
+  require replica < cluster.nodes.size, position < cluster.nodes[replica].tracker.outcomes.size
+
+  spec outcome = cluster.nodes[replica].tracker.outcomes[position]
+  spec history = cluster.nodes[replica].tracker.outcomes[..position]
+  claim every id, proposer in cluster.nodes {
+    if paxos.has_wished(proposer.verdicts.wishes, position, outcome.verdict)
+        and outcome.verdict is not :quarantine(_) {
+      meaning.is_result_of_run(outcome.verdict, outcome.command, history, id)
+    }
+  } by {
+    trials_agree(cluster, replica, id, position)
+    histories_agree(cluster, replica, id, position)
+  }
+}
+
 proof fn history_is_earned(cluster: Cluster, replica: NodeId) {
   require replica < cluster.nodes.size
   claim are_earned(cluster.nodes[replica].tracker.outcomes, cluster.nodes.size)
@@ -170,4 +212,33 @@ proof fn backer_lacked_the_verdict(earlier: Cluster, later: Cluster, node: NodeI
   inquiry = Inquiry { asker: node, position: trial.position }
   prove is_genuine(later.nodes, :go_ahead(GoAhead { author: backer, inquiry }))
   prove not earlier.nodes[backer].has_heard(:inquiry(inquiry))
+}
+
+// A majority lacked this run's verdict, so no node can have had the one after it.
+proof fn attempt_was_near_the_front(
+  earlier: Cluster,
+  later: Cluster,
+  node: NodeId,
+  replica: NodeId,
+) {
+  require later.continues(earlier), node < earlier.nodes.size, replica < earlier.nodes.size
+
+  spec trial = later.nodes[node].trial
+
+  require trial.is_running, earlier.nodes[node].docket.tried.size <= trial.position
+
+  claim earlier.nodes[replica].verdicts.decisions.size <= trial.position + 1
+
+  backers = later.nodes[node].go_aheads.majority
+  logs = earlier.nodes.map(other => other.verdicts)
+  prove every backer in backers {
+    backer < logs.size and logs[backer].decisions.size <= trial.position
+  } by {
+    backer_lacked_the_verdict(earlier, later, node, backer)
+  }
+
+  logs_form_groups(earlier)
+  if trial.position + 1 < logs[replica].decisions.size {
+    paxos.a_majority_took_part(logs, replica, trial.position + 1, backers + [node])
+  }
 }

@@ -290,6 +290,78 @@ proof fn retry_goes_on(
   }
 }
 
+// The retry calls for a rerun of this command. `start` is how many verdicts came before the retry.
+spec fn is_due(history: [Outcome], retry: Retry, start: Size, id: CommandId) -> Bool {
+  start <= history.size
+    and meaning.is_quarantined(history[..start], retry.target)
+    and (id == retry.target
+      or (meaning.is_waiting(history[..start], id, retry.target)
+        and history.get(start)?.verdict is not some(:quarantine(_))))
+}
+
+proof fn only_those_due_are_rerun(
+  entries: [Entry],
+  history: [Outcome],
+  at: Size,
+  start: Size,
+  id: CommandId,
+) {
+  require is_sound(entries, history), meaning.starts_at(history, at, start)
+  claim if entries.get(at) is some(:retry(retry)) and meaning.was_run_for(history, at, id) {
+    is_due(history, retry, start, id)
+  }
+
+  if entries.get(at) is some(:retry(retry))
+      and history.find_where(outcome => outcome.entry == at and outcome.command.id == id)
+        is some(position) {
+    rerun_was_waiting(entries, history, at, retry, start, position)
+  }
+}
+
+proof fn all_those_due_are_rerun(
+  entries: [Entry],
+  history: [Outcome],
+  finished: Int,
+  at: Size,
+  start: Size,
+  id: CommandId,
+) {
+  require is_sound(entries, history), meaning.has_finished(entries, finished, history)
+  require at < finished, meaning.starts_at(history, at, start)
+  claim if entries[at] is :retry(retry) and is_due(history, retry, start, id) {
+    meaning.was_run_for(history, at, id)
+  }
+
+  if entries[at] is :retry(retry) and is_due(history, retry, start, id) {
+    due_run_is_made(entries, history, finished, at, start)
+    if not meaning.was_run_for(history, at, id) {
+      retry_goes_on(entries, history, finished, at, retry, start, id, history.size)
+    }
+  }
+}
+
+// Between two entries no retry is under way, so a command only waits for one that's in quarantine.
+proof fn finished_waits_are_current(
+  entries: [Entry],
+  history: [Outcome],
+  finished: Int,
+  at: Size,
+  start: Size,
+  id: CommandId,
+  root: CommandId,
+) {
+  require is_sound(entries, history), meaning.has_finished(entries, finished, history)
+  require at <= finished, meaning.starts_at(history, at, start)
+  claim if meaning.is_waiting(history[..start], id, root) {
+    meaning.is_quarantined(history[..start], root)
+  }
+
+  waits_are_current(entries, history, start)
+  if start > 0 {
+    due_run_is_made(entries, history, finished, history[start - 1].entry, start)
+  }
+}
+
 // The first `count` steps leave the job open if it was open, and finished if it was finished.
 spec fn keeps_status(history: [Outcome], command: Command, count: Int, job: Text) -> Bool {
   before = last_applied(history, job)
@@ -311,5 +383,29 @@ proof fn lost_work_holds_a_job_open(
 
   if count > 0 {
     lost_work_holds_a_job_open(history, command, count - 1, node, job)
+  }
+}
+
+proof fn rerun_keeps_status(
+  rerun: Outcome,
+  history: [Outcome],
+  node_count: Size,
+  earlier: CommandId,
+  job: Text,
+) {
+  spec command = rerun.command
+
+  require meaning.is_earned(rerun, history, node_count), meaning.is_rerun(history, command.id)
+  require earlier < command.id, meaning.has_lost_work(history, earlier, job)
+
+  claim if rerun.verdict is :apply(_, _) { keeps_status(history, command, command.steps.size, job) }
+
+  prove meaning.is_lost_supplier(history, earlier, :work(job))
+  prove every node in 0..node_count {
+    if meaning.gets_through(history, command, command.steps.size, node) {
+      keeps_status(history, command, command.steps.size, job)
+    }
+  } by {
+    lost_work_holds_a_job_open(history, command, command.steps.size, node, job)
   }
 }
