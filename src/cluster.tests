@@ -75,7 +75,7 @@ fn Cluster.verdicts_on(self, node: NodeId) -> List<Verdict> {
   @nodes[node].tracker.outcomes.map(outcome => outcome.verdict)
 }
 
-test "a crashing command is quarantined, and those committed behind it still get verdicts" {
+test "rule 6: a crashing command is quarantined, and those committed behind it still get verdicts" {
   var cluster = Cluster(3, 2)
   needs_door = Command { id: 3, steps: [:must(:log("door", 1))] }
   for command in [
@@ -96,7 +96,7 @@ test "a crashing command is quarantined, and those committed behind it still get
   }
 }
 
-test "a minority can't quarantine, and a node that was away never has to crash" {
+test "rule 2: a minority can't quarantine, and a node that was away never has to crash" {
   var cluster = Cluster(5, 2)
   cluster.commit(Command { id: 1, steps: [:crash([])] }, [0, 1, 2])
   cluster.get_go_aheads([0, 1, 2])
@@ -110,7 +110,7 @@ test "a minority can't quarantine, and a node that was away never has to crash" 
   expect cluster.nodes[4].trial.failures_at(0) == 0
 }
 
-test "a node that ran the command to its end drops the effects if the others quarantined it" {
+test "rule 1: a node that finished its attempt drops the effects if the others quarantined the run" {
   var cluster = Cluster(3, 2)
   cluster.commit(Command { id: 1, steps: [:must(:add("roof")), :crash([1, 2])] }, [0, 1, 2])
   cluster.get_go_aheads([0, 1, 2])
@@ -121,7 +121,7 @@ test "a node that ran the command to its end drops the effects if the others qua
   expect cluster.verdicts_on(0) is [:quarantine(_)] and cluster.nodes[0].tracker.jobs.is_empty()
 }
 
-test "a node that gave up on a command applies it without running it if another got through" {
+test "rule 1: a node that gave up on a command still applies it if another got through" {
   var cluster = Cluster(3, 2)
   cluster.commit(Command { id: 1, steps: [:must(:add("roof")), :crash([1, 2])] }, [0, 1, 2])
   cluster.get_go_aheads([0, 1, 2])
@@ -133,7 +133,7 @@ test "a node that gave up on a command applies it without running it if another 
   expect cluster.nodes[2].trial.failures_at(0) == 2
 }
 
-test "a node that never got as far as a maybe step learns that it was skipped" {
+test "rule 1: a node that never got as far as a maybe step learns that it was skipped" {
   var cluster = Cluster(3, 2)
   cluster.commit(Command { id: 1, steps: [:crash([2]), :maybe(:finish("roof"))] }, [0, 1, 2])
   cluster.carry_on([0, 1, 2])
@@ -142,7 +142,7 @@ test "a node that never got as far as a maybe step learns that it was skipped" {
   }
 }
 
-test "power cuts quarantine a harmless command only if they spoil every attempt on a majority" {
+test "rule 2: power cuts quarantine a command only if they spoil every attempt on a majority" {
   var cluster = Cluster(3, 3)
   cuts = each(2, 3)
   cluster.commit(add_roof, [0, 1, 2])
@@ -158,7 +158,7 @@ test "power cuts quarantine a harmless command only if they spoil every attempt 
   expect cluster.verdicts_on(0) is [verdict] and (verdict is :quarantine(_)) == (cuts == 3)
 }
 
-test "the others finish a committed command if the only node that knew of it disappears" {
+test "rule 5: the others finish a committed command if the only node that knew of it disappears" {
   var cluster = Cluster(3, 2)
   cluster.request(0, :command(add_roof))
   while not cluster.nodes[0].has_committed(1) {
@@ -172,7 +172,7 @@ test "the others finish a committed command if the only node that knew of it dis
   expect cluster.verdicts_on(1) is [:apply(_, _)]
 }
 
-test "a command that's sent again, to a node that missed it, is committed once" {
+test "rule 5: a command that's sent again, to a node that missed it, is committed once" {
   var cluster = Cluster(3, 2)
   cluster.commit(add_roof, [0, 1])
   cluster.commit(add_roof, [2, 1])
@@ -187,7 +187,7 @@ test "a request doesn't undo a campaign that's under way" {
   expect cluster.packets.is_empty()
 }
 
-test "quarantining a rerun takes fresh failures, and old testimony doesn't count" {
+test "rule 2: quarantining a rerun takes fresh failures, and old testimony doesn't count" {
   var cluster = Cluster(3, 2)
   cluster.commit(Command { id: 1, steps: [:crash([])] }, [0, 1, 2])
   cluster.carry_on([0, 1, 2])
@@ -204,7 +204,7 @@ test "quarantining a rerun takes fresh failures, and old testimony doesn't count
   expect [0, 1, 2].map(node => cluster.nodes[node].trial.failures_at(1)) == [2, 2, 0]
 }
 
-test "a node that has a retry's verdicts before the retry itself settles them all at once" {
+test "rule 1: a node that has a retry's verdicts before the retry itself settles them all at once" {
   var cluster = Cluster(3, 2)
   for command in [add_roof, poison, Command { id: 3, steps: [:must(:log("door", 1))] }] {
     cluster.commit(command, [0, 1, 2])
@@ -224,7 +224,7 @@ test "a node that has a retry's verdicts before the retry itself settles them al
     == [Job { name: "roof", hours: 5 }, Job { name: "door", hours: 1 }]
 }
 
-test "nodes that have a missed command but not its verdict wait for that, and don't try it" {
+test "rule 7: nodes that have a missed command but not its verdict don't attempt it" {
   away: List<NodeId> = each([4], [3, 4])
   var cluster = Cluster(5, 2)
   cluster.commit(Command { id: 1, steps: [:crash([])] }, [0, 1, 2])
@@ -296,7 +296,9 @@ test "many clients at once, on a hostile network, keep every rule" (seed: Int) {
   }
 }
 
-test "any bare majority finishes all that was committed, and takes new commands" (seed: Int) {
+test "rule 6: any bare majority finishes all that was committed, and takes new commands" (
+  seed: Int,
+) {
   var rng = random.new(seed)
   size = rng.between(3, 5)
   var cluster = Cluster(size, 2)

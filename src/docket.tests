@@ -27,7 +27,7 @@ fn retry(id: CommandId, target: CommandId, is_fixed: Bool) -> Entry {
 
 fn Tracker.ids(self) -> List<CommandId> { @outcomes.map(outcome => outcome.command.id) }
 
-test "a retry reruns the waiting commands only once it has ended the quarantine" {
+test "rule 8: a retry reruns the waiting commands only once it has ended the quarantine" {
   tracker = settle_all([
     line(1, [:must(:add("a")), :crash([])]),
     line(2, [:must(:log("a", 1))]),
@@ -42,7 +42,7 @@ test "a retry reruns the waiting commands only once it has ended the quarantine"
   expect tracker.jobs["a"].hours == 1
 }
 
-test "waiting commands are rerun in script order, whenever they began to wait" {
+test "rule 8: waiting commands are rerun in script order, whenever they began to wait" {
   tracker = settle_all([
     line(1, [:must(:add("a")), :crash([])]),
     line(2, [:must(:add("b")), :crash([])]),
@@ -73,7 +73,9 @@ test "random commands and retries match the plain model" (seed: Int) {
   model.expect_follows_entries(settle_all(entries, spoiled), entries)
 }
 
-test "a backlog of lost work matches the plain model, in whatever order it's retried" (seed: Int) {
+test "rule 9: a backlog of lost work matches the plain model, in whatever order it's retried" (
+  seed: Int,
+) {
   var rng = random.new(seed)
   entries = draw.backlog_of_lost_work(edit rng)
   spoiled = List.filled_by(rng.below(4), _ => rng.between(4, 30))

@@ -59,7 +59,8 @@ test "the example prints its quarantine list, its rejections and its records" wi
   })
 }
 
-test "in the other example, a node runs a command to its end and keeps none of it" with scenarios {
+test "rule 1: in the other example, a node runs a command to its end and keeps none of it"
+    with scenarios {
   with_tool(() => {
     output = run_command("split.txt --trace").stdout
     expect output.contains("node 1 finishes trying line 5 on its scratch copy")

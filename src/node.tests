@@ -15,7 +15,7 @@ fn Node.hear_go_ahead(edit self, author: NodeId, position: Size) {
   _ = @on_payload(:go_ahead(GoAhead { author, inquiry: Inquiry { asker: 0, position } }))
 }
 
-test "a first attempt takes go-aheads for this same run, from enough others to make a majority" {
+test "rule 7: a first attempt takes go-aheads for this same run from a majority, counting itself" {
   var node = node_with_commands(5)
   node.hear_go_ahead(4, 0)
   _ = node.on_payload(:verdicts(Message { author: 1, slot: 0, body: :decided(:apply([], [])) }))
@@ -31,7 +31,7 @@ test "a first attempt takes go-aheads for this same run, from enough others to m
   expect node.trial.is_running
 }
 
-test "a node asks again after a restart, unless it had begun on the run" {
+test "rule 7: a node asks again after a restart, unless it had begun on the run" {
   has_begun = each(true, false)
   var node = node_with_commands(3)
   inquiry = Send { to: :everyone, payload: :inquiry(Inquiry { asker: 0, position: 0 }) }

@@ -49,7 +49,7 @@ test "a majority decides, and a minority can't" {
   expect group.values() == [[7], [7], [7], []]
 }
 
-test "a value that a majority voted for wins, though nobody heard and everyone restarted" {
+test "rule 1: a value that a majority voted for wins, though nobody heard and everyone restarted" {
   var group = group_of(3)
   group.propose(0, 7)
   group.deliver_all(letter => letter.to != 2 and letter.message.body is not :vote(_))
@@ -132,7 +132,9 @@ test "a node that can send but can't hear doesn't hold up the others" {
   expect group.values() == [[], [1], [1]]
 }
 
-test "rival proposers agree, despite restarts and lost, late or repeated messages" (seed: u32) {
+test "rule 1: rival proposers agree, despite restarts and lost, late or repeated messages" (
+  seed: u32,
+) {
   var rng = random.new(seed)
   var group = group_of(rng.between(1, 5))
   for turn in 0..600 {

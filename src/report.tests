@@ -238,7 +238,7 @@ test "a retry that was never committed is listed under No verdict" with scenario
   })
 }
 
-test "if a simulation stops with a replica behind, the report follows the others and doesn't count it" {
+test "if a simulation stops with a replica behind, the report follows and counts only the others" {
   parsed = script.parse("add a\nadd a\nadd b", 3)
   [:submit(first), :submit(second), _] = parsed.actions else panic("it has three commands")
   var cluster = Cluster(3, 2)

@@ -4,7 +4,7 @@ import ./main { expect_brief_report }
 
 // Which commands are rerun.
 
-test "a fixed command is applied, and so are those that waited for it" with scenarios {
+test "rule 8: a fixed command is applied, and so are those that waited for it" with scenarios {
   input = """
     add website; assign website ann
     import: add payroll; log website 40; crash; assign payroll bob
@@ -45,7 +45,7 @@ test "a fixed command is applied, and so are those that waited for it" with scen
   expect_brief_report("", input, expected)
 }
 
-test "a retry that isn't fixed is quarantined again, and faults between retries change nothing"
+test "rule 5: a retry that isn't fixed is quarantined again, and faults change nothing"
     with scenarios {
   input = """
     ok: add a
@@ -90,7 +90,8 @@ test "a retry that isn't fixed is quarantined again, and faults between retries 
   expect_brief_report("--nodes 5 --loss 30 --seed 4", input, expected)
 }
 
-test "if the retried command is rejected, those that waited get new reasons" with scenarios {
+test "rule 8: if the retried command is rejected, those that waited get new reasons"
+    with scenarios {
   input = """
     add website; assign website ann
     import: add payroll; log website 40; crash
@@ -131,7 +132,8 @@ test "if the retried command is rejected, those that waited get new reasons" wit
   expect_brief_report("", input, expected)
 }
 
-test "a dependent that crashes is quarantined itself, and the retry goes on" with scenarios {
+test "rule 8: a dependent that crashes is quarantined itself, and the retry goes on"
+    with scenarios {
   input = """
     one: add a; crash
     two: log a 3; add b; crash
@@ -175,7 +177,8 @@ test "a dependent that crashes is quarantined itself, and the retry goes on" wit
   expect_brief_report("", input, expected)
 }
 
-test "a rerun that depends on another quarantined command waits for that one" with scenarios {
+test "rule 8: a rerun that depends on another quarantined command waits for that one"
+    with scenarios {
   input = """
     one: add a; crash
     two: add b; crash
@@ -210,7 +213,8 @@ test "a rerun that depends on another quarantined command waits for that one" wi
   expect_brief_report("", input, expected)
 }
 
-test "a command waits for the last supplier above it, and never for a later line" with scenarios {
+test "rule 4: a command waits for the last supplier above it, and never for a later line"
+    with scenarios {
   input = """
     first: add a; crash
     second: add a; crash
@@ -249,7 +253,8 @@ test "a command waits for the last supplier above it, and never for a later line
   expect_brief_report("", input, expected)
 }
 
-test "a node that missed quarantines and retries ends with the same records" with scenarios {
+test "rule 1: a node that missed quarantines and retries ends with the same records"
+    with scenarios {
   input = """
     cut 3 for 2000
     x: add a; crash
@@ -354,7 +359,7 @@ test "work that was entered again by hand is counted twice by a retry" with scen
 
 // A rerun's finish waits for lost work.
 
-test "retrying in script order loses no hours" with scenarios {
+test "rule 9: retrying in script order loses no hours" with scenarios {
   input = """
     x: add a; crash
     y: add b; crash
@@ -392,7 +397,7 @@ test "retrying in script order loses no hours" with scenarios {
   expect_brief_report("", input, expected)
 }
 
-test "a rerun's finish waits for hours that are waiting" with scenarios {
+test "rule 9: a rerun's finish waits for hours that are waiting" with scenarios {
   input = """
     x: add a; crash
     y: add b; crash
@@ -427,7 +432,7 @@ test "a rerun's finish waits for hours that are waiting" with scenarios {
   expect_brief_report("", input, expected)
 }
 
-test "a rerun's maybe finish waits too, for the last lost work above it" with scenarios {
+test "rule 9: a rerun's maybe finish waits too, for the last lost work above it" with scenarios {
   input = """
     add a; assign a ann
     x: log a 40; crash
@@ -461,7 +466,8 @@ test "a rerun's maybe finish waits too, for the last lost work above it" with sc
   expect_brief_report("", input, expected)
 }
 
-test "a rerun's finish waits for lost work, and a new one only for an owner" with scenarios {
+test "rule 9: a rerun's finish waits for lost work, and a new one only for an owner"
+    with scenarios {
   input = """
     add a; add b; assign a ann
     log a 3; assign b bo; crash
@@ -496,7 +502,7 @@ test "a rerun's finish waits for lost work, and a new one only for an owner" wit
   expect_brief_report("", input, expected)
 }
 
-test "a first run can still finish a job whose hours are in quarantine" with scenarios {
+test "rule 9: a first run can still finish a job whose hours are in quarantine" with scenarios {
   input = """
     add a; assign a ann
     x: log a 40; crash

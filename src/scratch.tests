@@ -35,7 +35,7 @@ test "a command's steps see each other's changes" {
   expect tracker.jobs.values() == [Job { name: "roof", owner: "ann", hours: 5, is_finished: true }]
 }
 
-test "a step that makes no sense rejects its whole command" {
+test "rule 3: a step that makes no sense rejects its whole command" {
   var tracker = Tracker()
   _ = submit(edit tracker, [
     :must(:add("roof")),
@@ -60,7 +60,7 @@ test "a step that makes no sense rejects its whole command" {
   }
 }
 
-test "a crash leaves nothing behind, wherever it comes" {
+test "rule 3: a crash leaves nothing behind, wherever it comes" {
   var tracker = Tracker()
   _ = submit(edit tracker, [:must(:add("roof"))])
   var steps: List<Step> = [
@@ -79,7 +79,7 @@ test "a crash can be planted on some nodes only" {
   expect submit(edit tracker, [:crash([2, 0])]) is :quarantine(_)
 }
 
-test "a command that depends on a quarantined one is rejected, and so on down the chain" {
+test "rule 4: a command that depends on a quarantined one is rejected, and so on down the chain" {
   var tracker = Tracker()
   _ = submit(edit tracker, [:crash([]), :must(:add("roof"))])
   expect submit(edit tracker, [:must(:add("gutter")), :must(:log("roof", 1))])
@@ -116,7 +116,7 @@ test "after needs the other command to have been applied" {
     == :reject(:depends_on(LostCommand { id: 3, quarantined: 3 }, none))
 }
 
-test "after names the quarantined command, whatever else is listed before it" {
+test "rule 4: after names the quarantined command, whatever else is listed before it" {
   var tracker = Tracker()
   _ = submit(edit tracker, [:must(:add("roof"))])
   _ = submit(edit tracker, [:must(:add("roof"))])
@@ -139,7 +139,7 @@ test "only a command's latest verdict counts, for after and for reasons" {
     == :reject(:depends_on(LostCommand { id: 1, quarantined: 1 }, :job("roof")))
 }
 
-test "a command never depends on itself or on a later line" {
+test "rule 4: a command never depends on itself or on a later line" {
   var tracker = Tracker()
   for id in [2, 4, 6] {
     _ = settle(edit tracker, Command { id, steps: [:must(:add("roof")), :crash([])] })
@@ -155,7 +155,7 @@ test "a command never depends on itself or on a later line" {
   expect settle(edit tracker, Command { id: 5, after: [6], steps: [] }) == :reject(:not_applied(6))
 }
 
-test "a command takes effect whole or not at all, however long it is" {
+test "rule 3: a command takes effect whole or not at all, however long it is" {
   length = each(0, 1, 2, 3, 4, 17, 300)
   var tracker = Tracker(), steps: List<Step> = [:must(:add("roof"))]
   steps.grow_by(length, :must(:log("roof", 1)))
@@ -165,7 +165,7 @@ test "a command takes effect whole or not at all, however long it is" {
   expect submit(edit tracker, steps) == :apply([Job { name: "roof", hours: length }], [])
 }
 
-test "a maybe step that's refused is skipped, and changes nothing" {
+test "rule 3: a maybe step that's refused is skipped, and changes nothing" {
   var tracker = Tracker()
   _ = submit(edit tracker, [:must(:add("roof")), :must(:add("door"))])
   _ = submit(edit tracker, [:must(:assign("door", "bo")), :must(:finish("door"))])
@@ -188,7 +188,7 @@ test "a maybe step that's refused is skipped, and changes nothing" {
     == :apply([], cases.map(case => case.1))
 }
 
-test "a maybe step that depends on a lost command rejects its own, like any other" {
+test "rule 4: a maybe step that depends on a lost command rejects its own, like any other" {
   var tracker = Tracker()
   _ = submit(edit tracker, [:must(:add("roof"))])
   _ = submit(edit tracker, [:maybe(:add("door")), :maybe(:assign("roof", "ann")), :crash([])])
@@ -209,7 +209,7 @@ test "one node's verdicts on random commands match the plain model" (seed: Int) 
   model.expect_matches_model(tracker)
 }
 
-test "a rerun's finish waits only if it would go through, and only for work on that job above it" {
+test "rule 9: a rerun's finish waits only if it would go through, for work on that job above it" {
   var tracker = Tracker()
   _ = submit(edit tracker, [:must(:add("roof")), :must(:add("door"))])
   _ = submit(edit tracker, [:crash([]), :must(:log("roof", 1)), :must(:finish("door"))])

@@ -21,7 +21,9 @@ fn Simulation.first_tick(self, node: NodeId, what: Happening) -> Int {
   event?.tick else panic("it never happened")
 }
 
-test "a crashing command costs each node at most its attempts, and then work goes on" (seed: Int) {
+test "rule 6: a crashing command costs each node at most its attempts, and then work goes on" (
+  seed: Int,
+) {
   node_count = each(1, 2, 3, 5)
   played = play_script("add a\nlog a 5; crash\nlog a 1", Settings { ..calm, node_count, seed })
   expect played.is_complete
@@ -31,7 +33,9 @@ test "a crashing command costs each node at most its attempts, and then work goe
   }
 }
 
-test "a majority carries on while a node is away, and that node catches up later" (seed: Int) {
+test "rule 6: a majority carries on while a node is away, and that node catches up later" (
+  seed: Int,
+) {
   fault = each("cut", "isolate")
   played = play_script("{fault} 1 for 5000\ncrash\nadd a", Settings { ..calm, seed })
   expect played.is_complete
@@ -134,7 +138,7 @@ test "random scripts under random faults keep every rule" (seed: Int) {
   }
 }
 
-test "a bare majority settles a random script before the others come back" (seed: Int) {
+test "rule 6: a bare majority settles a random script before the others come back" (seed: Int) {
   var rng = random.new(seed)
   settings = Settings { ..calm, node_count: rng.between(3, 5), loss: 10, power_cuts: 5, seed }
   nodes = draw.absence(edit rng, settings.node_count, largest_minority(settings.node_count))
@@ -162,7 +166,7 @@ test "a bare majority of a large cluster isn't stopped by losing a fifth of its 
 
 // The chance that a whole majority answers any one message shrinks quickly with the cluster's size,
 // so this takes larger clusters and heavier loss than the tests above.
-test "any majority gets through lost packets, however large the cluster is" (seed: Int) {
+test "rule 6: any majority gets through lost packets, however large the cluster is" (seed: Int) {
   set_time_limit(120s)
   var rng = random.new(seed)
   node_count = rng.between(3, 21)
@@ -176,7 +180,7 @@ test "any majority gets through lost packets, however large the cluster is" (see
   expect nodes.present.all(node => played.first_tick(node, :settled(1)) < outage.ticks)
 }
 
-test "a node that comes back doesn't crash on a command that was quarantined meanwhile" {
+test "rule 7: a node that comes back doesn't crash on a command that was quarantined meanwhile" {
   settings = Settings { ..calm, loss: 2, power_cuts: 5, seed: 7 }
   played = play_script("cut 3 for 2000\nadd a; crash", settings)
   expect played.is_complete and played.first_tick(0, :settled(0)) < 2000
@@ -202,7 +206,9 @@ fn Simulation.settled_by(self, node: NodeId, tick: Int) -> Int {
   @events.count(event => event.node == node and event.tick <= tick and event.what is :settled(_))
 }
 
-test "nodes that come back take the verdicts that they missed, under any faults" (seed: Int) {
+test "rule 7: nodes that come back take the verdicts that they missed, under any faults" (
+  seed: Int,
+) {
   set_time_limit(120s)
   var rng = random.new(seed)
   node_count = rng.between(3, 7)
@@ -261,7 +267,9 @@ test "random power cuts come as often as --help says" (seed: Int) {
   expect (F64(cuts) - expected).abs() <= 6.0 * expected.sqrt() + 3.0
 }
 
-test "work goes on once a node that's behind comes back to make up the majority" (seed: Int) {
+test "rule 6: work goes on once a node that's behind comes back to make up the majority" (
+  seed: Int,
+) {
   (first, second) = (each("cut", "isolate"), each("cut", "isolate"))
   missed = "add a; crash\n".repeat(5)
   text = "{first} 3 for 5000\n{missed}wait 4000\n{second} 1 for 10000\ncrash\nadd b"

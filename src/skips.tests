@@ -2,7 +2,7 @@
 import server/scenarios
 import ./main { expect_brief_report }
 
-test "a skipped step is listed, and the rest of its command is applied" with scenarios {
+test "rule 3: a skipped step is listed, and the rest of its command is applied" with scenarios {
   input = """
     add site; assign site ann
     add shop
@@ -32,7 +32,7 @@ test "a skipped step is listed, and the rest of its command is applied" with sce
   expect_brief_report("", input, expected)
 }
 
-test "each skipped step gets a line, and after accepts a command that skipped them all"
+test "rule 3: each skipped step gets a line, and after accepts a command that skipped them all"
     with scenarios {
   input = """
     add shop
@@ -123,7 +123,7 @@ test "a rerun decides afresh what to skip" with scenarios {
   expect_brief_report("", input, expected)
 }
 
-test "a maybe step waits for a lost command, and is skipped only once that can't come back"
+test "rule 4: a maybe step waits for a lost command, and is skipped only once that can't come back"
     with scenarios {
   input = """
     add shop

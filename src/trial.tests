@@ -18,7 +18,7 @@ fn Trial.work_for(edit self, turns: Int, command: Command) -> Int {
   crashes
 }
 
-test "a node stops trying a command that keeps crashing it" {
+test "rule 6: a node stops trying a command that keeps crashing it" {
   limit = each(2, 3, 7)
   var trial = Trial(1, 3, limit)
   expect trial.work_for(100, poison) == limit
@@ -26,7 +26,7 @@ test "a node stops trying a command that keeps crashing it" {
   expect trial.verdict() is none
 }
 
-test "a power cut counts only during an attempt, and the next attempt starts afresh" {
+test "rule 2: a power cut counts only during an attempt, and the next attempt starts afresh" {
   var trial = Trial(0, 3, 2)
   trial.restart()
   _ = trial.work_for(3, harmless)
@@ -38,7 +38,7 @@ test "a power cut counts only during an attempt, and the next attempt starts afr
   expect trial.verdict() == :apply([Job { name: "roof", hours: 2 }], [])
 }
 
-test "failures at different commands don't add up" {
+test "rule 2: failures at different commands don't add up" {
   var trial = Trial(0, 1, 2)
   for position in 0..3 {
     expect trial.work_for(3, poison) == 1
@@ -47,7 +47,7 @@ test "failures at different commands don't add up" {
   }
 }
 
-test "quarantine takes a majority of different witnesses against this same command" {
+test "rule 2: quarantine takes a majority of different witnesses against this same command" {
   var trial = Trial(0, 4, 2)
   trial.hear_testimony(Testimony { witness: 0, position: 0 })
   trial.move_on()
@@ -60,7 +60,7 @@ test "quarantine takes a majority of different witnesses against this same comma
   expect trial.verdict() == :quarantine([1, 2, 3])
 }
 
-test "an attempt that a verdict overtakes isn't a failure, and leaks nothing into the next" {
+test "rule 3: an attempt that a verdict overtakes isn't a failure, and leaves nothing behind" {
   var trial = Trial(0, 3, 2)
   _ = trial.work_for(2, poison)
   trial.move_on()
@@ -70,7 +70,7 @@ test "an attempt that a verdict overtakes isn't a failure, and leaks nothing int
   expect trial.verdict() == :apply([Job { name: "roof", hours: 2 }], [])
 }
 
-test "an attempt that's cut short leaves no skips for the next" {
+test "rule 3: an attempt that's cut short leaves no skips for the next" {
   command = Command { id: 1, steps: [:maybe(:finish("roof")), :must(:add("door"))] }
   var trial = Trial(0, 3, 2)
   _ = trial.work_for(2, command)
