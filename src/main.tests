@@ -3,6 +3,7 @@
 import server/scenarios { CommandResult, run_command, start_command }
 
 const office: [u8] = embed "../examples/office.txt"
+const readme: [u8] = embed "../README.md"
 const split: [u8] = embed "../examples/split.txt"
 
 pub fn with_tool(scene: fn()) {
@@ -56,6 +57,15 @@ test "the example prints its quarantine list, its rejections and its records" wi
 
   with_tool(() => {
     expect run_command("office.txt") == CommandResult { stdout: "{expected}\n" }
+  })
+}
+
+test "README.md shows the example and its report as they are" with scenarios {
+  with_tool(() => {
+    for shown in [office.utf8_lossy(), run_command("office.txt").stdout] {
+      lines = shown.trim_end().lines().map(line => if line.is_empty() { "" } else { "    {line}" })
+      expect readme.contains("\n\n{lines.join("\n")}\n\n")
+    }
   })
 }
 
