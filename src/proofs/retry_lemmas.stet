@@ -400,7 +400,6 @@ proof fn rerun_keeps_status(
 
   claim if rerun.verdict is :apply(_, _) { keeps_status(history, command, command.steps.size, job) }
 
-  prove meaning.is_lost_supplier(history, earlier, :work(job))
   prove every node in 0..node_count {
     if meaning.gets_through(history, command, command.steps.size, node) {
       keeps_status(history, command, command.steps.size, job)
