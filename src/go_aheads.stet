@@ -67,7 +67,7 @@ pub fn GoAheads.hear(edit self, go_ahead: GoAhead) {
 
   @heard = proof_only(@heard + [go_ahead])
   if go_ahead.inquiry != @inquiry or go_ahead.author == @inquiry.asker { return }
-  if is_majority(@memory.backers.size + 1, @node_count) { return }
+  if @has_majority() { return }
 
   @memory.backers.push_unique(go_ahead.author)
   if is_majority(@memory.backers.size + 1, @node_count) { @majority = proof_only(@memory.backers) }
